@@ -1,0 +1,15 @@
+# Notes
+
+## Open questions
+- **Which depth's lag applies?** The hole deepens while cuttings rise. We take the lag at the depth where they were cut, since that's the distance they travel, and not at the hole's depth when they surface.
+- **What if the bit was off bottom one lag earlier?** No depth was being drilled, so the reading is unassigned. It could be logged at the frozen hole depth, but that would pass off trip gas and cavings as new rock.
+- **May the lag fall as the hole deepens,** as it can once casing is set? We refuse such a table, because two depths could then surface together. Give each such section its own data folder and table.
+- **Should an unlikely depth be refused?** The spec gives no top drilling rate, so a frame with a good checksum is believed. A depth sensor that reports a false, deeper bottom deepens the hole for good.
+
+## Rules that must always hold
+1. The hole gets deeper only when the bit passes the old bottom, and then it's exactly as deep as the bit. A trip never changes it.
+2. A reading is logged at the depth that was being drilled one lag earlier, counted in pump strokes and never in time.
+3. A depth is never guessed. If the history can't establish it, the reading stays unassigned, and I can see why.
+4. A split, repeated or garbled frame never adds, changes or removes anything in my log.
+5. A frame that was acknowledged is never lost or changed, even by a power cut.
+6. My log doesn't depend on which sensor was slower, and a logged reading never moves unless I change the settings or the lag table.
