@@ -1,0 +1,47 @@
+// Every frame that has been accepted. Frames are only ever added.
+import server/saved_state
+import server/store
+import ./protocol { Frame }
+import ./units { Depth, Time }
+
+// A frame from the far future would make every honest one after it late.
+const max_clock_lead = 5m
+
+pub data DepthSample { bit: Depth }
+
+pub type History { pub readonly depths: store.Table<Time, DepthSample> = store.Table() }
+
+pub History is store.Tables
+
+pub const database = saved_state.Database<History>.new()
+
+pub History is saved_state.Stored {
+  fn rules(before: History, after: History, edit tx: saved_state.Tx) {
+    frames_are_kept = after.depths.all_old_rows(before.depths, _ => false)
+    tx.guard_rule("a saved frame is never changed or removed", frames_are_kept)
+  }
+}
+
+pub type Receipt =
+  | saved
+  | repeated  // The same frame was saved before.
+  | conflict  // A different value was saved for that time.
+  | late      // A later frame from that sensor has been saved.
+  | future    // It's too far ahead of the server's clock.
+
+pub fn History.record(edit self, frame: Frame, now: Moment) -> Receipt {
+  if Moment.from_ms(frame.time) > now + max_clock_lead { return :future }
+  match frame.measurement {
+    :depth(bit) => @record_depth(frame.time, bit)
+  }
+}
+
+fn History.record_depth(edit self, time: Time, bit: Depth) -> Receipt {
+  if @depths.get(time) is some(saved) {
+    return if saved.bit == bit { :repeated } else { :conflict }
+  }
+
+  if @depths.all().after(time).count() > 0 { return :late }
+  @depths.insert(time, DepthSample { bit })
+  :saved
+}

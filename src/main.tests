@@ -1,0 +1,104 @@
+// These tests run the real main on a simulated network, disk and clock.
+import crc
+import tasks
+import server/scenarios { close, power_loss, set_disk_fault, start, write_bytes }
+
+with scenarios
+
+fn with_server(scenario: fn()) {
+  scenarios.run(main, settings: ["--listen", "127.0.0.1:8090", "--data", "well"], scenario)
+}
+
+fn framed(body: Str) -> Text { "{body}*{Int(crc.crc32(0, body)).hex(8)}\n" }
+
+// Sends text on the named connection, which stays open, and returns the reply.
+fn send(connection: Str, text: Str) -> Text {
+  write_bytes(connection, text, 5s).bytes().utf8_lossy().trim_end()
+}
+
+fn send_frame(connection: Str, body: Str) -> Text { send(connection, framed(body)) }
+
+// ## Frames
+
+test "a repeated, conflicting, late or future frame isn't saved" {
+  with_server(() => {
+    expect send_frame("bit", "DEPTH 2000 10") == "OK DEPTH 2000"
+    expect send_frame("bit", "DEPTH 2000 10.000") == "DUP DEPTH 2000"
+    expect send_frame("bit", "DEPTH 2000 11") == "ERR conflict DEPTH 2000"
+    expect send_frame("bit", "DEPTH 1000 9") == "ERR late DEPTH 1000"
+    expect send_frame("bit", "DEPTH 99999999999999 12") == "ERR future DEPTH 99999999999999"
+    expect send_frame("bit", "DEPTH 3000 12") == "OK DEPTH 3000"
+    expect send_frame("bit", "DEPTH 2000 10") == "DUP DEPTH 2000"
+  })
+}
+
+test "a frame may arrive a byte at a time, and half of one is dropped" {
+  with_server(() => {
+    frame = framed("DEPTH 1000 10")
+    for at in 0..frame.size - 1 {
+      expect write_bytes("bit", frame[at..at + 1], 100ms).bytes().is_empty()
+    }
+
+    expect send("bit", "\r\n") == "OK DEPTH 1000"
+
+    expect send("bit", framed("DEPTH 2000 99")[..12]) == ""
+    close("bit")
+    expect send_frame("bit", "DEPTH 2000 11") == "OK DEPTH 2000"
+  })
+}
+
+test "a stream carries on after noise" {
+  with_server(() => {
+    expect send_frame("bit", "DEPTH 1000 10") == "OK DEPTH 1000"
+    noise = each(
+      framed("DEPTH 2000 11").replace(" 11", " 91"),
+      framed("DEPTH 2000 11").trim_end() + framed("DEPTH 2500 12"),
+      "DEPTH 2000 91\n",
+      "x".repeat(10_000) + framed("DEPTH 2000 91"),
+    )
+    expect send("bit", noise + framed("DEPTH 2000 11")) == "ERR garbled\nOK DEPTH 2000"
+    expect send_frame("bit", "DEPTH 3000 -1") == "ERR invalid"
+  })
+}
+
+test "a client that begins with noise is cut off" {
+  with_server(() => {
+    reply = write_bytes("stranger", "HELO\n" + framed("DEPTH 1000 99"), 5s)
+    expect reply.bytes() == "ERR garbled\n"
+    expect reply.is_closed()
+    expect send_frame("bit", "DEPTH 1000 10") == "OK DEPTH 1000"
+  })
+}
+
+test "of the clients that send a frame at once, only one has it saved" {
+  with_server(() => {
+    replies = simulate(only: [], () => tasks.map_index(3, i => send_frame("{i}", "DEPTH 1000 10")))
+    expect replies.sorted() == ["DUP DEPTH 1000", "DUP DEPTH 1000", "OK DEPTH 1000"]
+  })
+}
+
+// ## Failures
+
+test "a frame that can't be saved ends the connection, and can be sent again" {
+  with_server(() => {
+    set_disk_fault(:full)
+    reply = write_bytes("bit", framed("DEPTH 1000 10") + framed("DEPTH 2000 11"), 5s)
+    expect reply.bytes() == "ERR down\n"
+    expect reply.is_closed()
+
+    set_disk_fault(:ok)
+    expect send_frame("again", "DEPTH 1000 10") == "OK DEPTH 1000"
+  })
+}
+
+test "whatever fails, a frame that was acknowledged, even as a repeat, is kept" {
+  with_server(() => {
+    replies = simulate(() => tasks.map_index(2, i => send_frame("{i}", "DEPTH 1000 10")))
+    power_loss()
+    start([])
+
+    was_acknowledged = replies.has("OK DEPTH 1000") or replies.has("DUP DEPTH 1000")
+    again = send_frame("again", "DEPTH 1000 10")
+    expect again == "DUP DEPTH 1000" or (again == "OK DEPTH 1000" and not was_acknowledged)
+  })
+}
