@@ -1,15 +1,17 @@
 // Every frame that has been accepted. Frames are only ever added.
 import server/saved_state
 import server/store
+import ./hole { Position }
 import ./protocol { Frame }
 import ./units { Depth, Time }
 
 // A frame from the far future would make every honest one after it late.
 const max_clock_lead = 5m
 
-pub data DepthSample { bit: Depth }
-
-pub type History { pub readonly depths: store.Table<Time, DepthSample> = store.Table() }
+pub type History {
+  pub readonly initial_depth: Depth = 0,  // how deep the hole was before the first frame
+  pub readonly depths: store.Table<Time, Position> = store.Table(),
+}
 
 pub History is store.Tables
 
@@ -36,12 +38,32 @@ pub fn History.record(edit self, frame: Frame, now: Moment) -> Receipt {
   }
 }
 
+// ## Depth
+
+// Returns false if frames have already been saved on top of a different depth.
+pub fn History.set_initial_depth(edit self, depth: Depth) -> Bool {
+  if @depths.size() == 0 { @initial_depth = depth }
+  @initial_depth == depth
+}
+
 fn History.record_depth(edit self, time: Time, bit: Depth) -> Receipt {
   if @depths.get(time) is some(saved) {
     return if saved.bit == bit { :repeated } else { :conflict }
   }
 
-  if @depths.all().after(time).count() > 0 { return :late }
-  @depths.insert(time, DepthSample { bit })
+  if @latest_position() is some((latest, _)) and latest > time { return :late }
+  @depths.insert(time, hole.move_bit(@hole_depth(), bit))
   :saved
+}
+
+pub fn History.latest_position(self) -> (Time, Position)? { first_row(@depths.all().reversed()) }
+
+pub fn History.hole_depth(self) -> Depth {
+  (_, position) = @latest_position() else return @initial_depth
+  position.hole
+}
+
+fn first_row<V: Copy + Owned>(take rows: store.Iter<Time, V>) -> (Time, V)? {
+  row = try rows.next()
+  (row.key(), row.value())
 }

@@ -3,14 +3,27 @@ import cli
 import net
 import system
 import tasks
+import server/config
 import server/listener
+import server/rules
 import server/saved_state
 import ./history { database }
 import ./talk
+import ./units { Depth, Metres }
 
 data Options is cli.Cli {
   listen: net.Address,  // where sensors and geologists connect
   data: cli.File,       // the folder that holds this well's frames
+  hole_depth: Metres?,  // how deep the hole already is, in metres, if the folder is new
+}
+
+// Without this, a bit that's run into an existing hole would seem to drill it.
+fn set_initial_depth(metres: Metres) {
+  depth = Depth.of(metres.units) else fail config.exit_error(2, "--hole-depth is out of range")
+  is_set = database.change(rules.no_caller(), (history, _) => history.set_initial_depth(depth))
+  if not is_set {
+    fail config.exit_error(2, "this well's log began with another --hole-depth")
+  }
 }
 
 fn serve(address: net.Address) {
@@ -29,6 +42,9 @@ fn main() {
   system.private_file_modes()  // so that this machine's other users can't read what it saves
   options = cli.read<Options>("merger")
   with saved_state.Store = database.open_in(options.data.path(), saved_state.Options {}) {
-    database.upkeep().run(() => serve(options.listen))
+    database.upkeep().run(() => {
+      if options.hole_depth is some(metres) { set_initial_depth(metres) }
+      serve(options.listen)
+    })
   }
 }

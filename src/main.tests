@@ -5,9 +5,12 @@ import server/scenarios { close, power_loss, set_disk_fault, start, write_bytes 
 
 with scenarios
 
-fn with_server(scenario: fn()) {
-  scenarios.run(main, settings: ["--listen", "127.0.0.1:8090", "--data", "well"], scenario)
+fn with_flags(flags: [Text], scenario: fn()) {
+  usual: List<Text> = ["--listen", "127.0.0.1:8090", "--data", "well"]
+  scenarios.run(main, settings: usual + flags, scenario)
 }
+
+fn with_server(scenario: fn()) { with_flags([], scenario) }
 
 fn framed(body: Str) -> Text { "{body}*{Int(crc.crc32(0, body)).hex(8)}\n" }
 
@@ -74,6 +77,31 @@ test "of the clients that send a frame at once, only one has it saved" {
   with_server(() => {
     replies = simulate(only: [], () => tasks.map_index(3, i => send_frame("{i}", "DEPTH 1000 10")))
     expect replies.sorted() == ["DUP DEPTH 1000", "DUP DEPTH 1000", "OK DEPTH 1000"]
+  })
+}
+
+// ## Hole depth
+
+test "the hole stays frozen through a trip and a restart, until the bit passes the bottom" {
+  with_server(() => {
+    expect send("geologist", "STATUS\n") == "STATUS hole=0.000"
+    for body in ["DEPTH 1 100", "DEPTH 2 101.5", "DEPTH 3 0"] { _ = send_frame("bit", body) }
+    power_loss()
+    start([])
+
+    for body in ["DEPTH 4 50", "DEPTH 5 101.499"] { _ = send_frame("again", body) }
+    expect send("again", "STATUS\n") == "STATUS hole=101.500 bit=101.499 depth_time=5"
+    _ = send_frame("again", "DEPTH 6 101.501")
+    expect send("again", "STATUS\n") == "STATUS hole=101.501 bit=101.501 depth_time=6"
+  })
+}
+
+test "running into a hole that was already there isn't drilling" {
+  with_flags(["--hole-depth", "900.5"], () => {
+    _ = send_frame("bit", "DEPTH 1 100")
+    power_loss()
+    start([])
+    expect send("geologist", "STATUS\n") == "STATUS hole=900.500 bit=100.000 depth_time=1"
   })
 }
 

@@ -7,10 +7,12 @@ pub data Frame { time: Time, measurement: Measurement }
 
 pub type Request =
   | frame(Frame)
+  | status
   | garbled  // It's neither a query nor a frame with the right checksum.
   | invalid  // It arrived intact, but a field is missing, malformed or out of range.
 
 pub fn parse(line: [u8]) -> Request {
+  if line.trim() == "STATUS" { return :status }
   body = checksum.verified_body(line) else return :garbled
   :frame(parse_frame(body) else return :invalid)
 }

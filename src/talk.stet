@@ -4,6 +4,7 @@ import server/listener
 import server/rules
 import ./history { Receipt, database }
 import ./protocol { Frame, Request }
+import ./queries
 
 const max_line_size = 256
 
@@ -25,6 +26,7 @@ pub fn handle_connection(edit connection: listener.Connection) {
     match request {
       :garbled => connection.send("ERR garbled\n")
       :invalid => connection.send("ERR invalid\n")
+      :status => connection.send(queries.status(database.state()))
       :frame(frame) => {
         reply = save(frame) catch e {
           // Closing keeps later frames from being saved first, which would make this one late.

@@ -7,12 +7,14 @@ pub type Time = Int where 0 <= it <= 100_000_000_000_000
 // Millimetres below the rig floor.
 pub type Depth = Int where 0 <= it <= 100_000_000
 
-type Metres = Decimal(3)
+pub type Metres = Decimal(3)
 
 pub fn parse_time(text: Str) -> Time? { Time.of(try text.parse_digits(10)) }
 
 // Reads metres, with up to three decimal places.
 pub fn parse_depth(text: Str) -> Depth? { Depth.of((try Metres.read(text)).units) }
+
+pub fn metres(depth: Depth) -> Metres { Metres.units(depth) }
 
 expect parse_depth(each("1250.5", "1.2505e3")) == 1_250_500
 expect parse_depth(each("-0.001", "100000.001", "1.0005", "deep", "")) is none

@@ -1,0 +1,19 @@
+const now = Moment.epoch()
+
+test "the hole is as deep as the bit has ever been" (initial: Depth, bits: List<Depth>) {
+  var history = History {}, deepest = initial
+  expect history.set_initial_depth(initial)
+  for at, bit in bits {
+    expect history.record(Frame { time: at, measurement: :depth(bit) }, now) == :saved
+    if bit > deepest { deepest = bit }
+    expect history.hole_depth() == deepest
+  }
+}
+
+test "the initial depth is fixed by the first depth frame" {
+  var history = History {}
+  expect history.set_initial_depth(9) and history.set_initial_depth(5)
+  _ = history.record_depth(1, 3)
+  expect history.set_initial_depth(5) and not history.set_initial_depth(9)
+  expect history.initial_depth == 5
+}

@@ -1,0 +1,12 @@
+// Answers a geologist's queries.
+import ./history { History }
+import ./units { metres }
+
+pub fn status(history: History) -> Text {
+  var reply = "STATUS hole={metres(history.hole_depth())}"
+  if history.latest_position() is some((time, position)) {
+    reply.add(" bit={metres(position.bit)} depth_time={time}")
+  }
+
+  reply + "\n"
+}
