@@ -3,7 +3,8 @@ import server/saved_state
 import server/store
 import ./hole { Position }
 import ./protocol { Frame }
-import ./units { Depth, Time }
+import ./pumps { Counter }
+import ./units { Depth, Strokes, Time }
 
 // A frame from the far future would make every honest one after it late.
 const max_clock_lead = 5m
@@ -11,6 +12,7 @@ const max_clock_lead = 5m
 pub type History {
   pub readonly initial_depth: Depth = 0,  // how deep the hole was before the first frame
   pub readonly depths: store.Table<Time, Position> = store.Table(),
+  pub readonly strokes: store.Table<Time, Counter> = store.Table(),
 }
 
 pub History is store.Tables
@@ -20,6 +22,7 @@ pub const database = saved_state.Database<History>.new()
 pub History is saved_state.Stored {
   fn rules(before: History, after: History, edit tx: saved_state.Tx) {
     frames_are_kept = after.depths.all_old_rows(before.depths, _ => false)
+      and after.strokes.all_old_rows(before.strokes, _ => false)
     tx.guard_rule("a saved frame is never changed or removed", frames_are_kept)
   }
 }
@@ -35,6 +38,7 @@ pub fn History.record(edit self, frame: Frame, now: Moment) -> Receipt {
   if Moment.from_ms(frame.time) > now + max_clock_lead { return :future }
   match frame.measurement {
     :depth(bit) => @record_depth(frame.time, bit)
+    :strokes(count) => @record_strokes(frame.time, count)
   }
 }
 
@@ -62,6 +66,21 @@ pub fn History.hole_depth(self) -> Depth {
   (_, position) = @latest_position() else return @initial_depth
   position.hole
 }
+
+// ## Strokes
+
+fn History.record_strokes(edit self, time: Time, count: Strokes) -> Receipt {
+  if @strokes.get(time) is some(saved) {
+    return if saved.strokes == count { :repeated } else { :conflict }
+  }
+
+  previous = @latest_counter()
+  if previous is some((latest, _)) and latest > time { return :late }
+  @strokes.insert(time, pumps.advance(previous.map(((_, counter)) => counter), time, count))
+  :saved
+}
+
+pub fn History.latest_counter(self) -> (Time, Counter)? { first_row(@strokes.all().reversed()) }
 
 fn first_row<V: Copy + Owned>(take rows: store.Iter<Time, V>) -> (Time, V)? {
   row = try rows.next()

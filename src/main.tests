@@ -35,6 +35,19 @@ test "a repeated, conflicting, late or future frame isn't saved" {
   })
 }
 
+test "stroke frames have their own order, and the counter may be reset" {
+  with_server(() => {
+    expect send_frame("bit", "DEPTH 9000 10") == "OK DEPTH 9000"
+    expect send_frame("pump", "STROKES 2000 70") == "OK STROKES 2000"
+    expect send_frame("pump", "STROKES 2000 70") == "DUP STROKES 2000"
+    expect send_frame("pump", "STROKES 2000 71") == "ERR conflict STROKES 2000"
+    expect send_frame("pump", "STROKES 1000 60") == "ERR late STROKES 1000"
+    expect send_frame("pump", "STROKES 3000 0") == "OK STROKES 3000"
+    expect send("geologist", "STATUS\n")
+      == "STATUS hole=10.000 bit=10.000 depth_time=9000 strokes=0 strokes_time=3000"
+  })
+}
+
 test "a frame may arrive a byte at a time, and half of one is dropped" {
   with_server(() => {
     frame = framed("DEPTH 1000 10")

@@ -1,8 +1,8 @@
 // Parses a line into a request. README.md describes the protocol.
 import ./checksum
-import ./units { Depth, Time, parse_depth, parse_time }
+import ./units { Depth, Strokes, Time, parse_depth, parse_strokes, parse_time }
 
-pub type Measurement = depth(Depth)
+pub type Measurement = depth(Depth) | strokes(Strokes)
 pub data Frame { time: Time, measurement: Measurement }
 
 pub type Request =
@@ -23,6 +23,10 @@ fn parse_frame(body: [u8]) -> Frame? {
       time: try parse_time(time),
       measurement: :depth(try parse_depth(bit)),
     }
+    ["STROKES", time, count] => Frame {
+      time: try parse_time(time),
+      measurement: :strokes(try parse_strokes(count)),
+    }
     else => none
   }
 }
@@ -31,5 +35,6 @@ fn parse_frame(body: [u8]) -> Frame? {
 pub fn Frame.label(self) -> Text {
   match @measurement {
     :depth(_) => "DEPTH {@time}"
+    :strokes(_) => "STROKES {@time}"
   }
 }

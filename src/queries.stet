@@ -8,5 +8,9 @@ pub fn status(history: History) -> Text {
     reply.add(" bit={metres(position.bit)} depth_time={time}")
   }
 
+  if history.latest_counter() is some((time, counter)) {
+    reply.add(" strokes={counter.strokes} strokes_time={time}")
+  }
+
   reply + "\n"
 }

@@ -7,9 +7,13 @@ pub type Time = Int where 0 <= it <= 100_000_000_000_000
 // Millimetres below the rig floor.
 pub type Depth = Int where 0 <= it <= 100_000_000
 
+pub type Strokes = Int where 0 <= it <= 1_000_000_000_000
+
 pub type Metres = Decimal(3)
 
 pub fn parse_time(text: Str) -> Time? { Time.of(try text.parse_digits(10)) }
+
+pub fn parse_strokes(text: Str) -> Strokes? { Strokes.of(try text.parse_digits(10)) }
 
 // Reads metres, with up to three decimal places.
 pub fn parse_depth(text: Str) -> Depth? { Depth.of((try Metres.read(text)).units) }
