@@ -4,7 +4,7 @@ import server/store
 import ./hole { Position }
 import ./protocol { Frame }
 import ./pumps { Counter }
-import ./units { Depth, Strokes, Time }
+import ./units { Depth, Strokes, Time, Word }
 
 // A frame from the far future would make every honest one after it late.
 const max_clock_lead = 5m
@@ -13,6 +13,7 @@ pub type History {
   pub readonly initial_depth: Depth = 0,  // how deep the hole was before the first frame
   pub readonly depths: store.Table<Time, Position> = store.Table(),
   pub readonly strokes: store.Table<Time, Counter> = store.Table(),
+  pub readonly readings: store.Table<(Time, Word), Word> = store.Table(),  // by time and channel
 }
 
 pub History is store.Tables
@@ -23,6 +24,7 @@ pub History is saved_state.Stored {
   fn rules(before: History, after: History, edit tx: saved_state.Tx) {
     frames_are_kept = after.depths.all_old_rows(before.depths, _ => false)
       and after.strokes.all_old_rows(before.strokes, _ => false)
+      and after.readings.all_old_rows(before.readings, _ => false)
     tx.guard_rule("a saved frame is never changed or removed", frames_are_kept)
   }
 }
@@ -39,6 +41,7 @@ pub fn History.record(edit self, frame: Frame, now: Moment) -> Receipt {
   match frame.measurement {
     :depth(bit) => @record_depth(frame.time, bit)
     :strokes(count) => @record_strokes(frame.time, count)
+    :cuttings(channel, value) => @record_reading(frame.time, channel, value)
   }
 }
 
@@ -81,6 +84,18 @@ fn History.record_strokes(edit self, time: Time, count: Strokes) -> Receipt {
 }
 
 pub fn History.latest_counter(self) -> (Time, Counter)? { first_row(@strokes.all().reversed()) }
+
+// ## Cuttings
+
+// Nothing is built on a reading, so it's never too late for one.
+fn History.record_reading(edit self, time: Time, channel: Word, value: Word) -> Receipt {
+  if @readings.get((time, channel)) is some(saved) {
+    return if saved == value { :repeated } else { :conflict }
+  }
+
+  @readings.insert((time, channel), value)
+  :saved
+}
 
 fn first_row<V: Copy + Owned>(take rows: store.Iter<Time, V>) -> (Time, V)? {
   row = try rows.next()

@@ -17,3 +17,20 @@ test "the initial depth is fixed by the first depth frame" {
   expect history.set_initial_depth(5) and not history.set_initial_depth(9)
   expect history.initial_depth == 5
 }
+
+test "a change that rewrites a saved frame is refused" {
+  var before = History {}
+  _ = before.record_depth(1, 10)
+  _ = before.record_strokes(1, 10)
+  _ = before.record_reading(1, "gas", "10")
+
+  var after = copy before, tx = saved_state.fake_tx("", now)
+  match each(0..3) {
+    0 => after.depths.put(1, Position { bit: 9, hole: 10 })
+    1 => after.strokes.remove(1)
+    else => after.readings.put((1, "gas"), "9")
+  }
+
+  saved_state.run_rules(before, after, edit tx)
+  expect tx.broken_rule is not none
+}

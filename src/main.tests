@@ -44,7 +44,19 @@ test "stroke frames have their own order, and the counter may be reset" {
     expect send_frame("pump", "STROKES 1000 60") == "ERR late STROKES 1000"
     expect send_frame("pump", "STROKES 3000 0") == "OK STROKES 3000"
     expect send("geologist", "STATUS\n")
-      == "STATUS hole=10.000 bit=10.000 depth_time=9000 strokes=0 strokes_time=3000"
+      == "STATUS hole=10.000 readings=0 bit=10.000 depth_time=9000 strokes=0 strokes_time=3000"
+  })
+}
+
+test "each channel has one reading for each time, and they may come in any order" {
+  with_server(() => {
+    expect send_frame("trap", "CUTTINGS 2000 gas 1.5") == "OK CUTTINGS 2000 gas"
+    expect send_frame("trap", "CUTTINGS 2000 gas 1.5") == "DUP CUTTINGS 2000 gas"
+    expect send_frame("trap", "CUTTINGS 2000 gas 9") == "ERR conflict CUTTINGS 2000 gas"
+    expect send_frame("trap", "CUTTINGS 1000 gas 9") == "OK CUTTINGS 1000 gas"
+    expect send_frame("shaker", "CUTTINGS 2000 rock shale") == "OK CUTTINGS 2000 rock"
+    expect send_frame("shaker", "CUTTINGS 3000 rock red shale") == "ERR invalid"
+    expect send("geologist", "STATUS\n") == "STATUS hole=0.000 readings=3"
   })
 }
 
@@ -97,15 +109,15 @@ test "of the clients that send a frame at once, only one has it saved" {
 
 test "the hole stays frozen through a trip and a restart, until the bit passes the bottom" {
   with_server(() => {
-    expect send("geologist", "STATUS\n") == "STATUS hole=0.000"
+    expect send("geologist", "STATUS\n") == "STATUS hole=0.000 readings=0"
     for body in ["DEPTH 1 100", "DEPTH 2 101.5", "DEPTH 3 0"] { _ = send_frame("bit", body) }
     power_loss()
     start([])
 
     for body in ["DEPTH 4 50", "DEPTH 5 101.499"] { _ = send_frame("again", body) }
-    expect send("again", "STATUS\n") == "STATUS hole=101.500 bit=101.499 depth_time=5"
+    expect send("again", "STATUS\n") == "STATUS hole=101.500 readings=0 bit=101.499 depth_time=5"
     _ = send_frame("again", "DEPTH 6 101.501")
-    expect send("again", "STATUS\n") == "STATUS hole=101.501 bit=101.501 depth_time=6"
+    expect send("again", "STATUS\n") == "STATUS hole=101.501 readings=0 bit=101.501 depth_time=6"
   })
 }
 
@@ -114,7 +126,8 @@ test "running into a hole that was already there isn't drilling" {
     _ = send_frame("bit", "DEPTH 1 100")
     power_loss()
     start([])
-    expect send("geologist", "STATUS\n") == "STATUS hole=900.500 bit=100.000 depth_time=1"
+    expect send("geologist", "STATUS\n")
+      == "STATUS hole=900.500 readings=0 bit=100.000 depth_time=1"
   })
 }
 

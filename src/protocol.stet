@@ -1,8 +1,8 @@
 // Parses a line into a request. README.md describes the protocol.
 import ./checksum
-import ./units { Depth, Strokes, Time, parse_depth, parse_strokes, parse_time }
+import ./units { Depth, Strokes, Time, Word, parse_depth, parse_strokes, parse_time }
 
-pub type Measurement = depth(Depth) | strokes(Strokes)
+pub type Measurement = depth(Depth) | strokes(Strokes) | cuttings(channel: Word, value: Word)
 pub data Frame { time: Time, measurement: Measurement }
 
 pub type Request =
@@ -27,6 +27,10 @@ fn parse_frame(body: [u8]) -> Frame? {
       time: try parse_time(time),
       measurement: :strokes(try parse_strokes(count)),
     }
+    ["CUTTINGS", time, channel, value] => Frame {
+      time: try parse_time(time),
+      measurement: :cuttings(try Word.of(channel), try Word.of(value)),
+    }
     else => none
   }
 }
@@ -36,5 +40,6 @@ pub fn Frame.label(self) -> Text {
   match @measurement {
     :depth(_) => "DEPTH {@time}"
     :strokes(_) => "STROKES {@time}"
+    :cuttings(channel, _) => "CUTTINGS {@time} {channel}"
   }
 }

@@ -3,7 +3,7 @@ import ./history { History }
 import ./units { metres }
 
 pub fn status(history: History) -> Text {
-  var reply = "STATUS hole={metres(history.hole_depth())}"
+  var reply = "STATUS hole={metres(history.hole_depth())} readings={history.readings.size()}"
   if history.latest_position() is some((time, position)) {
     reply.add(" bit={metres(position.bit)} depth_time={time}")
   }

@@ -9,6 +9,9 @@ pub type Depth = Int where 0 <= it <= 100_000_000
 
 pub type Strokes = Int where 0 <= it <= 1_000_000_000_000
 
+// What a cuttings reading measures, such as `gas`, and what it found, such as `12.5` or `shale`.
+pub type Word = Text where 1 <= it.size <= 64 and it.bytes.all(c => c is '!'..='~' and c != '*')
+
 pub type Metres = Decimal(3)
 
 pub fn parse_time(text: Str) -> Time? { Time.of(try text.parse_digits(10)) }
