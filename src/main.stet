@@ -1,5 +1,6 @@
 // Merges a drilling rig's sensor streams into a log by depth. README.md has the protocol.
 import cli
+import io
 import net
 import system
 import tasks
@@ -8,13 +9,19 @@ import server/listener
 import server/rules
 import server/saved_state
 import ./history { database }
+import ./lag { LagTable }
 import ./talk
 import ./units { Depth, Metres }
 
 data Options is cli.Cli {
   listen: net.Address,  // where sensors and geologists connect
   data: cli.File,       // the folder that holds this well's frames
+  lag: cli.File,        // a CSV file with the columns depth and strokes
   hole_depth: Metres?,  // how deep the hole already is, in metres, if the folder is new
+}
+
+fn read_lag_table(path: Path) -> LagTable {
+  lag.parse(io.read_text(path)) catch e { fail config.exit_error(2, "--lag: {e}") }
 }
 
 // Without this, a bit that's run into an existing hole would seem to drill it.
@@ -41,6 +48,7 @@ fn serve(address: net.Address) {
 fn main() {
   system.private_file_modes()  // so that this machine's other users can't read what it saves
   options = cli.read<Options>("merger")
+  _ = read_lag_table(options.lag.path())
   with saved_state.Store = database.open_in(options.data.path(), saved_state.Options {}) {
     database.upkeep().run(() => {
       if options.hole_depth is some(metres) { set_initial_depth(metres) }

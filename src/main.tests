@@ -5,9 +5,11 @@ import server/scenarios { close, power_loss, set_disk_fault, start, write_bytes 
 
 with scenarios
 
+const lag_csv = "depth,strokes\n0,20\n2000,20\n"
+
 fn with_flags(flags: [Text], scenario: fn()) {
-  usual: List<Text> = ["--listen", "127.0.0.1:8090", "--data", "well"]
-  scenarios.run(main, settings: usual + flags, scenario)
+  usual: List<Text> = ["--listen", "127.0.0.1:8090", "--data", "well", "--lag", "lag.csv"]
+  scenarios.run(main, settings: usual + flags, files: [("lag.csv", lag_csv)], scenario)
 }
 
 fn with_server(scenario: fn()) { with_flags([], scenario) }

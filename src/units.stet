@@ -9,6 +9,9 @@ pub type Depth = Int where 0 <= it <= 100_000_000
 
 pub type Strokes = Int where 0 <= it <= 1_000_000_000_000
 
+// Between two frames, or two rows of the lag table, strokes are counted in thousandths.
+pub type Millistrokes = Int where 0 <= it <= 1_000_000_000_000_000
+
 // What a cuttings reading measures, such as `gas`, and what it found, such as `12.5` or `shale`.
 pub type Word = Text where 1 <= it.size <= 64 and it.bytes.all(c => c is '!'..='~' and c != '*')
 
@@ -20,6 +23,8 @@ pub fn parse_strokes(text: Str) -> Strokes? { Strokes.of(try text.parse_digits(1
 
 // Reads metres, with up to three decimal places.
 pub fn parse_depth(text: Str) -> Depth? { Depth.of((try Metres.read(text)).units) }
+
+pub fn millistrokes(strokes: Strokes) -> Millistrokes { strokes * 1_000 }
 
 pub fn metres(depth: Depth) -> Metres { Metres.units(depth) }
 

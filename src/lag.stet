@@ -1,0 +1,64 @@
+// The user's table of how many strokes it takes to lift cuttings from each depth.
+import csv
+import ./linear { Point, interpolate }
+import ./units { Depth, Millistrokes, Strokes, millistrokes }
+
+pub data Row { depth: Depth, strokes: Strokes }
+
+// The lag never falls, so cuttings surface in the order that they were cut.
+pub type LagTable { rows: List<Row> }
+  where rows.size >= 2 and every i in 1..rows.size { may_follow(rows[i - 1], rows[i]) }
+
+fn may_follow(above: Row, below: Row) -> Bool {
+  above.depth < below.depth and above.strokes <= below.strokes
+}
+
+pub type TableError = too_short | out_of_range(row: Int) | out_of_order(row: Int)
+
+TableError is Shown {
+  fn text(self) -> LogLine {
+    match self {
+      :too_short => "the lag table needs at least two rows"
+      :out_of_range(row) => "the depth in row {row} of the lag table is out of range"
+      :out_of_order(row) =>
+        "row {row} of the lag table must be deeper than the one before, and need no fewer strokes"
+    }
+  }
+}
+
+pub fn LagTable.new(take rows: List<Row>) -> LagTable {
+  if rows.size < 2 { fail TableError.too_short }
+  for i in 1..rows.size {
+    if not may_follow(rows[i - 1], rows[i]) { fail TableError.out_of_order(i + 1) }
+  }
+
+  LagTable { rows }
+}
+
+data CsvRow { depth: units.Metres, strokes: Strokes }
+CsvRow is csv.Csv
+
+pub fn parse(text: Str) -> LagTable {
+  var rows = List<Row>()
+  for at, row in csv.decode<CsvRow>(text, ',', csv.RecordOptions { trim_cells: true }) {
+    depth = Depth.of(row.depth.units) else fail TableError.out_of_range(at + 1)
+    rows.push(Row { depth, strokes: row.strokes })
+  }
+
+  LagTable(rows)
+}
+
+pub fn LagTable.covers(self, depth: Depth) -> Bool {
+  @rows[0].depth <= depth <= @rows[@rows.size - 1].depth
+}
+
+// Beyond the table, this is the lag of its nearest end. That lets a search pass over such depths,
+// but nothing may be logged at one.
+pub fn LagTable.lag_at(self, depth: Depth) -> Millistrokes {
+  below = @rows.partition_point(row => row.depth <= depth)
+  if below == 0 { return @rows[0].point().y }
+  if below == @rows.size { return @rows[below - 1].point().y }
+  interpolate(@rows[below - 1].point(), @rows[below].point(), depth)
+}
+
+fn Row.point(self) -> Point { Point { x: @depth, y: millistrokes(@strokes) } }
