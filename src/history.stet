@@ -4,6 +4,7 @@ import server/store
 import ./hole { Position }
 import ./protocol { Frame }
 import ./pumps { Counter }
+import ./span { Span }
 import ./units { Depth, Strokes, Time, Word }
 
 // A frame from the far future would make every honest one after it late.
@@ -65,6 +66,10 @@ fn History.record_depth(edit self, time: Time, bit: Depth) -> Receipt {
 
 pub fn History.latest_position(self) -> (Time, Position)? { first_row(@depths.all().reversed()) }
 
+pub fn History.first_depth_time(self) -> Time? { (try first_row(@depths.all())).0 }
+
+pub fn History.depths_around(self, time: Time) -> Span<Position>? { span_around(@depths, time) }
+
 pub fn History.hole_depth(self) -> Depth {
   (_, position) = @latest_position() else return @initial_depth
   position.hole
@@ -85,6 +90,10 @@ fn History.record_strokes(edit self, time: Time, count: Strokes) -> Receipt {
 
 pub fn History.latest_counter(self) -> (Time, Counter)? { first_row(@strokes.all().reversed()) }
 
+pub fn History.first_stroke_time(self) -> Time? { (try first_row(@strokes.all())).0 }
+
+pub fn History.strokes_around(self, time: Time) -> Span<Counter>? { span_around(@strokes, time) }
+
 // ## Cuttings
 
 // Nothing is built on a reading, so it's never too late for one.
@@ -95,6 +104,15 @@ fn History.record_reading(edit self, time: Time, channel: Word, value: Word) -> 
 
   @readings.insert((time, channel), value)
   :saved
+}
+
+// ## Lookups
+
+// Returns none before the first frame and after the last.
+fn span_around<V: Copy + Owned>(frames: store.Table<Time, V>, time: Time) -> Span<V>? {
+  (start, first) = try first_row(frames.all().through(time).reversed())
+  (end, last) = try first_row(frames.all().from(time))
+  Span { time, start, first, end, last }
 }
 
 fn first_row<V: Copy + Owned>(take rows: store.Iter<Time, V>) -> (Time, V)? {

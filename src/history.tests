@@ -34,3 +34,13 @@ test "a change that rewrites a saved frame is refused" {
   saved_state.run_rules(before, after, edit tx)
   expect tx.broken_rule is not none
 }
+
+test "a span is the nearest frame on each side" {
+  var history = History {}
+  for time in [10, 20, 30] { _ = history.record_depth(time, 5) }
+  ends = [9, 10, 11, 20, 29, 30, 31].map(
+    time => history.depths_around(time).map(it => (it.start, it.end))
+  )
+  expect ends
+    == [none, some((10, 10)), some((10, 20)), some((20, 20)), some((20, 30)), some((30, 30)), none]
+}
