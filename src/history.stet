@@ -19,6 +19,8 @@ pub type History {
 
 pub History is store.Tables
 
+pub fn History.new() -> History { History {} }
+
 pub const database = saved_state.Database<History>.new()
 
 pub History is saved_state.Stored {

@@ -1,0 +1,114 @@
+// Works out where a reading's cuttings came from.
+//
+// Rock that's cut at some moment is *due* at the surface when the counter has gone on by the lag at
+// that depth. Neither the count nor the lag ever falls, so a later cut is never due earlier, and a
+// binary search finds the cut that's due at a reading's count.
+//
+// Nothing here is saved. The log is a function of the history, whatever order it arrived in.
+import ./history { History }
+import ./hole { Position }
+import ./lag { LagTable }
+import ./pumps { Counter }
+import ./search { first_time }
+import ./span { Span }
+import ./units { Depth, Millistrokes, Time }
+
+// Depths this many millimetres apart count as the same, since a bit on bottom still shakes.
+const depth_tolerance = 100
+
+pub data Settings {
+  lags: LagTable,
+  max_gap: Duration,  // the longest time between two frames that may be interpolated over
+}
+
+// When and where the rock was drilled.
+pub data Cut { time: Time, depth: Depth }
+
+// Why a reading has no depth. Only the first two can change when more frames arrive.
+pub type Unassigned =
+  | awaiting_strokes  // The stroke frames haven't reached the reading's time.
+  | awaiting_depth  // The depth frames haven't passed the cut.
+  | before_history  // The cut was before the first frame of depth or of strokes.
+  | counter_reset  // The counter was reset while the cuttings were rising.
+  | stroke_gap  // The cut or the reading falls in a long gap, in which the pumps ran.
+  | depth_gap  // The cut falls in a long gap between depth frames.
+  | outside_table  // The lag table doesn't cover the cut's depth.
+  | ambiguous  // The hole deepened with the pumps stopped, so several depths surfaced at once.
+  | off_bottom  // Nothing was being drilled one lag earlier.
+
+// Finds the cut whose cuttings reached the surface at `time`.
+pub fn find_cut(history: History, settings: Settings, time: Time) -> Cut fails Unassigned {
+  (strokes_end, _) = history.latest_counter() else fail Unassigned.awaiting_strokes
+  if strokes_end < time { fail Unassigned.awaiting_strokes }
+  surface = history.strokes_around(time) else fail Unassigned.before_history
+  check_strokes(surface, settings)
+
+  (first, last) = times_due(history, settings.lags, surface)
+  check_strokes(strokes_around(history, first), settings)
+  depth = drilled_depth(depths_around(history, first), settings)
+  if position_at(history, last).hole - depth > depth_tolerance { fail Unassigned.ambiguous }
+  Cut { time: first, depth }
+}
+
+// The first and last moments whose rock is due at the count in `surface`. They differ if the count
+// stood still.
+fn times_due(history: History, lags: LagTable, surface: Span<Counter>) -> (Time, Time) {
+  depths_start = history.first_depth_time() else fail Unassigned.awaiting_depth
+  (depths_end, _) = history.latest_position() else fail Unassigned.awaiting_depth
+  if depths_start > surface.time { fail Unassigned.before_history }
+
+  // Between these times, both sensors have frames and the counter wasn't reset.
+  earliest = max(depths_start, surface.first.since)
+  latest = min(depths_end, surface.time)
+  if latest < earliest { fail Unassigned.awaiting_depth }
+
+  count = span.pumped(surface)
+  if due(history, lags, earliest) > count {
+    was_reset = earliest > depths_start and history.first_stroke_time() != earliest
+    fail if was_reset { Unassigned.counter_reset } else { Unassigned.before_history }
+  }
+
+  if latest < surface.time and due(history, lags, latest) <= count {
+    fail Unassigned.awaiting_depth
+  }
+
+  first = first_time(earliest, latest, time => due(history, lags, time) >= count)
+  last = first_time(first, latest, time => time == latest or due(history, lags, time + 1) > count)
+  (first, last)
+}
+
+// The count at which rock that's cut at `time` reaches the surface.
+fn due(history: History, lags: LagTable, time: Time) -> Int {
+  span.pumped(strokes_around(history, time)) + lags.lag_at(position_at(history, time).hole)
+}
+
+// Fails unless the count is known. The counter keeps a total, so a gap loses no strokes, but it
+// does hide when they were pumped.
+fn check_strokes(strokes: Span<Counter>, settings: Settings) {
+  if span.has_reset(strokes) { fail Unassigned.counter_reset }
+  if strokes.duration() > settings.max_gap and strokes.first.strokes != strokes.last.strokes {
+    fail Unassigned.stroke_gap
+  }
+}
+
+fn drilled_depth(depths: Span<Position>, settings: Settings) -> Depth {
+  if depths.duration() > settings.max_gap { fail Unassigned.depth_gap }
+  position = span.position(depths)
+  if position.hole - position.bit > depth_tolerance { fail Unassigned.off_bottom }
+  if not settings.lags.covers(position.hole) { fail Unassigned.outside_table }
+  position.hole
+}
+
+// ## Lookups at a time that the frames are known to cover
+
+fn strokes_around(history: History, time: Time) -> Span<Counter> {
+  history.strokes_around(time) else panic("the stroke frames cover this time")
+}
+
+fn depths_around(history: History, time: Time) -> Span<Position> {
+  history.depths_around(time) else panic("the depth frames cover this time")
+}
+
+fn position_at(history: History, time: Time) -> Position {
+  span.position(depths_around(history, time))
+}
