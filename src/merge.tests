@@ -1,4 +1,5 @@
-import ./rig { history_of, settings_of }
+import ./model { Rig, Step }
+import ./rig { catch_up, history_of, model_settings, settings_of }
 
 const lag_of_100 = "0,100\n5000,100"
 
@@ -101,4 +102,40 @@ test "a depth isn't guessed across a gap, beyond the table, or from drilling wit
     == "outside_table"
   expect logged(history_of(drilling, [(0, 0), (200, 200), (300, 200), (500, 400)]), 400)
     == "ambiguous"
+}
+
+// ## Generated rigs
+
+type Outcome = logged(Cut) | unassigned(Unassigned)
+
+fn outcome_at(history: History, settings: Settings, time: Time) -> Outcome {
+  :logged(find_cut(history, settings, time) catch reason { return :unassigned(reason) })
+}
+
+test "the merge agrees with the model" (steps: List<Step>) {
+  settings = model_settings()
+  var rig = Rig {}, history = History()
+  for step in steps.first_items(20) { rig.apply(step) }
+  catch_up(edit history, rig)
+
+  for time in 0..=rig.end() + 1 {
+    match outcome_at(history, settings, time) {
+      :logged(cut) => expect rig.cut_for(time) == some((cut.time, cut.depth))
+      :unassigned(_) => expect rig.cut_for(time) is none
+    }
+  }
+}
+
+test "later frames never move a reading that has stopped waiting" (steps: List<Step>) {
+  settings = model_settings()
+  var rig = Rig {}, history = History(), settled = Map<Int, Outcome>()
+  for step in steps.first_items(20) {
+    rig.apply(step)
+    catch_up(edit history, rig)
+    for time in 0..=rig.end() + 1 {
+      outcome = outcome_at(history, settings, time)
+      if settled.get(time) is some(earlier) { expect outcome == earlier }
+      if outcome is not :unassigned(:awaiting_strokes | :awaiting_depth) { settled[time] = outcome }
+    }
+  }
 }

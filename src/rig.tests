@@ -1,7 +1,8 @@
-// Builds histories for the other tests, in whole seconds and metres.
+// Builds histories for the other tests.
 import ./history { History }
 import ./lag
 import ./merge { Settings }
+import ./model { Rig }
 import ./protocol { Frame, Measurement }
 
 pub fn add(edit history: History, time: Int, take measurement: Measurement) {
@@ -18,4 +19,16 @@ pub fn history_of(bits: [(Int, Int)], counts: [(Int, Int)]) -> History {
 
 pub fn settings_of(rows: Str, max_gap: Duration = 1h) -> Settings {
   Settings { lags: lag.parse("depth,strokes\n{rows}"), max_gap }
+}
+
+pub fn model_settings() -> Settings {
+  settings_of(model.lag_rows, Duration.from_ms(model.max_gap_ms))
+}
+
+// Adds the model's frames that the history doesn't have yet.
+pub fn catch_up(edit history: History, rig: Rig) {
+  for (time, bit) in rig.bits[history.depths.size()..] { add(edit history, time, :depth(bit)) }
+  for (time, count) in rig.counts[history.strokes.size()..] {
+    add(edit history, time, :strokes(count))
+  }
 }
