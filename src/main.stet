@@ -10,14 +10,16 @@ import server/rules
 import server/saved_state
 import ./history { database }
 import ./lag { LagTable }
+import ./merge { Settings }
 import ./talk
 import ./units { Depth, Metres }
 
 data Options is cli.Cli {
-  listen: net.Address,  // where sensors and geologists connect
-  data: cli.File,       // the folder that holds this well's frames
-  lag: cli.File,        // a CSV file with the columns depth and strokes
-  hole_depth: Metres?,  // how deep the hole already is, in metres, if the folder is new
+  listen: net.Address,      // where sensors and geologists connect
+  data: cli.File,           // the folder that holds this well's frames
+  lag: cli.File,            // a CSV file with the columns depth and strokes
+  max_gap: Duration = 60s,  // the longest time between a sensor's frames to interpolate over
+  hole_depth: Metres?,      // how deep the hole already is, in metres, if the folder is new
 }
 
 fn read_lag_table(path: Path) -> LagTable {
@@ -33,13 +35,13 @@ fn set_initial_depth(metres: Metres) {
   }
 }
 
-fn serve(address: net.Address) {
+fn serve(address: net.Address, settings: Settings) {
   has_listened = listener.serve(
     address.host,
     address.port,
     talk.options,
     port => Console.line("listening on {address.line_with_port(port)}"),
-    connection => talk.handle_connection(edit connection),
+    connection => talk.handle_connection(edit connection, settings),
     talk.send_goodbye,
   )
   if not has_listened { tasks.quit(1) }
@@ -48,11 +50,11 @@ fn serve(address: net.Address) {
 fn main() {
   system.private_file_modes()  // so that this machine's other users can't read what it saves
   options = cli.read<Options>("merger")
-  _ = read_lag_table(options.lag.path())
+  settings = Settings { lags: read_lag_table(options.lag.path()), max_gap: options.max_gap }
   with saved_state.Store = database.open_in(options.data.path(), saved_state.Options {}) {
     database.upkeep().run(() => {
       if options.hole_depth is some(metres) { set_initial_depth(metres) }
-      serve(options.listen)
+      serve(options.listen, settings)
     })
   }
 }

@@ -1,7 +1,7 @@
 // These tests run the real main on a simulated network, disk and clock.
 import crc
 import tasks
-import server/scenarios { close, power_loss, set_disk_fault, start, write_bytes }
+import server/scenarios { close, move_clock, power_loss, set_disk_fault, start, write_bytes }
 
 with scenarios
 
@@ -130,6 +130,80 @@ test "running into a hole that was already there isn't drilling" {
     start([])
     expect send("geologist", "STATUS\n")
       == "STATUS hole=900.500 readings=0 bit=100.000 depth_time=1"
+  })
+}
+
+// ## The log
+
+// A metre every ten seconds, at a stroke a second. The lag is 20 strokes.
+const depth_frames: List<Text> = ["DEPTH 0 100", "DEPTH 60000 106"]
+const stroke_frames: List<Text> = ["STROKES 0 0", "STROKES 60000 60"]
+
+const cuttings_frames: List<Text> = [
+  "CUTTINGS 10000 gas 1",
+  "CUTTINGS 30000 gas 2.5",
+  "CUTTINGS 30000 rock shale",
+  "CUTTINGS 55000 gas 4",
+]
+
+const whole_log = """
+  101.000 gas 2.5 10000 30000
+  101.000 rock shale 10000 30000
+  103.500 gas 4 35000 55000
+  END 3
+  """
+
+fn send_frames(connection: Str, bodies: [Text]) -> Text {
+  send(connection, bodies.map(body => framed(body)).join(""))
+}
+
+test "the log lists the readings in a range of depths, with both ends" {
+  with_server(() => {
+    expect send("geologist", "LOG 0 9999\n") == "END 0"
+    _ = send_frames("rig", depth_frames + stroke_frames + cuttings_frames)
+    expect send("geologist", "LOG 101 103.5\n") == whole_log
+    expect send("geologist", "LOG 101.001 200\n") == "103.500 gas 4 35000 55000\nEND 1"
+    expect send("geologist", "LOG 101.001 103.499\n") == "END 0"
+    expect send("geologist", "UNASSIGNED\n") == "10000 gas 1 before_history\nEND 1"
+  })
+}
+
+test "a reading waits for a slow sensor, however long it takes" {
+  with_server(() => {
+    _ = send_frames("trap", cuttings_frames)
+    query = "UNASSIGNED 30001 55000\n"
+    expect send("geologist", query) == "55000 gas 4 awaiting_strokes\nEND 1"
+    _ = send_frames("pump", stroke_frames)
+    expect send("geologist", query) == "55000 gas 4 awaiting_depth\nEND 1"
+
+    power_loss()
+    move_clock(48h)
+    start([])
+    _ = send_frames("bit", depth_frames)
+    expect send("again", query) == "END 0"
+    expect send("again", "LOG 0 9999\n") == whole_log
+  })
+}
+
+test "sensors that stream at once, each of them twice, make one log" {
+  with_server(() => {
+    streams = [depth_frames, stroke_frames, cuttings_frames]
+    _ = simulate(only: [], () => tasks.map_index(6, i => send_frames("{i}", streams[i % 3])))
+    expect send("geologist", "LOG 0 9999\n") == whole_log
+  })
+}
+
+test "--max-gap sets how far apart a sensor's frames may be" {
+  with_flags(["--max-gap", "59s"], () => {
+    _ = send_frames("rig", depth_frames + stroke_frames + cuttings_frames)
+    expect send("geologist", "UNASSIGNED 55000 55000\n") == "55000 gas 4 stroke_gap\nEND 1"
+  })
+}
+
+test "a bad query is refused" {
+  with_server(() => {
+    query = each("LOG", "LOG 2 1", "LOG -1 5", "LOG 1 2 3", "UNASSIGNED 5", "UNASSIGNED 2 1")
+    expect send("geologist", "{query}\nLOG 1 2\n") == "ERR invalid\nEND 0"
   })
 }
 

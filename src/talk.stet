@@ -1,9 +1,11 @@
 // Handles one connection. A frame is acknowledged only once it's on disk.
 import net
+import tasks
 import server/listener
 import server/rules
 import ./history { Receipt, database }
-import ./protocol { Frame, Request }
+import ./merge { Settings }
+import ./protocol { Frame, Listing, Request }
 import ./queries
 
 const max_line_size = 256
@@ -15,7 +17,7 @@ pub const options: listener.Options = listener.Options {
   files_per_connection: 0,
 }
 
-pub fn handle_connection(edit connection: listener.Connection) {
+pub fn handle_connection(edit connection: listener.Connection, settings: Settings) {
   var request = read_request(edit connection)
 
   // Noise doesn't end a stream. But a client that begins with it may be speaking another protocol,
@@ -27,6 +29,7 @@ pub fn handle_connection(edit connection: listener.Connection) {
       :garbled => connection.send("ERR garbled\n")
       :invalid => connection.send("ERR invalid\n")
       :status => connection.send(queries.status(database.state()))
+      :list(listing) => send_listing(edit connection, settings, listing)
       :frame(frame) => {
         reply = save(frame) catch e {
           // Closing keeps later frames from being saved first, which would make this one late.
@@ -50,6 +53,21 @@ fn read_request(edit connection: listener.Connection) -> Request {
   }
 
   protocol.parse(line)
+}
+
+// The listing is of the history as it stood when it began, and sensors carry on meanwhile.
+fn send_listing(edit connection: listener.Connection, settings: Settings, listing: Listing) {
+  var count = 0
+  queries.scan(database.state(), settings, listing, row => {
+    if row is some(text) {
+      connection.send(text)
+      count += 1
+    }
+
+    if not tasks.yield_now() { fail listener.EndReason.aborted }
+  })
+
+  connection.send("END {count}\n")
 }
 
 // Returns the reply.

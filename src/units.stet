@@ -1,8 +1,10 @@
 // The quantities that sensors report. Each range is far beyond any real rig, and is checked once,
 // where the number comes in.
 
+pub const max_time = 100_000_000_000_000
+
 // Milliseconds since 1970, by the sensor's clock.
-pub type Time = Int where 0 <= it <= 100_000_000_000_000
+pub type Time = Int where 0 <= it <= max_time
 
 // Millimetres below the rig floor.
 pub type Depth = Int where 0 <= it <= 100_000_000
