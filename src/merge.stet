@@ -99,6 +99,40 @@ fn drilled_depth(depths: Span<Position>, settings: Settings) -> Depth {
   position.hole
 }
 
+// ## From depths to times
+
+// A range of times that holds every reading that's logged from `top` to `bottom`, and few others.
+pub fn surfacing_times(
+  history: History,
+  lags: LagTable,
+  top: Depth,
+  bottom: Depth,
+) -> (Time, Time) {
+  (time_cleared(history, lags, top - 1), time_cleared(history, lags, bottom))
+}
+
+// No later reading is logged at `depth` or above, and no earlier one is logged below it.
+fn time_cleared(history: History, lags: LagTable, depth: Int) -> Time {
+  depths_start = history.first_depth_time() else return 0
+  (depths_end, bottom) = history.latest_position() else return 0
+  if position_at(history, depths_start).hole > depth { return 0 }
+  if bottom.hole <= depth { return units.max_time }
+
+  passed = first_time(depths_start, depths_end, time => position_at(history, time).hole > depth)
+  last_cut = passed - 1
+
+  // Cuttings that were rising at a time with no count are never logged.
+  at_cut = history.strokes_around(last_cut) else return last_cut
+  if span.has_reset(at_cut) { return last_cut }
+
+  (strokes_end, _) = history.latest_counter() else panic("there are frames around the cut")
+  count = due(history, lags, last_cut)
+  first_time(last_cut, strokes_end, time => {
+    strokes = strokes_around(history, time)
+    strokes.last.since != at_cut.first.since or span.pumped(strokes) > count
+  })
+}
+
 // ## Lookups at a time that the frames are known to cover
 
 fn strokes_around(history: History, time: Time) -> Span<Counter> {

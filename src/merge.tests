@@ -104,6 +104,12 @@ test "a depth isn't guessed across a gap, beyond the table, or from drilling wit
     == "ambiguous"
 }
 
+test "a range of depths narrows the search to the times when they surfaced" {
+  history = history_of(drilling, pumping)
+  lags = settings_of(lag_of_100).lags
+  expect surfacing_times(history, lags, 1_010_000, 1_020_000) == (200_000, 300_010)
+}
+
 // ## Generated rigs
 
 type Outcome = logged(Cut) | unassigned(Unassigned)

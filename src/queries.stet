@@ -21,7 +21,7 @@ pub fn status(history: History) -> Text {
 // in order of time, which for the log is also the order of depth.
 pub fn scan<E>(history: History, settings: Settings, listing: Listing, visit: fn(Text?) fails E) {
   (start, end) = match listing {
-    :log(_, _) => (0, units.max_time)
+    :log(top, bottom) => merge.surfacing_times(history, settings.lags, top, bottom)
     :unassigned(start, end) => (start, end)
   }
 
