@@ -91,6 +91,27 @@ test "a stream carries on after noise" {
   })
 }
 
+test "lines that arrive together are answered in order, and a query sees just the earlier frames" {
+  with_server(() => {
+    lines = framed("DEPTH 1 10").repeat(2) + "STATUS\nnoise\n" + framed("DEPTH 2 11")
+    expect send("bit", lines).lines() == [
+      "OK DEPTH 1",
+      "DUP DEPTH 1",
+      "STATUS hole=10.000 readings=0 bit=10.000 depth_time=1",
+      "ERR garbled",
+      "OK DEPTH 2",
+    ]
+  })
+}
+
+test "a backlog doesn't wait for the disk once for each frame" {
+  with_server(() => {
+    set_disk_fault(:slow(1s))
+    reply = send_frames("bit", List.filled_by(100, i => "DEPTH {i} {i}"))
+    expect reply == List.filled_by(100, i => "OK DEPTH {i}").join("\n")
+  })
+}
+
 test "a client that begins with noise is cut off" {
   with_server(() => {
     reply = write_bytes("stranger", "HELO\n" + framed("DEPTH 1000 99"), 5s)

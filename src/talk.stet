@@ -1,4 +1,5 @@
 // Handles one connection. A frame is acknowledged only once it's on disk.
+import error
 import net
 import tasks
 import server/listener
@@ -10,49 +11,71 @@ import ./queries
 
 const max_line_size = 256
 
+// Frames that arrive together are saved together, so a backlog doesn't wait for the disk each time.
+const max_batch_size = 1_000
+
 pub const options: listener.Options = listener.Options {
   idle_timeout: 1h,  // Cuttings may be sampled rarely.
   request_read_timeout: 30s,
   shutdown_timeout: 4s,
   files_per_connection: 0,
+  memory_per_connection: 512 << 10,  // for a batch and its replies
 }
 
 pub fn handle_connection(edit connection: listener.Connection, settings: Settings) {
-  var request = read_request(edit connection)
+  var requests = read_requests(edit connection)
 
   // Noise doesn't end a stream. But a client that begins with it may be speaking another protocol,
   // so its later lines mustn't be taken for frames.
-  if request is :garbled { return connection.send("ERR garbled\n") }
+  if requests[0] is :garbled { return connection.send("ERR garbled\n") }
 
   loop {
-    match request {
-      :garbled => connection.send("ERR garbled\n")
-      :invalid => connection.send("ERR invalid\n")
-      :status => connection.send(queries.status(database.state()))
-      :list(listing) => send_listing(edit connection, settings, listing)
-      :frame(frame) => {
-        reply = save(frame) catch e {
-          // Closing keeps later frames from being saved first, which would make this one late.
-          Log.line("can't save a frame: {e}")
-          return connection.send("ERR down\n")
-        }
-
-        connection.send(reply)
+    for group in requests.chunks_by(request => request is :frame(_)) {
+      answer(edit connection, settings, group) catch error.Error(e) {
+        // Closing keeps later frames from being saved first, which would make these ones late.
+        Log.line("can't save frames: {e}")
+        return connection.send("ERR down\n")
       }
     }
 
-    request = read_request(edit connection)
+    requests = read_requests(edit connection)
   }
 }
 
-fn read_request(edit connection: listener.Connection) -> Request {
+// Waits for one request, and adds those that have arrived behind it.
+fn read_requests(edit connection: listener.Connection) -> List<Request> {
   connection.mark_idle()  // A shutdown doesn't wait for a connection that is between requests.
+  var requests: List<Request> = [read_request(edit connection)]
+  while requests.size < max_batch_size and connection.buffered().has('\n') {
+    requests.push(read_request(edit connection))
+  }
+
+  requests
+}
+
+fn read_request(edit connection: listener.Connection) -> Request {
   line = connection.read_line(max_line_size) catch :too_long {
     connection.skip_line()
     return :garbled
   }
 
   protocol.parse(line)
+}
+
+// The requests are either all frames or none, so that the replies keep their order.
+fn answer(edit connection: listener.Connection, settings: Settings, requests: [Request]) {
+  var frames = List<Frame>()
+  for request in requests {
+    match request {
+      :garbled => connection.send("ERR garbled\n")
+      :invalid => connection.send("ERR invalid\n")
+      :status => connection.send(queries.status(database.state()))
+      :list(listing) => send_listing(edit connection, settings, listing)
+      :frame(frame) => frames.push(frame)
+    }
+  }
+
+  if not frames.is_empty() { connection.send(save(frames)) }
 }
 
 // The listing is of the history as it stood when it began, and sensors carry on meanwhile.
@@ -70,10 +93,16 @@ fn send_listing(edit connection: listener.Connection, settings: Settings, listin
   connection.send("END {count}\n")
 }
 
-// Returns the reply.
-fn save(frame: Frame) -> Text {
-  receipt = database.change(rules.no_caller(), (history, tx) => history.record(frame, tx.now))
-  "{verdict(receipt)} {frame.label()}\n"
+// Saves the frames in one change, and returns their replies.
+fn save(frames: [Frame]) -> Text {
+  database.change(rules.no_caller(), (history, tx) => {
+    var replies = ""
+    for frame in frames {
+      replies.add("{verdict(history.record(frame, tx.now))} {frame.label()}\n")
+    }
+
+    replies
+  })
 }
 
 table verdict(receipt: Receipt) -> Str {
