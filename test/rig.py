@@ -1,0 +1,154 @@
+#!/usr/bin/env python3
+"""Streams a simulated well through the built server, over noisy connections, and checks its log.
+
+The simulation runs forward, carrying each second's rock up the hole, and a reading's value is the
+depth that its rock really came from. Set HOURS for a longer well.
+"""
+import collections
+import concurrent.futures
+import os
+import random
+import signal
+import socket
+import subprocess
+import time
+import zlib
+
+PORT = int(os.environ["PORT"])
+SECONDS = int(os.environ.get("HOURS", "48")) * 3600
+START_MS = 1_700_000_000_000
+START_MM = 1_000_000
+
+
+def lag(depth_mm):
+    return 2 * depth_mm / 1000
+
+
+def simulate():
+    """Returns the three sensors' frames, and the hole's final depth."""
+    depths, strokes, readings = [], [], []
+    rising = collections.deque()
+    hole = bit = START_MM
+    count = 0
+    for second in range(SECONDS):
+        now = START_MS + 1000 * second
+        into_day = second % 86_400
+        is_tripping = 72_000 <= into_day < 79_200
+        if is_tripping:
+            bit = hole * abs(into_day - 75_599) // 3600
+        elif second % 3600 < 3300:  # The rest of each hour is for adding pipe, with the pumps off.
+            count += 1 if second % 7200 < 3600 else 2
+            bit = hole = hole + 2 + second // 600 % 5
+            rising.append((count + lag(hole), hole))
+
+        depths.append(f"DEPTH {now} {bit / 1000:.3f}")
+        strokes.append(f"STROKES {now} {count}")
+        surfaced = None
+        while rising and rising[0][0] <= count:
+            _, surfaced = rising.popleft()
+        if surfaced is not None:
+            readings.append(f"CUTTINGS {now} origin {surfaced}")
+    return depths, strokes, readings, hole
+
+
+def stream(bodies):
+    """Sends frames in random pieces, with repeats and damaged copies, and checks the replies."""
+    rng = random.Random(bodies[0])
+    wire, expected = bytearray(), []
+    for at, body in enumerate(bodies):
+        frame = f"{body}*{zlib.crc32(body.encode()):08x}\n".encode()
+        label = body.rsplit(" ", 1)[0]
+        if at > 0 and rng.random() < 0.002:
+            damaged = bytearray(frame)
+            damaged[rng.randrange(len(body))] ^= 1
+            wire += damaged
+            expected.append("ERR garbled\n")
+        wire += frame
+        expected.append(f"OK {label}\n")
+        if rng.random() < 0.01:
+            wire += frame
+            expected.append(f"DUP {label}\n")
+
+    def write(connection):
+        at = 0
+        while at < len(wire):
+            size = rng.randint(1, 5000)
+            connection.sendall(wire[at:at + size])
+            at += size
+
+    with connect() as connection, concurrent.futures.ThreadPoolExecutor() as pool:
+        pool.submit(write, connection)
+        replies = connection.makefile()
+        for line in expected:
+            reply = replies.readline()
+            assert reply == line, (reply, line)
+
+
+def connect():
+    return socket.create_connection(("127.0.0.1", PORT), timeout=120)
+
+
+def listing(query):
+    with connect() as connection:
+        connection.sendall(f"{query}\n".encode())
+        rows = []
+        for line in connection.makefile():
+            if line == f"END {len(rows)}\n":
+                return rows
+            rows.append(line.split())
+    raise AssertionError("the listing was cut off")
+
+
+def status():
+    with connect() as connection:
+        connection.sendall(b"STATUS\n")
+        return connection.makefile().readline()
+
+
+def start_server(lag_file="lag.csv"):
+    flags = ["--listen", f"127.0.0.1:{PORT}", "--data", "well", "--lag", lag_file]
+    return subprocess.Popen([os.environ["PROGRAM"], *flags], stdout=subprocess.PIPE)
+
+
+def timed(name, work):
+    began = time.monotonic()
+    result = work()
+    print(f"{name}: {time.monotonic() - began:.2f} s", flush=True)
+    return result
+
+
+def main():
+    with open("lag.csv", "w") as table:
+        table.write("depth,strokes\n0,0\n100000,200000\n")
+    assert start_server("missing.csv").wait(60) == 2
+
+    depths, strokes, readings, hole = simulate()
+    server = start_server()
+    try:
+        assert server.stdout.readline()
+        with concurrent.futures.ThreadPoolExecutor() as pool:
+            timed("frames", lambda: list(pool.map(stream, [depths, strokes, readings])))
+
+        server.kill()
+        server.wait()
+        server = start_server()
+        assert timed("restart", server.stdout.readline)
+        assert status().startswith(f"STATUS hole={hole / 1000:.3f} readings={len(readings)} ")
+
+        log = timed("whole log", lambda: listing("LOG 0 100000"))
+        assert len(log) == len(readings)
+        for depth, _, origin, _, _ in log:
+            # The simulation moves a second at a time, and a second drills 6 mm at most.
+            assert abs(round(float(depth) * 1000) - int(origin)) <= 6, (depth, origin)
+
+        part = timed("ten metres", lambda: listing("LOG 1100 1110"))
+        assert part and part == [row for row in log if 1100 <= float(row[0]) <= 1110]
+        assert timed("unassigned", lambda: listing("UNASSIGNED")) == []
+
+        server.send_signal(signal.SIGTERM)
+        assert server.wait(30) == 0
+    finally:
+        server.kill()
+
+
+main()
