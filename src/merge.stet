@@ -73,6 +73,9 @@ fn times_due(history: History, lags: LagTable, surface: Span<Counter>) -> (Time,
   }
 
   first = first_time(earliest, latest, time => due(history, lags, time) >= count)
+
+  // the usual case
+  if first == latest or due(history, lags, first + 1) > count { return (first, first) }
   last = first_time(first, latest, time => time == latest or due(history, lags, time + 1) > count)
   (first, last)
 }
