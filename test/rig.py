@@ -15,7 +15,7 @@ import time
 import zlib
 
 PORT = int(os.environ["PORT"])
-SECONDS = int(os.environ.get("HOURS", "48")) * 3600
+SECONDS = int(os.environ.get("HOURS", "24")) * 3600
 START_MS = 1_700_000_000_000
 START_MM = 1_000_000
 
