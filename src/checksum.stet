@@ -12,6 +12,19 @@ pub fn verified_body(line: [u8]) -> [u8]? {
   if stated == u64(crc.crc32(0, line[..end])) { line[..end] } else { none }
 }
 
+// A frame with any one byte of its body changed is always refused.
+pub proof fn damage_is_caught(line: [u8], damaged: [u8], at: Size, byte: u8) {
+  require at < line.size - trailer_size and byte != line[at]
+  require damaged == line.with_item_at(at, byte)
+
+  claim if verified_body(line) is not none { verified_body(damaged) is none }
+
+  end = line.size - trailer_size
+  prove damaged[..end] == line[..end].with_item_at(at, byte)
+  prove damaged[end + 1..] == line[end + 1..]
+  crc.crc32_shows_change(0, line[..end], at, byte)
+}
+
 // This is the CRC-32's published check value.
 expect verified_body(each("123456789*cbf43926", "123456789*CBF43926")) == some("123456789".bytes)
 expect verified_body(each("123456780*cbf43926", "123456789 cbf43926", "123456789", "")) is none

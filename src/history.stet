@@ -28,7 +28,8 @@ pub History is saved_state.Stored {
     frames_are_kept = after.depths.all_old_rows(before.depths, _ => false)
       and after.strokes.all_old_rows(before.strokes, _ => false)
       and after.readings.all_old_rows(before.readings, _ => false)
-    tx.guard_rule("a saved frame is never changed or removed", frames_are_kept)
+    is_kept = tx.keeps_rule("a saved frame is never changed or removed", frames_are_kept)
+    proved require is_kept
   }
 }
 
@@ -39,13 +40,67 @@ pub type Receipt =
   | late      // A later frame from that sensor has been saved.
   | future    // It's too far ahead of the server's clock.
 
+pub fn History.record_all(edit self, frames: [Frame], now: Moment) -> List<Receipt> {
+  claim @keeps_frames_of(old self)
+
+  var receipts = List<Receipt>()
+  for frame in frames {
+    invariant @keeps_frames_of(old self)
+
+    receipts.push(@record(frame, now))
+  }
+
+  receipts
+}
+
 pub fn History.record(edit self, frame: Frame, now: Moment) -> Receipt {
+  // A frame that's repeated or refused changes nothing.
+  claim if result is not :saved { identical(self, old self) }
+
+  claim @keeps_frames_of(old self)
+
+  // An acknowledged frame is in the history, and a second copy of it is never saved.
+  claim if result is :saved | :repeated { @has(frame) }
+  claim if (old self).has(frame) { result is not :saved }
+
+  // Only a bit that passes the bottom changes the hole, which is then as deep as the bit.
+  spec bottom = (old self).hole_depth()
+  claim if result is :saved and frame.measurement is :depth(bit) and bit > bottom {
+    @hole_depth() == bit
+  } else {
+    @hole_depth() == bottom
+  }
+
   if Moment.from_ms(frame.time) > now + max_clock_lead { return :future }
   match frame.measurement {
     :depth(bit) => @record_depth(frame.time, bit)
     :strokes(count) => @record_strokes(frame.time, count)
     :cuttings(channel, value) => @record_reading(frame.time, channel, value)
   }
+}
+
+spec fn History.has(self, frame: Frame) -> Bool {
+  match frame.measurement {
+    :depth(bit) => @depths.row(frame.time) is some(position) and position.bit == bit
+    :strokes(count) => @strokes.row(frame.time) is some(counter) and counter.strokes == count
+    :cuttings(channel, value) => @readings.row((frame.time, channel)) == some(value)
+  }
+}
+
+spec fn History.keeps_frames_of(self, earlier: History) -> Bool {
+  keeps_depths = every time: Time {
+    if earlier.depths.row(time) is some(row) { @depths.row(time) == some(row) }
+  }
+
+  keeps_strokes = every time: Time {
+    if earlier.strokes.row(time) is some(row) { @strokes.row(time) == some(row) }
+  }
+
+  keeps_readings = every key: (Time, Word) {
+    if earlier.readings.row(key) is some(row) { @readings.row(key) == some(row) }
+  }
+
+  keeps_depths and keeps_strokes and keeps_readings
 }
 
 // ## Depth
@@ -112,6 +167,15 @@ fn History.record_reading(edit self, time: Time, channel: Word, value: Word) -> 
 
 // Returns none before the first frame and after the last.
 fn span_around<V: Copy + Owned>(frames: store.Table<Time, V>, time: Time) -> Span<V>? {
+  claim if result is some(found) {
+    found.time == time
+      and identical(frames.row(found.start), some(found.first))
+      and identical(frames.row(found.end), some(found.last))
+      and every between: Time {
+        if found.start < between < found.end { frames.row(between) is none }
+      }
+  }
+
   (start, first) = try first_row(frames.all().through(time).reversed())
   (end, last) = try first_row(frames.all().from(time))
   Span { time, start, first, end, last }

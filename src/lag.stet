@@ -55,6 +55,17 @@ pub fn LagTable.covers(self, depth: Depth) -> Bool {
 // Beyond the table, this is the lag of its nearest end. That lets a search pass over such depths,
 // but nothing may be logged at one.
 pub fn LagTable.lag_at(self, depth: Depth) -> Millistrokes {
+  // At a row's depth it's that row's lag, and between two rows it's on the line that joins them.
+  claim every row in @rows {
+    if row.depth == depth { result == 1_000 * row.strokes }
+  }
+
+  claim every i in 1..@rows.size {
+    if @rows[i - 1].depth < depth < @rows[i].depth {
+      result == interpolate(@rows[i - 1].point(), @rows[i].point(), depth)
+    }
+  }
+
   below = @rows.partition_point(row => row.depth <= depth)
   if below == 0 { return @rows[0].point().y }
   if below == @rows.size { return @rows[below - 1].point().y }

@@ -38,6 +38,24 @@ pub type Unassigned =
 
 // Finds the cut whose cuttings reached the surface at `time`.
 pub fn find_cut(history: History, settings: Settings, time: Time) -> Cut fails Unassigned {
+  // Rock is cut before it surfaces, by a bit that's on bottom, at a depth that the table covers.
+  claim if succeeds { result.time <= time and settings.lags.covers(result.depth) }
+  claim if succeeds {
+    position = position_at(history, result.time)
+    position.hole == result.depth and position.bit >= result.depth - 100
+  }
+
+  // The cut is no earlier than the first frame since the counter's latest reset.
+  claim if succeeds { strokes_around(history, time).last.since <= result.time }
+
+  // **The lag.** That rock is due at the reading's count, to the nearest millisecond of drilling.
+  claim if succeeds {
+    count = span.pumped(strokes_around(history, time))
+    due_at_cut =
+      span.pumped(strokes_around(history, result.time)) + settings.lags.lag_at(result.depth)
+    due_at_cut == count or due(history, settings.lags, result.time - 1) < count < due_at_cut
+  }
+
   (strokes_end, _) = history.latest_counter() else fail Unassigned.awaiting_strokes
   if strokes_end < time { fail Unassigned.awaiting_strokes }
   surface = history.strokes_around(time) else fail Unassigned.before_history

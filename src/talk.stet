@@ -95,14 +95,10 @@ fn send_listing(edit connection: listener.Connection, settings: Settings, listin
 
 // Saves the frames in one change, and returns their replies.
 fn save(frames: [Frame]) -> Text {
-  database.change(rules.no_caller(), (history, tx) => {
-    var replies = ""
-    for frame in frames {
-      replies.add("{verdict(history.record(frame, tx.now))} {frame.label()}\n")
-    }
-
-    replies
-  })
+  receipts = database.change(rules.no_caller(), (history, tx) => history.record_all(frames, tx.now))
+  var replies = ""
+  for at, frame in frames { replies.add("{verdict(receipts[at])} {frame.label()}\n") }
+  replies
 }
 
 table verdict(receipt: Receipt) -> Str {
