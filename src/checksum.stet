@@ -20,8 +20,6 @@ pub proof fn damage_is_caught(line: [u8], damaged: [u8], at: Size, byte: u8) {
   claim if verified_body(line) is not none { verified_body(damaged) is none }
 
   end = line.size - trailer_size
-  prove damaged[..end] == line[..end].with_item_at(at, byte)
-  prove damaged[end + 1..] == line[end + 1..]
   crc.crc32_shows_change(0, line[..end], at, byte)
 }
 

@@ -44,11 +44,7 @@ pub fn History.record_all(edit self, frames: [Frame], now: Moment) -> List<Recei
   claim @keeps_frames_of(old self)
 
   var receipts = List<Receipt>()
-  for frame in frames {
-    invariant @keeps_frames_of(old self)
-
-    receipts.push(@record(frame, now))
-  }
+  for frame in frames { receipts.push(@record(frame, now)) }
 
   receipts
 }

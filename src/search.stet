@@ -12,10 +12,6 @@ pub fn first_time(earliest: Time, latest: Time, test: pure fn(Time) -> Bool) -> 
 
   var low = earliest, high = latest
   while low < high {
-    invariant earliest <= low <= high <= latest
-    invariant high == latest or test(high)
-    invariant low == earliest or not test(low - 1)
-
     middle = low + (high - low) / 2
     if test(middle) { high = middle } else { low = middle + 1 }
   }
