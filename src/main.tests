@@ -7,9 +7,10 @@ with scenarios
 
 const lag_csv = "depth,strokes\n0,20\n2000,20\n"
 
+const usual_flags: List<Text> = ["--listen", "127.0.0.1:8090", "--data", "well", "--lag", "lag.csv"]
+
 fn with_flags(flags: [Text], scenario: fn()) {
-  usual: List<Text> = ["--listen", "127.0.0.1:8090", "--data", "well", "--lag", "lag.csv"]
-  scenarios.run(main, settings: usual + flags, files: [("lag.csv", lag_csv)], scenario)
+  scenarios.run(main, settings: usual_flags + flags, files: [("lag.csv", lag_csv)], scenario)
 }
 
 fn with_server(scenario: fn()) { with_flags([], scenario) }
@@ -22,6 +23,14 @@ fn send(connection: Str, text: Str) -> Text {
 }
 
 fn send_frame(connection: Str, body: Str) -> Text { send(connection, framed(body)) }
+
+// Stops the server, and expects it not to start again with these flags. Returns what it says.
+fn refusal(flags: Str) -> Text {
+  scenarios.send_sigterm()
+  run = scenarios.run_command("{usual_flags.join(" ")} {flags}")
+  expect run.exit_code == 2 and run.stdout == ""
+  run.stderr
+}
 
 // ## Frames
 
@@ -154,6 +163,25 @@ test "running into a hole that was already there isn't drilling" {
   })
 }
 
+test "a restart with another --hole-depth is refused, and changes nothing" {
+  with_flags(["--hole-depth", "900.5"], () => {
+    _ = send_frame("bit", "DEPTH 1 100")
+    expect refusal("--hole-depth {each("900.499", "900.501", "0")}")
+      .contains("began with another --hole-depth")
+
+    start(usual_flags)
+    expect send("geologist", "STATUS\n")
+      == "STATUS hole=900.500 readings=0 bit=100.000 depth_time=1"
+  })
+}
+
+test "a log that began without --hole-depth can't be given one" {
+  with_server(() => {
+    _ = send_frame("bit", "DEPTH 1 100")
+    expect refusal("--hole-depth 900").contains("began with another --hole-depth")
+  })
+}
+
 // ## The log
 
 // A metre every ten seconds, at a stroke a second. The lag is 20 strokes.
@@ -221,6 +249,59 @@ test "--max-gap sets how far apart a sensor's frames may be" {
   })
 }
 
+test "by default, frames that are just over 60 seconds apart are a gap" {
+  with_server(() => {
+    (frames, reason) = each(
+      (depth_frames + ["STROKES 0 0", "STROKES 60001 60"], "stroke_gap"),
+      (stroke_frames + ["DEPTH 0 100", "DEPTH 60001 106"], "depth_gap"),
+    )
+    _ = send_frames("rig", frames + cuttings_frames)
+    expect send("geologist", "LOG 0 9999\n") == "END 0"
+    expect send("geologist", "UNASSIGNED 55000 55000\n") == "55000 gas 4 {reason}\nEND 1"
+  })
+}
+
+test "a corrected lag table corrects the whole log" {
+  with_server(() => {
+    _ = send_frames("rig", depth_frames + stroke_frames + cuttings_frames)
+    expect send("geologist", "LOG 0 9999\n") == whole_log
+
+    scenarios.write_file("lag.csv", "depth,strokes\n0,5\n104,5\n")
+    start([])
+    expect send("again", "LOG 0 9999\n").lines() == [
+      "100.500 gas 1 5000 10000",
+      "102.500 gas 2.5 25000 30000",
+      "102.500 rock shale 25000 30000",
+      "END 3",
+    ]
+    expect send("again", "UNASSIGNED\n") == "55000 gas 4 outside_table\nEND 1"
+  })
+}
+
+test "a listing ignores the frames that arrive while it's being sent" {
+  with_server(() => {
+    // These rows overfill the connection, so the listing has to wait for its reader.
+    reading = "{"c".repeat(64)} {"v".repeat(64)}"
+    times = List.filled_by(2_000, i => 30_000 + i)
+    for batch in times.chunks(200) {
+      _ = send_frames("trap", batch.map(time => "CUTTINGS {time} {reading}"))
+    }
+
+    head = write_bytes("geologist", "UNASSIGNED\n", 0s).bytes()
+    scenarios.wait(1s)
+    expect not head.contains("END")
+
+    // They'd give every reading a depth, and add a row at the end.
+    frames = depth_frames + stroke_frames + ["CUTTINGS 70000 gas 1"]
+    expect send_frames("rig", frames).count("OK ") == 5
+
+    listing = concat([head, write_bytes("geologist", "", 5s).bytes()]).utf8_lossy()
+    expect listing
+      == times.map(time => "{time} {reading} awaiting_strokes\n").join("") + "END 2000\n"
+    expect send("geologist", "UNASSIGNED\n") == "70000 gas 1 awaiting_strokes\nEND 1"
+  })
+}
+
 test "a bad query is refused" {
   with_server(() => {
     query = each("LOG", "LOG 2 1", "LOG -1 5", "LOG 1 2 3", "UNASSIGNED 5", "UNASSIGNED 2 1")
@@ -229,6 +310,25 @@ test "a bad query is refused" {
 }
 
 // ## Failures
+
+test "a bad flag stops the server from starting" {
+  with_server(() => {
+    (flag, value) = each(
+      ("--hole-depth", "-1"),
+      ("--hole-depth", "100000.001"),
+      ("--max-gap", "soon"),
+      ("--max-gap", "-1s"),
+    )
+    expect refusal("{flag}={value}").contains(flag)
+  })
+}
+
+test "a bad lag table stops the server from starting" {
+  with_server(() => {
+    scenarios.write_file("lag.csv", "depth,strokes\n0,20\n2000,19\n")
+    expect refusal("").contains("row 2 of the lag table")
+  })
+}
 
 test "a frame that can't be saved ends the connection, and can be sent again" {
   with_server(() => {
