@@ -1,4 +1,4 @@
-import ./model { Rig, Step }
+import ./model { Outcome, Rig, Step, Well }
 import ./rig { catch_up, history_of, model_settings, settings_of }
 
 const lag_of_100 = "0,100\n5000,100"
@@ -79,6 +79,12 @@ test "strokes aren't counted across a reset" {
   expect logged(history, 410) == "1031.000"
 }
 
+test "a counter may restart from any count" {
+  history = history_of(drilling, [(0, 500), (300, 800), (310, 799), (910, 1399)])
+  expect logged(history, 409) == "counter_reset"
+  expect logged(history, 410) == "1031.000"
+}
+
 test "a gap in the strokes hides only the cuts and readings that fall in it" {
   history = history_of(
     [(0, 1000), (50, 1005), (100, 1010), (150, 1015)],
@@ -112,36 +118,37 @@ test "a range of depths narrows the search to the times when they surfaced" {
 
 // ## Generated rigs
 
-type Outcome = logged(Cut) | unassigned(Unassigned)
-
 fn outcome_at(history: History, settings: Settings, time: Time) -> Outcome {
-  :logged(find_cut(history, settings, time) catch reason { return :unassigned(reason) })
+  cut = find_cut(history, settings, time) catch reason { return :unassigned(reason.name) }
+  :logged(cut.time, cut.depth)
 }
 
-test "the merge agrees with the model" (steps: List<Step>) {
-  settings = model_settings()
-  var rig = Rig {}, history = History()
+test "the merge agrees with the model, on each depth and each reason" (
+  well: Well,
+  steps: List<Step>,
+) {
+  settings = model_settings(well)
+  var rig = Rig { well }, history = History()
   for step in steps.first_items(20) { rig.apply(step) }
   catch_up(edit history, rig)
 
   for time in 0..=rig.end() + 1 {
-    match outcome_at(history, settings, time) {
-      :logged(cut) => expect rig.cut_for(time) == some((cut.time, cut.depth))
-      :unassigned(_) => expect rig.cut_for(time) is none
-    }
+    expect outcome_at(history, settings, time) == rig.outcome(time)
   }
 }
 
-test "later frames never move a reading that has stopped waiting" (steps: List<Step>) {
-  settings = model_settings()
-  var rig = Rig {}, history = History(), settled = Map<Int, Outcome>()
+test "later frames never move a reading that has stopped waiting" (well: Well, steps: List<Step>) {
+  settings = model_settings(well)
+  var rig = Rig { well }, history = History(), settled = Map<Int, Outcome>()
   for step in steps.first_items(20) {
     rig.apply(step)
     catch_up(edit history, rig)
     for time in 0..=rig.end() + 1 {
       outcome = outcome_at(history, settings, time)
       if settled.get(time) is some(earlier) { expect outcome == earlier }
-      if outcome is not :unassigned(:awaiting_strokes | :awaiting_depth) { settled[time] = outcome }
+      if outcome is not :unassigned("awaiting_strokes" | "awaiting_depth") {
+        settled[time] = outcome
+      }
     }
   }
 }

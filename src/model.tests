@@ -2,6 +2,7 @@
 // code. Its rigs are tiny, so that gaps, resets, ties and trips are common.
 
 pub type Pause = Int where 1 <= it <= 4
+pub type Restart = Int where 0 <= it <= 9  // the counter's first count after a reset
 pub type Move = drill(Pause) | stay | shake | pull_out | run_in
 pub type Pump = pump(Pause) | race(Pause) | stop | stall(Pause)
 
@@ -10,17 +11,40 @@ pub type Step =
   | pumps(Pause, Pump)
   | both(Pause, Move, Pump)
   | steady(Pause)
-  | reset(Pause)
+  | reset(Pause, Restart)
 
 pub const max_gap_ms = 3
 
-// The lag is flat from 1 m to 2 m, and then grows by a stroke for each metre, up to 5 m.
-pub const lag_rows = "1,3\n2,3\n5,6"
+// The bit starts at 900 mm, so it may have to run in before it drills.
+table Hole      | depth: Int {
+  none_given    | 0
+  above_the_bit | 800
+  at_the_bit    | 970
+  just_below    | 1_100
+  far_below     | 2_500
+}
 
-fn lag_in_thousandths(depth: Int) -> Int { 1_000 + depth.clamp(2_000, 5_000) }
+table Lag   | least_strokes: Int {
+  usual     | 3
+  from_zero | 0
+}
+
+pub data Well { hole: Hole, lag: Lag }
+
+pub fn Well.initial_depth(self) -> Int { @hole.depth }
+
+// The lag is flat from 1 m to 2 m, and then grows by a stroke for each metre, up to 5 m.
+pub fn Well.lag_rows(self) -> Text {
+  least = @lag.least_strokes
+  "1,{least}\n2,{least}\n5,{least + 3}"
+}
+
+fn Well.lag_in_thousandths(self, depth: Int) -> Int {
+  1_000 * @lag.least_strokes + depth.clamp(2_000, 5_000) - 2_000
+}
 
 // Each frame is a time and a value.
-pub data Rig { bits: List<(Int, Int)> = [], counts: List<(Int, Int)> = [] }
+pub data Rig { well: Well, bits: List<(Int, Int)> = [], counts: List<(Int, Int)> = [] }
 
 pub fn Rig.apply(edit self, step: Step) {
   match step {
@@ -34,12 +58,12 @@ pub fn Rig.apply(edit self, step: Step) {
       @move(2, :drill(1))
       @pump(2, :pump(1))
     }
-    :reset(pause) => @counts.push(((@counts.last() else (0, 0)).0 + pause, 0))
+    :reset(pause, count) => @counts.push(((@counts.last() else (-1, 0)).0 + pause, count))
   }
 }
 
 fn Rig.move(edit self, pause: Int, move: Move) {
-  (time, bit) = @bits.last() else (0, 900)
+  (time, bit) = @bits.last() else (-1, 900)
   @bits.push(
     (
       time + pause,
@@ -55,7 +79,7 @@ fn Rig.move(edit self, pause: Int, move: Move) {
 }
 
 fn Rig.pump(edit self, pause: Int, pump: Pump) {
-  (time, count) = @counts.last() else (0, 5)
+  (time, count) = @counts.last() else (-1, 5)
   @counts.push(match pump {
     :pump(strokes) => (time + pause, count + strokes)
     :race(strokes) => (time + pause, count + 3 * strokes)
@@ -78,7 +102,7 @@ fn value_at(frames: [(Int, Int)], time: Int, scale: Int) -> Int? {
 
 fn Rig.hole_at(self, time: Int) -> Int {
   deepest = @bits.filter(it => it.0 <= time).map(it => it.1).max() else 0
-  max(deepest, value_at(@bits, time, 1) else 0)
+  max(max(@well.initial_depth(), deepest), value_at(@bits, time, 1) else 0)
 }
 
 fn Rig.is_count_known(self, time: Int) -> Bool {
@@ -98,28 +122,46 @@ fn Rig.is_reset_between(self, start: Int, end: Int) -> Bool {
 fn Rig.still_to_rise(self, cut: Int, now: Int) -> Int? {
   if value_at(@bits, cut, 1) is none or @is_reset_between(cut, now) { return none }
   pumped = (try value_at(@counts, now, 1_000)) - (try value_at(@counts, cut, 1_000))
-  lag_in_thousandths(@hole_at(cut)) - pumped
+  @well.lag_in_thousandths(@hole_at(cut)) - pumped
 }
 
-// The time and depth of the cut that surfaces at `now`.
-pub fn Rig.cut_for(self, now: Int) -> (Int, Int)? {
+fn Rig.is_depth_known(self, time: Int) -> Bool {
+  neighbours(@bits, time) is some(((before, _), (after, _))) and after - before <= max_gap_ms
+}
+
+// A reason is spelled as it is in a listing.
+pub type Outcome = logged(cut: Int, depth: Int) | unassigned(reason: Text)
+
+// What becomes of a reading that's taken at `now`.
+pub fn Rig.outcome(self, now: Int) -> Outcome {
+  if @counts.all(it => it.0 < now) { return :unassigned("awaiting_strokes") }
+  if @counts.all(it => it.0 > now) { return :unassigned("before_history") }
+  if @is_reset_between(now, now) { return :unassigned("counter_reset") }
+  if not @is_count_known(now) { return :unassigned("stroke_gap") }
+  if @bits.first() is some((began, _)) and began > now { return :unassigned("before_history") }
+
   var known = List<(Int, Int)>()
   for cut in 0..=now {
     if @still_to_rise(cut, now) is some(left) { known.push((cut, left)) }
   }
 
-  // The history has to show some rock that has surfaced, and some that hasn't yet.
-  (last_surfaced, _) = try known.last_where(it => it.1 <= 0)
-  if not known.any(it => it.1 > 0) { return none }
+  // The history has to show some rock that has surfaced.
+  (oldest, _) = known.first() else return :unassigned("awaiting_depth")
+  (last_surfaced, _) = known.last_where(it => it.1 <= 0) else {
+    goes_back_further = @bits[0].0 < oldest and @counts[0].0 < oldest
+    return :unassigned(if goes_back_further { "counter_reset" } else { "before_history" })
+  }
 
-  (cut, _) = try known.first_where(it => it.1 >= 0)
+  // Until it shows some that hasn't, or reaches the reading, there may be more.
+  if known.all(it => it.1 <= 0 and it.0 < now) { return :unassigned("awaiting_depth") }
+
+  (cut, _) = known.first_where(it => it.1 >= 0) else panic("no lag is negative")
   depth = @hole_at(cut)
-  ((before, _), (after, _)) = try neighbours(@bits, cut)
-  is_established = @is_count_known(now)
-    and @is_count_known(cut)
-    and after - before <= max_gap_ms
-    and 1_000 <= depth <= 5_000
-    and @hole_at(last_surfaced) - depth <= 100
-  was_drilling = depth - (try value_at(@bits, cut, 1)) <= 100
-  if is_established and was_drilling { (cut, depth) } else { none }
+  bit = value_at(@bits, cut, 1) else panic("the depth frames cover every known cut")
+  if not @is_count_known(cut) { return :unassigned("stroke_gap") }
+  if not @is_depth_known(cut) { return :unassigned("depth_gap") }
+  if depth - bit > 100 { return :unassigned("off_bottom") }
+  if depth < 1_000 or depth > 5_000 { return :unassigned("outside_table") }
+  if @hole_at(last_surfaced) - depth > 100 { return :unassigned("ambiguous") }
+  :logged(cut, depth)
 }

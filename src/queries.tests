@@ -1,25 +1,28 @@
-import ./model { Rig, Step }
+import ./model { Rig, Step, Well }
 import ./rig { add, catch_up, model_settings }
 
-fn rows_of(history: History, listing: Listing) -> List<Text> {
+fn rows_of(history: History, well: Well, listing: Listing) -> List<Text> {
   var rows = List<Text>()
-  scan(history, model_settings(), listing, row => {
+  scan(history, model_settings(well), listing, row => {
     if row is some(text) { rows.push(text) }
   })
 
   rows
 }
 
-test "the log has just the model's readings in each range, in order of depth" (steps: List<Step>) {
-  var rig = Rig {}, history = History(), log = List<(Int, Text)>(), unassigned = List<Text>()
+test "the log has just the model's readings in each range, in order of depth" (
+  well: Well,
+  steps: List<Step>,
+) {
+  var rig = Rig { well }, history = History(), log = List<(Int, Text)>(), unassigned = List<Text>()
   for step in steps.first_items(20) { rig.apply(step) }
   catch_up(edit history, rig)
   for time in 0..=rig.end() + 1 {
     add(edit history, time, :cuttings("gas", "v{time}"))
-    if rig.cut_for(time) is some((cut, depth)) {
-      log.push((depth, "{depth / 1000}.{(depth % 1000).zero_pad(3)} gas v{time} {cut} {time}\n"))
-    } else {
-      unassigned.push("{time} gas v{time}")
+    match rig.outcome(time) {
+      :logged(cut, depth) =>
+        log.push((depth, "{depth / 1000}.{(depth % 1000).zero_pad(3)} gas v{time} {cut} {time}\n"))
+      :unassigned(reason) => unassigned.push("{time} gas v{time} {reason}\n")
     }
   }
 
@@ -33,11 +36,10 @@ test "the log has just the model's readings in each range, in order of depth" (s
       (edge + 1, 9_000),
     ] {
       expected = log.filter(it => top <= it.0 <= bottom).map(it => it.1)
-      expect rows_of(history, :log(top, bottom)) == expected
+      expect rows_of(history, well, :log(top, bottom)) == expected
     }
   }
 
   // Every other reading is listed as unassigned, so none goes missing.
-  rows = rows_of(history, :unassigned(0, units.max_time))
-  expect rows.map(row => copy row.cut_last(' ').0) == unassigned
+  expect rows_of(history, well, :unassigned(0, units.max_time)) == unassigned
 }

@@ -2,7 +2,7 @@
 import ./history { History }
 import ./lag
 import ./merge { Settings }
-import ./model { Rig }
+import ./model { Rig, Well }
 import ./protocol { Frame, Measurement }
 
 pub fn add(edit history: History, time: Int, take measurement: Measurement) {
@@ -21,12 +21,13 @@ pub fn settings_of(rows: Str, max_gap: Duration = 1h) -> Settings {
   Settings { lags: lag.parse("depth,strokes\n{rows}"), max_gap }
 }
 
-pub fn model_settings() -> Settings {
-  settings_of(model.lag_rows, Duration.from_ms(model.max_gap_ms))
+pub fn model_settings(well: Well) -> Settings {
+  settings_of(well.lag_rows(), Duration.from_ms(model.max_gap_ms))
 }
 
 // Adds the model's frames that the history doesn't have yet.
 pub fn catch_up(edit history: History, rig: Rig) {
+  expect history.set_initial_depth(rig.well.initial_depth())
   for (time, bit) in rig.bits[history.depths.size()..] { add(edit history, time, :depth(bit)) }
   for (time, count) in rig.counts[history.strokes.size()..] {
     add(edit history, time, :strokes(count))
