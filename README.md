@@ -72,7 +72,7 @@ A query has no checksum. A range includes both ends, and a listing is complete o
 | `before_history` | The rock was cut before the depth or the stroke frames began. |
 | `counter_reset` | The counter was reset while the cuttings were rising. |
 | `stroke_gap` | The cut or the reading falls between stroke frames that are over `--max-gap` apart, and the pumps ran meanwhile. |
-| `depth_gap` | The cut falls between depth frames that are over `--max-gap` apart. |
+| `depth_gap` | The cut falls between depth frames that are over `--max-gap` apart, or such a gap may hide drilling that would make it `ambiguous`. |
 | `off_bottom` | One lag earlier the bit was over 0.1 m off bottom, so nothing was being drilled. |
 | `outside_table` | The lag table doesn't cover the depth. |
 | `ambiguous` | Over 0.1 m was drilled with the pumps stopped, and it all surfaced at one count. |

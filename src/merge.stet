@@ -31,7 +31,7 @@ pub type Unassigned =
   | before_history  // The cut was before the first frame of depth or of strokes.
   | counter_reset  // The counter was reset while the cuttings were rising.
   | stroke_gap  // The cut or the reading falls in a long gap, in which the pumps ran.
-  | depth_gap  // The cut falls in a long gap between depth frames.
+  | depth_gap  // The cut, or drilling that may be mixed with it, falls in a long gap in the depths.
   | outside_table  // The lag table doesn't cover the cut's depth.
   | ambiguous  // The hole deepened with the pumps stopped, so several depths surfaced at once.
   | off_bottom  // Nothing was being drilled one lag earlier.
@@ -64,7 +64,7 @@ pub fn find_cut(history: History, settings: Settings, time: Time) -> Cut fails U
   (first, last) = times_due(history, settings.lags, surface)
   check_strokes(strokes_around(history, first), settings)
   depth = drilled_depth(depths_around(history, first), settings)
-  if position_at(history, last).hole - depth > depth_tolerance { fail Unassigned.ambiguous }
+  check_unmixed(depths_around(history, last), depth, settings)
   Cut { time: first, depth }
 }
 
@@ -118,6 +118,21 @@ fn drilled_depth(depths: Span<Position>, settings: Settings) -> Depth {
   if position.hole - position.bit > depth_tolerance { fail Unassigned.off_bottom }
   if not settings.lags.covers(position.hole) { fail Unassigned.outside_table }
   position.hole
+}
+
+// Fails if rock from too far below `depth` may have surfaced with it. `depths` is the last moment
+// that's due at the same count.
+fn check_unmixed(depths: Span<Position>, depth: Depth, settings: Settings) {
+  too_deep = depth + depth_tolerance + 1
+  is_gap = depths.duration() > settings.max_gap
+  known = if is_gap { depths.first } else { span.position(depths) }
+  if known.hole >= too_deep { fail Unassigned.ambiguous }
+
+  // What was drilled in a gap may have been drilled at its very start. Only a longer lag would have
+  // kept that rock apart.
+  if is_gap and depths.last.hole >= too_deep {
+    if settings.lags.lag_at(too_deep) == settings.lags.lag_at(depth) { fail Unassigned.depth_gap }
+  }
 }
 
 // ## From depths to times

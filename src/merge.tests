@@ -110,6 +110,25 @@ test "a depth isn't guessed across a gap, beyond the table, or from drilling wit
     == "ambiguous"
 }
 
+test "a depth gap can't hide drilling with the pumps stopped" {
+  // The pumps stop from 100 s to 200 s, and what was cut meanwhile all surfaces at 300 s.
+  counts: List<(Int, Int)> = [(0, 0), (100, 100), (200, 100), (300, 200)]
+  bits: List<(Int, Int)> = [(0, 1000), (100, 1010)]
+  expect logged(history_of(bits + [(2000, 1010)], counts), 300, max_gap: 100s) == "1010.000"
+
+  // The last metre may have been drilled at any time in the gap.
+  end = each(2000, 201)
+  expect logged(history_of(bits + [(end, 1011)], counts), 300, max_gap: 100s) == "depth_gap"
+
+  // If deeper rock takes longer to rise, it didn't surface with the rest.
+  expect logged(history_of(bits + [(end, 1011)], counts), 300, "1000,90\n1020,110", 100s)
+    == "1010.000"
+
+  // Here the frames before the gap already show it.
+  expect logged(history_of(bits + [(150, 1011), (2000, 1012)], counts), 300, max_gap: 100s)
+    == "ambiguous"
+}
+
 test "a range of depths narrows the search to the times when they surfaced" {
   history = history_of(drilling, pumping)
   lags = settings_of(lag_of_100).lags

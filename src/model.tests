@@ -162,6 +162,18 @@ pub fn Rig.outcome(self, now: Int) -> Outcome {
   if not @is_depth_known(cut) { return :unassigned("depth_gap") }
   if depth - bit > 100 { return :unassigned("off_bottom") }
   if depth < 1_000 or depth > 5_000 { return :unassigned("outside_table") }
-  if @hole_at(last_surfaced) - depth > 100 { return :unassigned("ambiguous") }
+
+  // Everything up to `last_surfaced` came up together. In a gap, the hole may have had any depth
+  // between those at its ends.
+  moment = max(cut, last_surfaced)
+  ((before, _), (after, _)) = neighbours(@bits, moment) else panic("the depth frames cover it")
+  (least, most) = if @is_depth_known(moment) { (moment, moment) } else { (before, after) }
+  if @hole_at(least) - depth > 100 { return :unassigned("ambiguous") }
+  for deeper in depth + 101..=@hole_at(most) {
+    if @well.lag_in_thousandths(deeper) == @well.lag_in_thousandths(depth) {
+      return :unassigned("depth_gap")
+    }
+  }
+
   :logged(cut, depth)
 }
