@@ -3,8 +3,18 @@ import crc
 
 const trailer_size = 9
 
+pub spec fn is_intact(line: [u8]) -> Bool {
+  line.size >= 9
+    and line[line.size - 9] == '*'
+    and line[line.size - 8..].parse_digits(16) is some(stated)
+    and stated == crc.crc32_of(0, line[..line.size - 9])
+}
+
 // Returns the frame without its checksum, or none if that's missing or wrong.
 pub fn verified_body(line: [u8]) -> [u8]? {
+  claim (result is not none) == is_intact(line)
+  claim if result is some(body) { body == line[..line.size - 9] }
+
   if line.size < trailer_size { return none }
   end = line.size - trailer_size
   if line[end] != '*' { return none }

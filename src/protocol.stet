@@ -16,6 +16,11 @@ pub type Request =
   | invalid  // It's a query or an intact frame, but a field is missing, malformed or out of range.
 
 pub fn parse(line: [u8]) -> Request {
+  // A line is a frame just when its checksum is right and what that covers spells the frame.
+  claim every frame: Frame {
+    (result == :frame(frame)) == (checksum.is_intact(line) and spells(line[..line.size - 9], frame))
+  }
+
   if checksum.verified_body(line) is some(body) {
     return :frame(parse_frame(body) else return :invalid)
   }
@@ -26,6 +31,23 @@ pub fn parse(line: [u8]) -> Request {
     ["STATUS"] => :status
     ["LOG" | "UNASSIGNED", ..] => :list(parse_listing(words) else return :invalid)
     else => :garbled
+  }
+}
+
+// Whether each word of `body` gives the field of `frame` that README.md says it does.
+spec fn spells(body: [u8], frame: Frame) -> Bool {
+  if body.utf8() is none { return false }
+  words = body.word_list()
+  words.size >= 3 and words[1].parse_digits(10) == frame.time and match frame.measurement {
+    :depth(bit) => words.size == 3
+      and words[0] == "DEPTH"
+      and words[2].utf8() is some(text)
+      and units.Metres.read(text) is some(metres)
+      and metres.units == bit
+    :strokes(count) =>
+      words.size == 3 and words[0] == "STROKES" and words[2].parse_digits(10) == count
+    :cuttings(channel, value) =>
+      words.size == 4 and words[0] == "CUTTINGS" and words[2] == channel and words[3] == value
   }
 }
 
@@ -45,6 +67,11 @@ fn parse_listing(words: [Str]) -> Listing? {
 }
 
 fn parse_frame(body: [u8]) -> Frame? {
+  claim if result is some(frame) { spells(body, frame) }
+  claim every frame: Frame {
+    if spells(body, frame) { result == some(frame) }
+  }
+
   match (try body.utf8()).words().list() {
     ["DEPTH", time, bit] => Frame {
       time: try parse_time(time),

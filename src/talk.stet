@@ -23,6 +23,11 @@ pub const options: listener.Options = listener.Options {
 }
 
 pub fn handle_connection(edit connection: listener.Connection, settings: Settings) {
+  // Nothing is saved but the frames that were parsed from this connection.
+  claim before save(frames) {
+    every frame in frames { protocol.parse returned :frame(frame) }
+  }
+
   var requests = read_requests(edit connection)
 
   // Noise doesn't end a stream. But a client that begins with it may be speaking another protocol,
@@ -30,6 +35,8 @@ pub fn handle_connection(edit connection: listener.Connection, settings: Setting
   if requests[0] is :garbled { return connection.send("ERR garbled\n") }
 
   loop {
+    invariant were_parsed(requests)
+
     for group in requests.chunks_by(request => request is :frame(_)) {
       answer(edit connection, settings, group) catch error.Error(e) {
         // Closing keeps later frames from being saved first, which would make these ones late.
@@ -42,11 +49,21 @@ pub fn handle_connection(edit connection: listener.Connection, settings: Setting
   }
 }
 
+spec fn were_parsed(requests: [Request]) -> Bool {
+  every request in requests {
+    if request is :frame(frame) { protocol.parse returned :frame(frame) }
+  }
+}
+
 // Waits for one request, and adds those that have arrived behind it.
 fn read_requests(edit connection: listener.Connection) -> List<Request> {
+  claim if succeeds { were_parsed(result) }
+
   connection.mark_idle()  // A shutdown doesn't wait for a connection that is between requests.
   var requests: List<Request> = [read_request(edit connection)]
   while requests.size < max_batch_size and connection.buffered().has('\n') {
+    invariant were_parsed(requests)
+
     requests.push(read_request(edit connection))
   }
 
@@ -64,8 +81,14 @@ fn read_request(edit connection: listener.Connection) -> Request {
 
 // The requests are either all frames or none, so that the replies keep their order.
 fn answer(edit connection: listener.Connection, settings: Settings, requests: [Request]) {
+  claim before save(given) {
+    every frame in given { requests.has(:frame(frame)) }
+  }
+
   var frames = List<Frame>()
   for request in requests {
+    invariant every frame in frames { requests.has(:frame(frame)) }
+
     match request {
       :garbled => connection.send("ERR garbled\n")
       :invalid => connection.send("ERR invalid\n")
