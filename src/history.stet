@@ -43,21 +43,67 @@ pub type Receipt =
 pub fn History.record_all(edit self, frames: [Frame], now: Moment) -> List<Receipt> {
   claim @keeps_frames_of(old self)
 
+  // Each receipt is true of the frame in the same place.
+  claim result.size == frames.size
+  claim every at, frame in frames { @bears_out(result[at], frame, frames[..at], old self, now) }
+
+  // Nothing is added but the frames that are reported as saved.
+  claim every frame: Frame {
+    if @has(frame) and not (old self).has(frame) {
+      any at in 0..frames.size { frames[at] == frame and result[at] is :saved }
+    }
+  }
+
   var receipts = List<Receipt>()
-  for frame in frames { receipts.push(@record(frame, now)) }
+  for done, frame in frames {
+    invariant receipts.size == done
+    invariant @keeps_frames_of(old self)
+    invariant every at in 0..done {
+      @bears_out(receipts[at], frames[at], frames[..at], old self, now)
+    }
+
+    invariant every other: Frame {
+      if @has(other) and not (old self).has(other) {
+        any at in 0..done { frames[at] == other and receipts[at] is :saved }
+      }
+    }
+
+    receipts.push(@record(frame, now))
+  }
 
   receipts
 }
 
+// Whether `receipt` is right for a frame that came behind the frames `ahead`, in a batch that took
+// the history from `before` to this.
+spec fn History.bears_out(
+  self,
+  receipt: Receipt,
+  frame: Frame,
+  ahead: [Frame],
+  before: History,
+  now: Moment,
+) -> Bool {
+  (receipt is :future) == is_from_future(frame, now) and match receipt {
+    :saved => @has(frame) and not before.has(frame) and not ahead.has(frame)
+    :repeated => @has(frame) and (before.has(frame) or ahead.has(frame))
+    :conflict => @is_taken(frame) and not @has(frame)
+    :late => @has_passed(frame) and not @is_taken(frame)
+    :future => true
+  }
+}
+
 pub fn History.record(edit self, frame: Frame, now: Moment) -> Receipt {
-  // A frame that's repeated or refused changes nothing.
+  // A frame is saved unless there's one of these reasons not to.
+  claim result == (old self).receipt_for(frame, now)
+
+  // A frame that's repeated or refused changes nothing, and one that's saved adds just itself.
   claim if result is not :saved { identical(self, old self) }
+  claim if result is :saved {
+    every other: Frame { @has(other) == (other == frame or (old self).has(other)) }
+  }
 
   claim @keeps_frames_of(old self)
-
-  // An acknowledged frame is in the history, and a second copy of it is never saved.
-  claim if result is :saved | :repeated { @has(frame) }
-  claim if (old self).has(frame) { result is not :saved }
 
   // Only a bit that passes the bottom changes the hole, which is then as deep as the bit.
   spec bottom = (old self).hole_depth()
@@ -75,6 +121,33 @@ pub fn History.record(edit self, frame: Frame, now: Moment) -> Receipt {
   }
 }
 
+spec fn History.receipt_for(self, frame: Frame, now: Moment) -> Receipt {
+  if is_from_future(frame, now) { return :future }
+  if @has(frame) { return :repeated }
+  if @is_taken(frame) { return :conflict }
+  if @has_passed(frame) { :late } else { :saved }
+}
+
+spec fn is_from_future(frame: Frame, now: Moment) -> Bool { frame.time > now.ms() + 300_000 }
+
+// Whether the frame's sensor, or its channel, has any value for the frame's time.
+spec fn History.is_taken(self, frame: Frame) -> Bool {
+  match frame.measurement {
+    :depth(_) => @depths.row(frame.time) is not none
+    :strokes(_) => @strokes.row(frame.time) is not none
+    :cuttings(channel, _) => @readings.row((frame.time, channel)) is not none
+  }
+}
+
+// Whether the frame has to come in order, and a later one has been saved.
+spec fn History.has_passed(self, frame: Frame) -> Bool {
+  match frame.measurement {
+    :depth(_) => any later: Time { later > frame.time and @depths.row(later) is not none }
+    :strokes(_) => any later: Time { later > frame.time and @strokes.row(later) is not none }
+    :cuttings(_, _) => false
+  }
+}
+
 spec fn History.has(self, frame: Frame) -> Bool {
   match frame.measurement {
     :depth(bit) => @depths.row(frame.time) is some(position) and position.bit == bit
@@ -83,20 +156,27 @@ spec fn History.has(self, frame: Frame) -> Bool {
   }
 }
 
+// Whether this is `earlier` with frames added, and no depth or stroke frame among the older ones.
 spec fn History.keeps_frames_of(self, earlier: History) -> Bool {
-  keeps_depths = every time: Time {
-    if earlier.depths.row(time) is some(row) { @depths.row(time) == some(row) }
-  }
-
-  keeps_strokes = every time: Time {
-    if earlier.strokes.row(time) is some(row) { @strokes.row(time) == some(row) }
-  }
-
   keeps_readings = every key: (Time, Word) {
     if earlier.readings.row(key) is some(row) { @readings.row(key) == some(row) }
   }
 
-  keeps_depths and keeps_strokes and keeps_readings
+  continues(@depths, earlier.depths) and continues(@strokes, earlier.strokes) and keeps_readings
+}
+
+// Whether `frames` is the same as `earlier`, up to the latest frame in that.
+spec fn continues<V: Copy + Owned>(
+  frames: store.Table<Time, V>,
+  earlier: store.Table<Time, V>,
+) -> Bool {
+  every time: Time {
+    every later: Time {
+      if time <= later and earlier.row(later) is not none {
+        identical(frames.row(time), earlier.row(time))
+      }
+    }
+  }
 }
 
 // ## Depth
