@@ -1,10 +1,13 @@
 // Every frame that has been accepted. Frames are only ever added.
+part proofs/history
+
 import server/saved_state
 import server/store
 import ./hole { Position }
 import ./protocol { Frame }
 import ./pumps { Counter }
 import ./span { Span }
+import ./timeline { agree_through, frame_at, frame_before }
 import ./units { Depth, Strokes, Time, Word }
 
 // A frame from the far future would make every honest one after it late.
@@ -30,7 +33,43 @@ pub History is saved_state.Stored {
       and after.readings.all_old_rows(before.readings, _ => false)
     is_kept = tx.keeps_rule("a saved frame is never changed or removed", frames_are_kept)
     proved require is_kept
+
+    if not tx.skips_proof {
+      proved require after.keeps_frames_of(before)
+      proved require if before.is_valid() { after.is_valid() }
+    }
   }
+}
+
+// Each frame is saved with something that's worked out from those before it, and which the merge
+// trusts. This says that all of those are right.
+pub spec fn History.is_valid(self) -> Bool {
+  holes_are_right = every time: Time {
+    if @depths.row(time) is some(position) { position.hole == @deepest_by(time) }
+  }
+
+  resets_are_right = every time: Time {
+    if @strokes.row(time) is some(counter) { counter.since == @counting_since(time) }
+  }
+
+  holes_are_right and resets_are_right
+}
+
+pub proof fn new_history_is_valid() { claim History {}.is_valid() }
+
+// The greatest of the initial depth and the bit's depths in the frames up to `time`.
+pub spec fn History.deepest_by(self, time: Int) -> Int {
+  if time < 0 { return @initial_depth }
+  max(@deepest_by(time - 1), frame_at(@depths, time)?.bit else 0)
+}
+
+// The latest stroke frame up to `time` that's the first of all, or is lower than the one before it.
+// It's -1 if there's none.
+pub spec fn History.counting_since(self, time: Int) -> Int {
+  if time < 0 { return -1 }
+  counter = frame_at(@strokes, time) else return @counting_since(time - 1)
+  previous = frame_at(@strokes, frame_before(@strokes, time - 1)) else return time
+  if counter.strokes < previous.strokes { time } else { @counting_since(time - 1) }
 }
 
 pub type Receipt =
@@ -42,6 +81,7 @@ pub type Receipt =
 
 pub fn History.record_all(edit self, frames: [Frame], now: Moment) -> List<Receipt> {
   claim @keeps_frames_of(old self)
+  claim if (old self).is_valid() { @is_valid() }
 
   // Each receipt is true of the frame in the same place.
   claim result.size == frames.size
@@ -58,6 +98,7 @@ pub fn History.record_all(edit self, frames: [Frame], now: Moment) -> List<Recei
   for done, frame in frames {
     invariant receipts.size == done
     invariant @keeps_frames_of(old self)
+    invariant if (old self).is_valid() { @is_valid() }
     invariant every at in 0..done {
       @bears_out(receipts[at], frames[at], frames[..at], old self, now)
     }
@@ -104,6 +145,7 @@ pub fn History.record(edit self, frame: Frame, now: Moment) -> Receipt {
   }
 
   claim @keeps_frames_of(old self)
+  claim if (old self).is_valid() { @is_valid() }
 
   // Only a bit that passes the bottom changes the hole, which is then as deep as the bit.
   spec bottom = (old self).hole_depth()
@@ -114,11 +156,15 @@ pub fn History.record(edit self, frame: Frame, now: Moment) -> Receipt {
   }
 
   if Moment.from_ms(frame.time) > now + max_clock_lead { return :future }
-  match frame.measurement {
+  receipt = match frame.measurement {
     :depth(bit) => @record_depth(frame.time, bit)
     :strokes(count) => @record_strokes(frame.time, count)
     :cuttings(channel, value) => @record_reading(frame.time, channel, value)
   }
+
+  proof past_is_fixed(old self, self, units.max_time)
+  proof silence_changes_nothing(old self, frame.time - 1)
+  receipt
 }
 
 spec fn History.receipt_for(self, frame: Frame, now: Moment) -> Receipt {
@@ -157,12 +203,19 @@ spec fn History.has(self, frame: Frame) -> Bool {
 }
 
 // Whether this is `earlier` with frames added, and no depth or stroke frame among the older ones.
-spec fn History.keeps_frames_of(self, earlier: History) -> Bool {
+pub spec fn History.keeps_frames_of(self, earlier: History) -> Bool {
   keeps_readings = every key: (Time, Word) {
     if earlier.readings.row(key) is some(row) { @readings.row(key) == some(row) }
   }
 
-  continues(@depths, earlier.depths) and continues(@strokes, earlier.strokes) and keeps_readings
+  keeps_start = every time: Time {
+    if earlier.depths.row(time) is not none { @initial_depth == earlier.initial_depth }
+  }
+
+  keeps_start
+    and continues(@depths, earlier.depths)
+    and continues(@strokes, earlier.strokes)
+    and keeps_readings
 }
 
 // Whether `frames` is the same as `earlier`, up to the latest frame in that.
