@@ -7,7 +7,7 @@ import ./hole { Position }
 import ./protocol { Frame }
 import ./pumps { Counter }
 import ./span { Span }
-import ./timeline { agree_through, frame_at, frame_before }
+import ./timeline { agree_through, covers, frame_after, frame_at, frame_before }
 import ./units { Depth, Strokes, Time, Word }
 
 // A frame from the far future would make every honest one after it late.
@@ -296,6 +296,11 @@ fn History.record_reading(edit self, time: Time, channel: Word, value: Word) -> 
 
 // Returns none before the first frame and after the last.
 fn span_around<V: Copy + Owned>(frames: store.Table<Time, V>, time: Time) -> Span<V>? {
+  claim (result is not none) == covers(frames, time)
+  claim if result is some(found) {
+    found.start == frame_before(frames, time) and found.end == frame_after(frames, time)
+  }
+
   claim if result is some(found) {
     found.time == time
       and identical(frames.row(found.start), some(found.first))

@@ -1,6 +1,6 @@
 // The user's table of how many strokes it takes to lift cuttings from each depth.
 import csv
-import ./linear { Point, interpolate }
+import ./linear { Point, interpolate, on_line }
 import ./units { Depth, Millistrokes, Strokes, millistrokes }
 
 pub data Row { depth: Depth, strokes: Strokes }
@@ -49,12 +49,16 @@ pub fn parse(text: Str) -> LagTable {
 }
 
 pub fn LagTable.covers(self, depth: Depth) -> Bool {
+  claim result == @spans(depth)
+
   @rows[0].depth <= depth <= @rows[@rows.size - 1].depth
 }
 
 // Beyond the table, this is the lag of its nearest end. That lets a search pass over such depths,
 // but nothing may be logged at one.
 pub fn LagTable.lag_at(self, depth: Depth) -> Millistrokes {
+  claim result == @lag_for(depth)
+
   // At a row's depth it's that row's lag, and between two rows it's on the line that joins them.
   claim every row in @rows {
     if row.depth == depth { result == 1_000 * row.strokes }
@@ -70,6 +74,21 @@ pub fn LagTable.lag_at(self, depth: Depth) -> Millistrokes {
   if below == 0 { return @rows[0].point().y }
   if below == @rows.size { return @rows[below - 1].point().y }
   interpolate(@rows[below - 1].point(), @rows[below].point(), depth)
+}
+
+// The lag in thousandths of a stroke, for claims. It's on the line between the nearest rows.
+pub spec fn LagTable.lag_for(self, depth: Int) -> Int {
+  opaque
+
+  at = @rows.find_where(row => row.depth > depth) else return 1_000 * @rows[@rows.size - 1].strokes
+  if at == 0 { return 1_000 * @rows[0].strokes }
+  (above, below) = (@rows[at - 1], @rows[at])
+  on_line(above.depth, 1_000 * above.strokes, below.depth, 1_000 * below.strokes, depth)
+}
+
+// Whether the table has a row at or above `depth`, and one at or below it.
+pub spec fn LagTable.spans(self, depth: Int) -> Bool {
+  @rows.any(row => row.depth <= depth) and @rows.any(row => row.depth >= depth)
 }
 
 fn Row.point(self) -> Point { Point { x: @depth, y: millistrokes(@strokes) } }

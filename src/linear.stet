@@ -15,10 +15,19 @@ pub fn interpolate(left: Point, right: Point, x: Coordinate) -> Coordinate {
       < right.x - left.x
   }
 
+  claim result == on_line(left.x, left.y, right.x, right.y, x)
+
   if x == left.x { return left.y }
   rise = (right.y - left.y).mul_div(x - left.x, right.x - left.x, :floor)
     else panic("part of the rise is no larger than all of it")
   left.y + rise
+}
+
+// The same for claims, on the line from (x0, y0) to (x1, y1).
+pub spec fn on_line(x0: Int, y0: Int, x1: Int, y1: Int, x: Int) -> Int {
+  opaque
+
+  if x1 <= x0 { y0 } else { (y0 * (x1 - x) + y1 * (x - x0)).floor_div(x1 - x0) }
 }
 
 expect interpolate(Point { x: 10, y: 100 }, Point { x: 13, y: 200 }, 11) == 133

@@ -5,9 +5,10 @@
 // binary search finds the cut that's due at a reading's count.
 //
 // Nothing here is saved. The log is a function of the history, whatever order it arrived in.
-import ./history { History }
+import ./history { History, silence_changes_nothing }
 import ./hole { Position }
 import ./lag { LagTable }
+import ./moments { bit_at, count_at, due_at, hole_at }
 import ./pumps { Counter }
 import ./search { first_time }
 import ./span { Span }
@@ -100,6 +101,8 @@ fn times_due(history: History, lags: LagTable, surface: Span<Counter>) -> (Time,
 
 // The count at which rock that's cut at `time` reaches the surface.
 fn due(history: History, lags: LagTable, time: Time) -> Int {
+  claim if history.is_valid() { result == due_at(history, lags, time) }
+
   span.pumped(strokes_around(history, time)) + lags.lag_at(position_at(history, time).hole)
 }
 
@@ -172,6 +175,8 @@ fn time_cleared(history: History, lags: LagTable, depth: Int) -> Time {
 // ## Lookups at a time that the frames are known to cover
 
 fn strokes_around(history: History, time: Time) -> Span<Counter> {
+  claim span.pumped(result) == count_at(history, time)
+
   history.strokes_around(time) else panic("the stroke frames cover this time")
 }
 
@@ -180,5 +185,9 @@ fn depths_around(history: History, time: Time) -> Span<Position> {
 }
 
 fn position_at(history: History, time: Time) -> Position {
+  claim result.bit == bit_at(history, time)
+  claim if history.is_valid() { result.hole == hole_at(history, time) }
+
+  proof silence_changes_nothing(history, time)
   span.position(depths_around(history, time))
 }

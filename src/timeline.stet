@@ -17,6 +17,24 @@ pub spec fn frame_before<V: Copy + Owned>(frames: store.Table<Time, V>, time: In
   if frame_at(frames, time) is none { frame_before(frames, time - 1) } else { time }
 }
 
+// The time of the first frame at or after `time`, or -1 if there's none.
+pub spec fn frame_after<V: Copy + Owned>(frames: store.Table<Time, V>, time: Int) -> Int {
+  decreases max_time + 1 - time
+
+  claim result == -1 or (time <= result and frame_at(frames, result) is not none)
+  claim every other: Time {
+    if time <= other and (other < result or result == -1) { frames.row(other) is none }
+  }
+
+  if time > max_time { return -1 }
+  if frame_at(frames, time) is none { frame_after(frames, time + 1) } else { time }
+}
+
+// Whether there's a frame at `time`, or one on each side of it.
+pub spec fn covers<V: Copy + Owned>(frames: store.Table<Time, V>, time: Int) -> Bool {
+  frame_before(frames, time) >= 0 and frame_after(frames, time) >= 0
+}
+
 // Whether `frames` and `others` are the same up to and including `end`.
 pub spec fn agree_through<V: Copy + Owned>(
   frames: store.Table<Time, V>,
