@@ -59,6 +59,9 @@ pub proof fn new_history_is_valid() { claim History {}.is_valid() }
 
 // The greatest of the initial depth and the bit's depths in the frames up to `time`.
 pub spec fn History.deepest_by(self, time: Int) -> Int {
+  claim result >= @initial_depth
+  claim if frame_at(@depths, time) is some(position) { result >= position.bit }
+
   if time < 0 { return @initial_depth }
   max(@deepest_by(time - 1), frame_at(@depths, time)?.bit else 0)
 }
@@ -66,6 +69,13 @@ pub spec fn History.deepest_by(self, time: Int) -> Int {
 // The latest stroke frame up to `time` that's the first of all, or is lower than the one before it.
 // It's -1 if there's none.
 pub spec fn History.counting_since(self, time: Int) -> Int {
+  claim result <= frame_before(@strokes, time)
+  claim if frame_before(@strokes, time) >= 0 {
+    frame_at(@strokes, result) is not none
+  } else {
+    result == -1
+  }
+
   if time < 0 { return -1 }
   counter = frame_at(@strokes, time) else return @counting_since(time - 1)
   previous = frame_at(@strokes, frame_before(@strokes, time - 1)) else return time

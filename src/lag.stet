@@ -86,6 +86,48 @@ pub spec fn LagTable.lag_for(self, depth: Int) -> Int {
   on_line(above.depth, 1_000 * above.strokes, below.depth, 1_000 * below.strokes, depth)
 }
 
+// Deeper rock never needs fewer strokes.
+pub proof fn lag_never_falls(lags: LagTable, upper: Int, lower: Int) {
+  claim if upper <= lower { 0 <= lags.lag_for(upper) <= lags.lag_for(lower) }
+
+  spec rows = lags.rows
+  prove every i in 0..rows.size {
+    every j in i..rows.size {
+      rows[i].depth <= rows[j].depth and rows[i].strokes <= rows[j].strokes
+    }
+  }
+
+  if rows.find_where(row => row.depth > upper) is some(at) and at > 0 {
+    (above, below) = (rows[at - 1], rows[at])
+    linear.line_joins_its_ends(
+      above.depth,
+      1_000 * above.strokes,
+      below.depth,
+      1_000 * below.strokes,
+      upper,
+    )
+    linear.rising_line_never_falls(
+      above.depth,
+      1_000 * above.strokes,
+      below.depth,
+      1_000 * below.strokes,
+      upper,
+      lower,
+    )
+  }
+
+  if rows.find_where(row => row.depth > lower) is some(at) and at > 0 {
+    (above, below) = (rows[at - 1], rows[at])
+    linear.line_joins_its_ends(
+      above.depth,
+      1_000 * above.strokes,
+      below.depth,
+      1_000 * below.strokes,
+      lower,
+    )
+  }
+}
+
 // Whether the table has a row at or above `depth`, and one at or below it.
 pub spec fn LagTable.spans(self, depth: Int) -> Bool {
   @rows.any(row => row.depth <= depth) and @rows.any(row => row.depth >= depth)

@@ -30,5 +30,19 @@ pub spec fn on_line(x0: Int, y0: Int, x1: Int, y1: Int, x: Int) -> Int {
   if x1 <= x0 { y0 } else { (y0 * (x1 - x) + y1 * (x - x0)).floor_div(x1 - x0) }
 }
 
+// A line stays between its ends, and passes through both.
+pub proof fn line_joins_its_ends(x0: Int, y0: Int, x1: Int, y1: Int, x: Int) {
+  require x0 <= x <= x1
+
+  claim min(y0, y1) <= on_line(x0, y0, x1, y1, x) <= max(y0, y1)
+  claim if x == x0 { on_line(x0, y0, x1, y1, x) == y0 }
+  claim if x0 < x and x == x1 { on_line(x0, y0, x1, y1, x) == y1 }
+}
+
+// Rounding never makes a rising line dip.
+pub proof fn rising_line_never_falls(x0: Int, y0: Int, x1: Int, y1: Int, a: Int, b: Int) {
+  claim if y0 <= y1 and a <= b { on_line(x0, y0, x1, y1, a) <= on_line(x0, y0, x1, y1, b) }
+}
+
 expect interpolate(Point { x: 10, y: 100 }, Point { x: 13, y: 200 }, 11) == 133
 expect interpolate(Point { x: 10, y: 200 }, Point { x: 13, y: 100 }, 11) == 166

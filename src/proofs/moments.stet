@@ -1,0 +1,59 @@
+// Lemmas that take the count and the hole forward by a millisecond at a time.
+part of moments
+
+// Until the next reset, the latest one stays the same.
+pub proof fn same_run(history: History, early: Int, late: Int) {
+  require history.counting_since(late) <= early <= late
+  decreases late - early
+
+  claim history.counting_since(early) == history.counting_since(late)
+
+  if early < late { same_run(history, early, late - 1) }
+}
+
+// Strokes that can be counted from `start` to `end` can be counted on each side of `middle`.
+pub proof fn part_is_counted(history: History, start: Int, middle: Int, end: Int) {
+  require is_counted(history, start, end) and start <= middle <= end
+
+  claim covers(history.strokes, middle)
+  claim is_counted(history, start, middle) and is_counted(history, middle, end)
+
+  same_run(history, frame_after(history.strokes, middle), frame_after(history.strokes, end))
+}
+
+proof fn count_step(history: History, time: Int) {
+  require is_counted(history, time, time + 1)
+
+  claim count_at(history, time) <= count_at(history, time + 1)
+
+  (start, end) = (frame_before(history.strokes, time), frame_after(history.strokes, time + 1))
+  (first, last) = (1_000 * sent_count(history, start), 1_000 * sent_count(history, end))
+  prove 0 <= start <= time < end
+  prove frame_before(history.strokes, end - 1) == start
+  prove first <= last
+  line_joins_its_ends(start, first, end, last, time)
+  line_joins_its_ends(start, first, end, last, time + 1)
+  line_joins_its_ends(start, first, start, first, start)
+  line_joins_its_ends(end, last, end, last, end)
+  rising_line_never_falls(start, first, end, last, time, time + 1)
+  prove count_at(history, time) == on_line(start, first, end, last, time)
+  prove count_at(history, time + 1) == on_line(start, first, end, last, time + 1)
+}
+
+proof fn hole_step(history: History, time: Int) {
+  require covers(history.depths, time) and covers(history.depths, time + 1)
+
+  claim hole_at(history, time) <= hole_at(history, time + 1)
+
+  (start, end) = (frame_before(history.depths, time), frame_after(history.depths, time + 1))
+  (first, last) = (sent_bit(history, start), sent_bit(history, end))
+  prove 0 <= start <= time < end
+  silence_changes_nothing(history, time)
+  line_joins_its_ends(start, first, end, last, time)
+  line_joins_its_ends(start, first, end, last, time + 1)
+  line_joins_its_ends(start, first, start, first, start)
+  line_joins_its_ends(end, last, end, last, end)
+  rising_line_never_falls(start, first, end, last, time, time + 1)
+  prove bit_at(history, time) == on_line(start, first, end, last, time)
+  prove bit_at(history, time + 1) == on_line(start, first, end, last, time + 1)
+}
