@@ -260,9 +260,9 @@ fn History.record_depth(edit self, time: Time, bit: Depth) -> Receipt {
   :saved
 }
 
-pub fn History.latest_position(self) -> (Time, Position)? { first_row(@depths.all().reversed()) }
+pub fn History.latest_position(self) -> (Time, Position)? { last_frame(@depths) }
 
-pub fn History.first_depth_time(self) -> Time? { (try first_row(@depths.all())).0 }
+pub fn History.first_depth_time(self) -> Time? { start_time(@depths) }
 
 pub fn History.depths_around(self, time: Time) -> Span<Position>? { span_around(@depths, time) }
 
@@ -284,9 +284,9 @@ fn History.record_strokes(edit self, time: Time, count: Strokes) -> Receipt {
   :saved
 }
 
-pub fn History.latest_counter(self) -> (Time, Counter)? { first_row(@strokes.all().reversed()) }
+pub fn History.latest_counter(self) -> (Time, Counter)? { last_frame(@strokes) }
 
-pub fn History.first_stroke_time(self) -> Time? { (try first_row(@strokes.all())).0 }
+pub fn History.first_stroke_time(self) -> Time? { start_time(@strokes) }
 
 pub fn History.strokes_around(self, time: Time) -> Span<Counter>? { span_around(@strokes, time) }
 
@@ -323,6 +323,19 @@ fn span_around<V: Copy + Owned>(frames: store.Table<Time, V>, time: Time) -> Spa
   (start, first) = try first_row(frames.all().through(time).reversed())
   (end, last) = try first_row(frames.all().from(time))
   Span { time, start, first, end, last }
+}
+
+fn start_time<V: Copy + Owned>(frames: store.Table<Time, V>) -> Time? {
+  claim (result else -1) == frame_after(frames, 0)
+
+  (try first_row(frames.all())).0
+}
+
+fn last_frame<V: Copy + Owned>(frames: store.Table<Time, V>) -> (Time, V)? {
+  claim (result?.0 else -1) == frame_before(frames, units.max_time)
+  claim if result is some((time, frame)) { identical(frames.row(time), some(frame)) }
+
+  first_row(frames.all().reversed())
 }
 
 fn first_row<V: Copy + Owned>(take rows: store.Iter<Time, V>) -> (Time, V)? {

@@ -5,13 +5,24 @@
 // binary search finds the cut that's due at a reading's count.
 //
 // Nothing here is saved. The log is a function of the history, whatever order it arrived in.
+part proofs/merge
+
+import ./linear
 import ./history { History, silence_changes_nothing }
 import ./hole { Position }
 import ./lag { LagTable }
-import ./moments { bit_at, count_at, due_at, hole_at }
+import ./meaning {
+  is_established, is_reason, is_flaw, is_in_depth_gap, may_hide_drilling, is_one_lag_before,
+  reaches_back, reaches_forward, surfaces_at,
+}
+import ./moments {
+  bit_at, count_at, due_at, hole_at, is_counted, is_tracked, later_cut_is_due_later,
+  part_is_counted,
+}
 import ./pumps { Counter }
 import ./search { first_time }
 import ./span { Span }
+import ./timeline { covers, frame_after, frame_before }
 import ./units { Depth, Millistrokes, Time }
 
 // Depths this many millimetres apart count as the same, since a bit on bottom still shakes.
@@ -39,32 +50,42 @@ pub type Unassigned =
 
 // Finds the cut whose cuttings reached the surface at `time`.
 pub fn find_cut(history: History, settings: Settings, time: Time) -> Cut fails Unassigned {
-  // Rock is cut before it surfaces, by a bit that's on bottom, at a depth that the table covers.
-  claim if succeeds { result.time <= time and settings.lags.covers(result.depth) }
-  claim if succeeds {
-    position = position_at(history, result.time)
-    position.hole == result.depth and position.bit >= result.depth - 100
+  // Rock is cut before it surfaces, at a depth that the table covers.
+  claim if succeeds { result.time <= time and settings.lags.spans(result.depth) }
+
+  // **A depth is never guessed.** It's the hole's depth at a moment that the history establishes.
+  claim if history.is_valid() and succeeds {
+    is_established(history, settings, result.time, time)
+      and result.depth == hole_at(history, result.time)
   }
 
-  // The cut is no earlier than the first frame since the counter's latest reset.
-  claim if succeeds { strokes_around(history, time).last.since <= result.time }
-
-  // **The lag.** That rock is due at the reading's count, to the nearest millisecond of drilling.
-  claim if succeeds {
-    count = span.pumped(strokes_around(history, time))
-    due_at_cut =
-      span.pumped(strokes_around(history, result.time)) + settings.lags.lag_at(result.depth)
-    due_at_cut == count or due(history, settings.lags, result.time - 1) < count < due_at_cut
+  // **Nor is it withheld.** If the history establishes a moment, that's the one that's found.
+  claim every cut: Time {
+    if history.is_valid() and is_established(history, settings, cut, time) {
+      succeeds and result.time == cut
+    }
+  } by {
+    established_has_no_reason(history, settings, cut, time)
   }
+
+  // **The reason is true.**
+  claim if history.is_valid() and fails reason { is_reason(history, settings, reason, time) }
 
   (strokes_end, _) = history.latest_counter() else fail Unassigned.awaiting_strokes
   if strokes_end < time { fail Unassigned.awaiting_strokes }
   surface = history.strokes_around(time) else fail Unassigned.before_history
+  proof reset_in_span(history, time)
   check_strokes(surface, settings)
 
   (first, last) = times_due(history, settings.lags, surface)
+  proof reset_in_span(history, first)
+  proof if history.is_valid() { part_is_counted(history, first, first, time) }
   check_strokes(strokes_around(history, first), settings)
+  proof silence_changes_nothing(history, first)
   depth = drilled_depth(depths_around(history, first), settings)
+  prove if history.is_valid() { depth == hole_at(history, first) }
+  proof silence_changes_nothing(history, last)
+  proof if history.is_valid() { last_shows_any_mixing(history, settings, first, last, time) }
   check_unmixed(depths_around(history, last), depth, settings)
   Cut { time: first, depth }
 }
@@ -72,6 +93,15 @@ pub fn find_cut(history: History, settings: Settings, time: Time) -> Cut fails U
 // The first and last moments whose rock is due at the count in `surface`. They differ if the count
 // stood still.
 fn times_due(history: History, lags: LagTable, surface: Span<Counter>) -> (Time, Time) {
+  proved require history.strokes_around(surface.time) == some(surface)
+    and not span.has_reset(surface)
+
+  spec is_valid = history.is_valid()
+  claim if is_valid and succeeds { are_due(history, lags, result.0, result.1, surface.time) }
+  claim if is_valid and fails reason {
+    meaning.is_out_of_reach(history, lags, reason, surface.time)
+  }
+
   depths_start = history.first_depth_time() else fail Unassigned.awaiting_depth
   (depths_end, _) = history.latest_position() else fail Unassigned.awaiting_depth
   if depths_start > surface.time { fail Unassigned.before_history }
@@ -79,9 +109,22 @@ fn times_due(history: History, lags: LagTable, surface: Span<Counter>) -> (Time,
   // Between these times, both sensors have frames and the counter wasn't reset.
   earliest = max(depths_start, surface.first.since)
   latest = min(depths_end, surface.time)
+  prove if is_valid {
+    every cut: Time {
+      is_tracked(history, cut, surface.time) == (earliest <= cut <= latest)
+    }
+  }
+
+  prove if is_valid {
+    every cut in earliest..=latest { covers(history.strokes, cut) and covers(history.depths, cut) }
+  }
+
+  proof due_is_sorted(history, lags, surface.time)
   if latest < earliest { fail Unassigned.awaiting_depth }
 
   count = span.pumped(surface)
+  prove count == count_at(history, surface.time)
+  proof lag.lag_never_falls(lags, hole_at(history, latest), hole_at(history, latest))
   if due(history, lags, earliest) > count {
     was_reset = earliest > depths_start and history.first_stroke_time() != earliest
     fail if was_reset { Unassigned.counter_reset } else { Unassigned.before_history }

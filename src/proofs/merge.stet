@@ -1,0 +1,120 @@
+// Lemmas that connect the merge's searches with what the log has to say.
+part of merge
+
+// Whether `first` is one lag before `time`, and just the moments up to `last` surface with it.
+spec fn are_due(history: History, lags: LagTable, first: Time, last: Time, time: Time) -> Bool {
+  is_one_lag_before(history, lags, first, time)
+    and first <= last
+    and (last == first
+      or (surfaces_at(history, lags, first, time) and surfaces_at(history, lags, last, time)))
+    and every other: Time {
+      if surfaces_at(history, lags, other, time) { first <= other <= last }
+    }
+}
+
+proof fn due_is_sorted(history: History, lags: LagTable, time: Time) {
+  claim every early: Time {
+    every late: Time {
+      if early <= late and is_tracked(history, early, time) and is_tracked(history, late, time) {
+        due_at(history, lags, early) <= due_at(history, lags, late)
+      }
+    }
+  } by {
+    later_cut_is_due_later(history, lags, early, late, time)
+  }
+}
+
+// The frames around a moment have the same `since` just when there's no reset between them.
+proof fn reset_in_span(history: History, time: Time) {
+  (start, end) = (frame_before(history.strokes, time), frame_after(history.strokes, time))
+  claim if covers(history.strokes, time) {
+    (history.counting_since(start) == history.counting_since(end))
+      == is_counted(history, time, time)
+  }
+
+  if history.counting_since(end) <= start <= end { moments.same_run(history, start, end) }
+}
+
+// The hole only deepens, so it's enough to look at the last moment that surfaces with `first`.
+proof fn last_shows_any_mixing(
+  history: History,
+  settings: Settings,
+  first: Time,
+  last: Time,
+  time: Time,
+) {
+  require are_due(history, settings.lags, first, last, time)
+  require not is_in_depth_gap(history, settings, first)
+
+  spec depth = hole_at(history, first)
+  spec start = frame_before(history.depths, last)
+  spec known = if is_in_depth_gap(history, settings, last) {
+    history.deepest_by(start)
+  } else {
+    hole_at(history, last)
+  }
+
+  claim if known > depth + 100 { is_flaw(history, settings, :ambiguous, first, time) }
+  claim if may_hide_drilling(history, settings, last, depth) {
+    is_flaw(history, settings, :depth_gap, first, time)
+  }
+
+  claim every other: Time {
+    if known <= depth + 100
+        and not may_hide_drilling(history, settings, last, depth)
+        and surfaces_at(history, settings.lags, other, time) {
+      hole_at(history, other) <= depth + 100
+        and not may_hide_drilling(history, settings, other, depth)
+    }
+  } by {
+    end = frame_after(history.depths, other)
+    hole_is_within_span(history, other)
+    moments.hole_never_shrinks(history, other, last)
+    if end <= start {
+      hole_is_within_span(history, end)
+      moments.hole_never_shrinks(history, end, start)
+    }
+
+    part_is_counted(history, first, other, time)
+    moments.count_never_falls(history, first, other)
+    lag.lag_never_falls(settings.lags, depth, depth + 101)
+    lag.lag_never_falls(settings.lags, depth + 101, hole_at(history, other))
+  }
+
+  hole_is_within_span(history, last)
+  hole_is_within_span(history, start)
+  moments.hole_never_shrinks(history, start, last)
+  if is_in_depth_gap(history, settings, last) {
+    prove first <= start
+    part_is_counted(history, first, start, time)
+    due_is_sorted(history, settings.lags, time)
+    prove surfaces_at(history, settings.lags, start, time)
+  }
+}
+
+proof fn hole_is_within_span(history: History, time: Int) {
+  require covers(history.depths, time)
+
+  (start, end) = (frame_before(history.depths, time), frame_after(history.depths, time))
+  claim history.deepest_by(start) <= hole_at(history, time) <= history.deepest_by(end)
+
+  silence_changes_nothing(history, time)
+  silence_changes_nothing(history, end - 1)
+  linear.line_joins_its_ends(
+    start,
+    moments.sent_bit(history, start),
+    end,
+    moments.sent_bit(history, end),
+    time,
+  )
+}
+
+// No reason is true of a reading whose cut is established, and it has only one cut.
+proof fn established_has_no_reason(history: History, settings: Settings, cut: Time, time: Time) {
+  require is_established(history, settings, cut, time)
+
+  claim every reason: Unassigned { not is_reason(history, settings, reason, time) }
+  claim every other: Time {
+    if is_one_lag_before(history, settings.lags, other, time) { other == cut }
+  }
+}
