@@ -204,7 +204,7 @@ spec fn History.has_passed(self, frame: Frame) -> Bool {
   }
 }
 
-spec fn History.has(self, frame: Frame) -> Bool {
+pub spec fn History.has(self, frame: Frame) -> Bool {
   match frame.measurement {
     :depth(bit) => @depths.row(frame.time) is some(position) and position.bit == bit
     :strokes(count) => @strokes.row(frame.time) is some(counter) and counter.strokes == count

@@ -1,0 +1,180 @@
+// Proves that the log doesn't depend on when frames arrive. None of this is built into the server.
+import ./history { History, past_is_fixed }
+import ./meaning {
+  is_established, surfaces_at, reaches_forward, is_in_depth_gap, is_in_stroke_gap,
+  may_hide_drilling,
+}
+import ./merge { Settings, find_cut }
+import ./moments {
+  bit_at, count_at, due_at, hole_at, is_counted, is_tracked, later_cut_is_due_later,
+  part_is_counted,
+}
+import ./protocol { Frame }
+import ./timeline { covers, frame_after, frame_before, agree_through }
+import ./units { Time }
+
+// Whether a reading that `a` logs is neither unassigned in `b` nor logged anywhere else.
+pub spec fn keeps_cut(a: History, b: History, settings: Settings, time: Time) -> Bool {
+  if find_cut(a, settings, time) returns cut {
+    if find_cut(b, settings, time) fails _ { return false }
+    if find_cut(b, settings, time) returns other { return other == cut }
+  }
+
+  true
+}
+
+// **Later frames never move a logged reading.** `History.rules` has every change keep the frames.
+pub proof fn logged_reading_never_moves(
+  before: History,
+  after: History,
+  settings: Settings,
+  time: Time,
+) {
+  require before.is_valid() and after.is_valid() and after.keeps_frames_of(before)
+
+  claim keeps_cut(before, after, settings, time)
+
+  prove every cut: Time {
+    if is_established(before, settings, cut, time) {
+      is_established(after, settings, cut, time) and hole_at(after, cut) == hole_at(before, cut)
+    }
+  } by {
+    stays_established(before, after, settings, cut, time)
+  }
+}
+
+// What holds from one change to the next holds across any number of them.
+pub proof fn frames_stay_kept(first: History, second: History, third: History) {
+  require second.keeps_frames_of(first) and third.keeps_frames_of(second)
+
+  claim third.keeps_frames_of(first)
+}
+
+// **It doesn't matter which sensor was slower.** The same frames always give the same log.
+pub proof fn order_is_ignored(a: History, b: History, settings: Settings, time: Time) {
+  require a.is_valid() and b.is_valid() and a.initial_depth == b.initial_depth
+  require every frame: Frame { a.has(frame) == b.has(frame) }
+
+  claim keeps_cut(a, b, settings, time)
+
+  same_rows(a, b, units.max_time)
+  prove every key: (Time, units.Word) {
+    if a.readings.row(key) is some(value) {
+      b.has(Frame { time: key.0, measurement: :cuttings(key.1, value) })
+    }
+  }
+
+  prove b.keeps_frames_of(a)
+  logged_reading_never_moves(a, b, settings, time)
+}
+
+proof fn same_rows(a: History, b: History, end: Int) {
+  require a.is_valid() and b.is_valid() and a.initial_depth == b.initial_depth
+  require every frame: Frame { a.has(frame) == b.has(frame) }
+  require end <= units.max_time
+
+  claim agree_through(a.depths, b.depths, end) and agree_through(a.strokes, b.strokes, end)
+
+  if end >= 0 {
+    same_rows(a, b, end - 1)
+    past_is_fixed(a, b, end - 1)
+    if a.depths.row(end) is some(row) {
+      prove b.has(Frame { time: end, measurement: :depth(row.bit) })
+    }
+
+    if b.depths.row(end) is some(row) {
+      prove a.has(Frame { time: end, measurement: :depth(row.bit) })
+    }
+
+    if a.strokes.row(end) is some(row) {
+      prove b.has(Frame { time: end, measurement: :strokes(row.strokes) })
+    }
+
+    if b.strokes.row(end) is some(row) {
+      prove a.has(Frame { time: end, measurement: :strokes(row.strokes) })
+    }
+
+    prove frame_before(a.strokes, end - 1) == frame_before(b.strokes, end - 1)
+    prove identical(a.depths.row(end), b.depths.row(end))
+    prove identical(a.strokes.row(end), b.strokes.row(end))
+  }
+}
+
+proof fn stays_established(
+  before: History,
+  after: History,
+  settings: Settings,
+  cut: Time,
+  time: Time,
+) {
+  require after.keeps_frames_of(before) and is_established(before, settings, cut, time)
+
+  claim is_established(after, settings, cut, time) and hole_at(after, cut) == hole_at(before, cut)
+
+  lags = settings.lags
+  depth = hole_at(before, cut)
+  part_is_counted(before, cut, time, time)
+  strokes_stay(before, after, time)
+  prove every other: Time {
+    if is_tracked(before, other, time) {
+      is_tracked(after, other, time)
+        and due_at(after, lags, other) == due_at(before, lags, other)
+        and hole_at(after, other) == hole_at(before, other)
+        and may_hide_drilling(after, settings, other, depth)
+          == may_hide_drilling(before, settings, other, depth)
+    }
+  } by {
+    part_is_counted(before, other, other, time)
+    strokes_stay(before, after, other)
+    depths_stay(before, after, other)
+  }
+
+  // A moment that only the new frames show is later than one that's still rising.
+  prove every other: Time {
+    if is_tracked(after, other, time) and not is_tracked(before, other, time) {
+      other > cut and due_at(after, lags, other) > count_at(after, time)
+    }
+  } by {
+    prove frame_after(before.depths, other) < 0
+    prove every rising: Time {
+      if is_tracked(before, rising, time) {
+        due_at(after, lags, rising) <= due_at(after, lags, other)
+      }
+    } by {
+      later_cut_is_due_later(after, lags, rising, other, time)
+    }
+  }
+
+  part_is_counted(before, cut, cut, time)
+  strokes_stay(before, after, cut)
+  depths_stay(before, after, cut)
+  prove meaning.is_one_lag_before(after, lags, cut, time)
+}
+
+proof fn strokes_stay(before: History, after: History, time: Time) {
+  require after.keeps_frames_of(before) and covers(before.strokes, time)
+
+  (start, end) = (frame_before(before.strokes, time), frame_after(before.strokes, time))
+  claim frame_before(after.strokes, time) == start and frame_after(after.strokes, time) == end
+  claim moments.sent_count(after, start) == moments.sent_count(before, start)
+  claim moments.sent_count(after, end) == moments.sent_count(before, end)
+  claim count_at(after, time) == count_at(before, time)
+  claim after.counting_since(end) == before.counting_since(end)
+
+  prove agree_through(before.strokes, after.strokes, end)
+  past_is_fixed(before, after, end)
+}
+
+proof fn depths_stay(before: History, after: History, time: Time) {
+  require after.keeps_frames_of(before) and covers(before.depths, time)
+
+  (start, end) = (frame_before(before.depths, time), frame_after(before.depths, time))
+  claim frame_before(after.depths, time) == start and frame_after(after.depths, time) == end
+  claim bit_at(after, time) == bit_at(before, time)
+    and hole_at(after, time) == hole_at(before, time)
+  claim after.deepest_by(end) == before.deepest_by(end)
+
+  prove agree_through(before.depths, after.depths, end)
+  prove agree_through(before.depths, after.depths, time)
+  past_is_fixed(before, after, end)
+}
