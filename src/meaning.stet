@@ -142,3 +142,29 @@ pub spec fn is_flaw(
     :awaiting_strokes | :awaiting_depth | :before_history | :counter_reset => false
   }
 }
+
+// ## What follows
+
+// A later reading is never logged above an earlier one, so a listing by time is in order of depth.
+pub proof fn log_is_in_order(
+  history: History,
+  lags: LagTable,
+  first_cut: Time,
+  first_time: Time,
+  second_cut: Time,
+  second_time: Time,
+) {
+  require is_one_lag_before(history, lags, first_cut, first_time)
+  require is_one_lag_before(history, lags, second_cut, second_time)
+  require first_time <= second_time
+
+  claim hole_at(history, first_cut) <= hole_at(history, second_cut)
+
+  if second_cut < first_cut {
+    moments.part_is_counted(history, second_cut, first_time, second_time)
+    moments.count_never_falls(history, first_time, second_time)
+    prove is_tracked(history, second_cut, first_time)
+  } else {
+    moments.hole_never_shrinks(history, first_cut, second_cut)
+  }
+}

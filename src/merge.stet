@@ -190,18 +190,38 @@ pub fn surfacing_times(
   top: Depth,
   bottom: Depth,
 ) -> (Time, Time) {
+  // **Narrowing a listing drops no row.**
+  claim every time: Time {
+    every cut: Time {
+      if history.is_valid()
+          and is_one_lag_before(history, lags, cut, time)
+          and top <= hole_at(history, cut) <= bottom {
+        result.0 <= time <= result.1
+      }
+    }
+  }
+
   (time_cleared(history, lags, top - 1), time_cleared(history, lags, bottom))
 }
 
 // No later reading is logged at `depth` or above, and no earlier one is logged below it.
 fn time_cleared(history: History, lags: LagTable, depth: Int) -> Time {
+  claim if history.is_valid() { is_cleared_at(history, lags, depth, result) }
+
+  proof hole_is_sorted(history)
   depths_start = history.first_depth_time() else return 0
   (depths_end, bottom) = history.latest_position() else return 0
+  proof hole_is_within_span(history, depths_end)
   if position_at(history, depths_start).hole > depth { return 0 }
   if bottom.hole <= depth { return units.max_time }
 
   passed = first_time(depths_start, depths_end, time => position_at(history, time).hole > depth)
   last_cut = passed - 1
+  prove if history.is_valid() { is_last_moment_above(history, depth, last_cut) }
+  proof reset_in_span(history, last_cut)
+  proof if history.is_valid() and not is_counted(history, last_cut, last_cut) {
+    cleared_if_uncounted(history, lags, depth, last_cut)
+  }
 
   // Cuttings that were rising at a time with no count are never logged.
   at_cut = history.strokes_around(last_cut) else return last_cut
@@ -209,10 +229,13 @@ fn time_cleared(history: History, lags: LagTable, depth: Int) -> Time {
 
   (strokes_end, _) = history.latest_counter() else panic("there are frames around the cut")
   count = due(history, lags, last_cut)
-  first_time(last_cut, strokes_end, time => {
+  cleared = first_time(last_cut, strokes_end, time => {
     strokes = strokes_around(history, time)
     strokes.last.since != at_cut.first.since or span.pumped(strokes) > count
   })
+
+  proof if history.is_valid() { cleared_once_gone(history, lags, depth, last_cut, cleared) }
+  cleared
 }
 
 // ## Lookups at a time that the frames are known to cover

@@ -1,8 +1,10 @@
 // Answers a geologist's queries.
 import ./history { History }
+import ./meaning { is_established }
 import ./merge { Settings }
+import ./moments { hole_at }
 import ./protocol { Listing }
-import ./units { Time, metres }
+import ./units { Time, Word, metres }
 
 pub fn status(history: History) -> Text {
   var reply = "STATUS hole={metres(history.hole_depth())} readings={history.readings.size()}"
@@ -20,25 +22,84 @@ pub fn status(history: History) -> Text {
 // Calls `visit` for each reading that might be in the listing, with its row if it is. The rows come
 // in order of time, which for the log is also the order of depth.
 pub fn scan<E>(history: History, settings: Settings, listing: Listing, visit: fn(Text?) fails E) {
+  // Every reading that belongs in the listing is given a row, and nothing else is.
+  claim every key: (Time, Word) {
+    if succeeds
+        and history.is_valid()
+        and history.readings.row(key) is not none
+        and belongs(history, settings, listing, key.0) {
+      row(key: key) returned some(_)
+    }
+  }
+
+  claim before row(_, _, _, key, value) {
+    history.readings.row(key) == some(value) and is_in_range(listing, key.0)
+  }
+
   (start, end) = match listing {
     :log(top, bottom) => merge.surfacing_times(history, settings.lags, top, bottom)
     :unassigned(start, end) => (start, end)
   }
 
+  prove every time: Time {
+    if history.is_valid() and belongs(history, settings, listing, time) { start <= time <= end }
+  }
+
   for reading in history.readings.all().from(start).through(end) {
-    (time, channel) = reading.key()
-    visit(row(history, settings, listing, time, "{channel} {reading.value()}"))
+    invariant every key: (Time, Word) {
+      if history.is_valid()
+          and history.readings.row(key) is not none
+          and belongs(history, settings, listing, key.0) {
+        _rest.rows_left().has(key) or row(key: key) returned some(_)
+      }
+    }
+
+    visit(row(history, settings, listing, reading.key(), reading.value()))
   }
 }
 
-fn row(history: History, settings: Settings, listing: Listing, time: Time, reading: Str) -> Text? {
+fn row(
+  history: History,
+  settings: Settings,
+  listing: Listing,
+  key: (Time, Word),
+  value: Word,
+) -> Text? {
+  claim if history.is_valid() {
+    (result is not none) == is_of_kind(history, settings, listing, key.0)
+  }
+
+  (time, channel) = key
   cut = merge.find_cut(history, settings, time) catch reason {
-    return if listing is :unassigned(_, _) { "{time} {reading} {reason.name}\n" } else { none }
+    return if listing is :unassigned(_, _) {
+      "{time} {channel} {value} {reason.name}\n"
+    } else {
+      none
+    }
   }
 
   if listing is :log(top, bottom) and top <= cut.depth <= bottom {
-    "{metres(cut.depth)} {reading} {cut.time} {time}\n"
+    "{metres(cut.depth)} {channel} {value} {cut.time} {time}\n"
   } else {
     none
+  }
+}
+
+// Whether a reading that's taken at `time` belongs in the listing.
+spec fn belongs(history: History, settings: Settings, listing: Listing, time: Time) -> Bool {
+  is_of_kind(history, settings, listing, time) and is_in_range(listing, time)
+}
+
+spec fn is_in_range(listing: Listing, time: Time) -> Bool {
+  if listing is :unassigned(start, end) { start <= time <= end } else { true }
+}
+
+// Whether it's logged at the depths that a LOG asks for, or has no depth for an UNASSIGNED.
+spec fn is_of_kind(history: History, settings: Settings, listing: Listing, time: Time) -> Bool {
+  match listing {
+    :log(top, bottom) => any cut: Time {
+      is_established(history, settings, cut, time) and top <= hole_at(history, cut) <= bottom
+    }
+    :unassigned(_, _) => every cut: Time { not is_established(history, settings, cut, time) }
   }
 }

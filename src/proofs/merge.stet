@@ -118,3 +118,101 @@ proof fn established_has_no_reason(history: History, settings: Settings, cut: Ti
     if is_one_lag_before(history, settings.lags, other, time) { other == cut }
   }
 }
+
+// ## From depths to times
+
+// Whether the rock down to `depth` surfaces no later than `cleared`, and the rest no earlier.
+spec fn is_cleared_at(history: History, lags: LagTable, depth: Int, cleared: Time) -> Bool {
+  every time: Time {
+    every cut: Time {
+      if is_one_lag_before(history, lags, cut, time) {
+        if hole_at(history, cut) <= depth { time <= cleared } else { time >= cleared }
+      }
+    }
+  }
+}
+
+spec fn is_last_moment_above(history: History, depth: Int, last_cut: Time) -> Bool {
+  covers(history.depths, last_cut) and every cut: Time {
+    if covers(history.depths, cut) { (hole_at(history, cut) <= depth) == (cut <= last_cut) }
+  }
+}
+
+// Whether the rock from `cut` has gone by at `time`, or a reset has lost track of it.
+spec fn is_gone(history: History, lags: LagTable, cut: Time, time: Int) -> Bool {
+  history.counting_since(frame_after(history.strokes, time))
+      != history.counting_since(frame_after(history.strokes, cut))
+    or count_at(history, time) > due_at(history, lags, cut)
+}
+
+proof fn hole_is_sorted(history: History) {
+  claim every early: Time {
+    every late: Time {
+      if early <= late and covers(history.depths, early) and covers(history.depths, late) {
+        hole_at(history, early) <= hole_at(history, late)
+      }
+    }
+  } by {
+    moments.hole_never_shrinks(history, early, late)
+  }
+}
+
+proof fn cleared_if_uncounted(history: History, lags: LagTable, depth: Int, last_cut: Time) {
+  require is_last_moment_above(history, depth, last_cut)
+    and not is_counted(history, last_cut, last_cut)
+
+  claim is_cleared_at(history, lags, depth, last_cut)
+
+  prove every time: Time {
+    every cut: Time {
+      if is_counted(history, cut, time) { not (cut <= last_cut <= time) }
+    }
+  } by {
+    if cut <= last_cut <= time {
+      part_is_counted(history, cut, last_cut, time)
+      part_is_counted(history, last_cut, last_cut, time)
+    }
+  }
+}
+
+proof fn cleared_once_gone(
+  history: History,
+  lags: LagTable,
+  depth: Int,
+  last_cut: Time,
+  cleared: Time,
+) {
+  require is_last_moment_above(history, depth, last_cut) and is_counted(history, last_cut, last_cut)
+  require last_cut <= cleared <= frame_before(history.strokes, units.max_time)
+  require cleared == frame_before(history.strokes, units.max_time)
+    or is_gone(history, lags, last_cut, cleared)
+  require cleared == last_cut or not is_gone(history, lags, last_cut, cleared - 1)
+
+  claim is_cleared_at(history, lags, depth, cleared)
+
+  prove every time: Time {
+    every cut: Time {
+      if is_one_lag_before(history, lags, cut, time) {
+        if cut <= last_cut { time <= cleared } else { time >= cleared }
+      }
+    }
+  } by {
+    if cut <= last_cut and cleared < time {
+      part_is_counted(history, cut, last_cut, time)
+      part_is_counted(history, last_cut, cleared, time)
+      moments.same_run(
+        history,
+        frame_after(history.strokes, last_cut),
+        frame_after(history.strokes, cleared),
+      )
+      moments.count_never_falls(history, cleared, time)
+      later_cut_is_due_later(history, lags, cut, last_cut, time)
+    }
+
+    if cut > last_cut and time < cleared {
+      part_is_counted(history, last_cut, time, cleared - 1)
+      moments.count_never_falls(history, time, cleared - 1)
+      prove is_tracked(history, last_cut, time)
+    }
+  }
+}
