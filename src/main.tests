@@ -113,6 +113,39 @@ test "lines that arrive together are answered in order, and a query sees just th
   })
 }
 
+test "each reply in a batch is for its own frame" {
+  with_server(() => {
+    exchange = [
+      ("DEPTH 2000 10", "OK DEPTH 2000"),
+      ("STROKES 99999999999999 1", "ERR future STROKES 99999999999999"),
+      ("DEPTH 1000 9", "ERR late DEPTH 1000"),
+      ("CUTTINGS 2000 gas 1", "OK CUTTINGS 2000 gas"),
+      ("DEPTH 2000 10", "DUP DEPTH 2000"),
+      ("CUTTINGS 2000 gas 2", "ERR conflict CUTTINGS 2000 gas"),
+      ("STROKES 1000 5", "OK STROKES 1000"),
+    ]
+    expect send_frames("rig", exchange.map(it => copy it.0)).lines() == exchange.map(it => it.1)
+  })
+}
+
+test "a line may have 256 bytes, and no more" {
+  with_server(() => {
+    padded = "DEPTH 1 10".pad_end(256 - 9)
+    expect send_frame("bit", padded) == "OK DEPTH 1"
+    expect send_frame("bit", padded + " ") == "ERR garbled"
+  })
+}
+
+test "a connection is closed after an hour of silence, or 30 s over one line" {
+  with_server(() => {
+    (unfinished, limit) = each(("", 1h), ("DEPTH 2", 30s))
+    expect send("bit", framed("DEPTH 1 10") + unfinished) == "OK DEPTH 1"
+    scenarios.wait(limit - 3s)
+    expect not write_bytes("bit", "", 1s).is_closed()
+    expect write_bytes("bit", "", 4s).is_closed()
+  })
+}
+
 test "a backlog doesn't wait for the disk once for each frame" {
   with_server(() => {
     set_disk_fault(:slow(1s))
@@ -351,5 +384,26 @@ test "whatever fails, a frame that was acknowledged, even as a repeat, is kept" 
     was_acknowledged = replies.has("OK DEPTH 1000") or replies.has("DUP DEPTH 1000")
     again = send_frame("again", "DEPTH 1000 10")
     expect again == "DUP DEPTH 1000" or (again == "OK DEPTH 1000" and not was_acknowledged)
+  })
+}
+
+test "whatever fails, sensors that send their frames again make the same log" {
+  with_server(() => {
+    streams = [depth_frames, stroke_frames, cuttings_frames]
+    replies = simulate(() => tasks.map_index(3, i => send_frames("{i}", streams[i])))
+    power_loss()
+    start([])
+
+    for i, stream in streams {
+      again = send_frames("again", stream).lines().map(line => copy line)
+      expect again.size == stream.size
+      for at, body in stream {
+        label = body.cut_last(' ').0
+        was_acknowledged = replies[i].lines().has("OK {label}")
+        expect again[at] == "DUP {label}" or (again[at] == "OK {label}" and not was_acknowledged)
+      }
+    }
+
+    expect send("again", "LOG 0 9999\n") == whole_log
   })
 }
