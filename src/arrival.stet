@@ -1,16 +1,12 @@
 // Proves that the log doesn't depend on when frames arrive. None of this is built into the server.
 import ./history { History, past_is_fixed }
-import ./meaning {
-  is_established, surfaces_at, reaches_forward, is_in_depth_gap, is_in_stroke_gap,
-  may_hide_drilling,
-}
+import ./meaning { is_established, may_hide_drilling }
 import ./merge { Settings, find_cut }
 import ./moments {
-  bit_at, count_at, due_at, hole_at, is_counted, is_tracked, later_cut_is_due_later,
-  part_is_counted,
+  bit_at, count_at, due_at, hole_at, is_tracked, later_cut_is_due_later, part_is_counted,
 }
 import ./protocol { Frame }
-import ./timeline { covers, frame_after, frame_before, agree_through }
+import ./timeline { agree_through, covers, frame_after, frame_before }
 import ./units { Time }
 
 // Whether a reading that `a` logs is neither unassigned in `b` nor logged anywhere else.
@@ -64,7 +60,6 @@ pub proof fn order_is_ignored(a: History, b: History, settings: Settings, time: 
     }
   }
 
-  prove b.keeps_frames_of(a)
   logged_reading_never_moves(a, b, settings, time)
 }
 
@@ -77,7 +72,6 @@ proof fn same_rows(a: History, b: History, end: Int) {
 
   if end >= 0 {
     same_rows(a, b, end - 1)
-    past_is_fixed(a, b, end - 1)
     if a.depths.row(end) is some(row) {
       prove b.has(Frame { time: end, measurement: :depth(row.bit) })
     }
@@ -93,10 +87,6 @@ proof fn same_rows(a: History, b: History, end: Int) {
     if b.strokes.row(end) is some(row) {
       prove a.has(Frame { time: end, measurement: :strokes(row.strokes) })
     }
-
-    prove frame_before(a.strokes, end - 1) == frame_before(b.strokes, end - 1)
-    prove identical(a.depths.row(end), b.depths.row(end))
-    prove identical(a.strokes.row(end), b.strokes.row(end))
   }
 }
 
@@ -124,7 +114,6 @@ proof fn stays_established(
           == may_hide_drilling(before, settings, other, depth)
     }
   } by {
-    part_is_counted(before, other, other, time)
     strokes_stay(before, after, other)
     depths_stay(before, after, other)
   }
@@ -145,7 +134,6 @@ proof fn stays_established(
     }
   }
 
-  part_is_counted(before, cut, cut, time)
   strokes_stay(before, after, cut)
   depths_stay(before, after, cut)
   prove meaning.is_one_lag_before(after, lags, cut, time)
@@ -175,6 +163,5 @@ proof fn depths_stay(before: History, after: History, time: Time) {
   claim after.deepest_by(end) == before.deepest_by(end)
 
   prove agree_through(before.depths, after.depths, end)
-  prove agree_through(before.depths, after.depths, time)
   past_is_fixed(before, after, end)
 }

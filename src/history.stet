@@ -108,7 +108,6 @@ pub fn History.record_all(edit self, frames: [Frame], now: Moment) -> List<Recei
   for done, frame in frames {
     invariant receipts.size == done
     invariant @keeps_frames_of(old self)
-    invariant if (old self).is_valid() { @is_valid() }
     invariant every at in 0..done {
       @bears_out(receipts[at], frames[at], frames[..at], old self, now)
     }

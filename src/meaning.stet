@@ -163,7 +163,6 @@ pub proof fn log_is_in_order(
   if second_cut < first_cut {
     moments.part_is_counted(history, second_cut, first_time, second_time)
     moments.count_never_falls(history, first_time, second_time)
-    prove is_tracked(history, second_cut, first_time)
   } else {
     moments.hole_never_shrinks(history, first_cut, second_cut)
   }

@@ -7,13 +7,12 @@
 // Nothing here is saved. The log is a function of the history, whatever order it arrived in.
 part proofs/merge
 
-import ./linear
 import ./history { History, silence_changes_nothing }
 import ./hole { Position }
 import ./lag { LagTable }
 import ./meaning {
-  is_established, is_reason, is_flaw, is_in_depth_gap, may_hide_drilling, is_one_lag_before,
-  reaches_back, reaches_forward, surfaces_at,
+  is_established, is_flaw, is_in_depth_gap, is_one_lag_before, is_reason, may_hide_drilling,
+  surfaces_at,
 }
 import ./moments {
   bit_at, count_at, due_at, hole_at, is_counted, is_tracked, later_cut_is_due_later,
@@ -124,7 +123,7 @@ fn times_due(history: History, lags: LagTable, surface: Span<Counter>) -> (Time,
 
   count = span.pumped(surface)
   prove count == count_at(history, surface.time)
-  proof lag.lag_never_falls(lags, hole_at(history, latest), hole_at(history, latest))
+  proof lag.lag_never_falls(lags, 0, hole_at(history, latest))  // No lag is negative.
   if due(history, lags, earliest) > count {
     was_reset = earliest > depths_start and history.first_stroke_time() != earliest
     fail if was_reset { Unassigned.counter_reset } else { Unassigned.before_history }

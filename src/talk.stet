@@ -62,8 +62,6 @@ fn read_requests(edit connection: listener.Connection) -> List<Request> {
   connection.mark_idle()  // A shutdown doesn't wait for a connection that is between requests.
   var requests: List<Request> = [read_request(edit connection)]
   while requests.size < max_batch_size and connection.buffered().has('\n') {
-    invariant were_parsed(requests)
-
     requests.push(read_request(edit connection))
   }
 
@@ -87,8 +85,6 @@ fn answer(edit connection: listener.Connection, settings: Settings, requests: [R
 
   var frames = List<Frame>()
   for request in requests {
-    invariant every frame in frames { requests.has(:frame(frame)) }
-
     match request {
       :garbled => connection.send("ERR garbled\n")
       :invalid => connection.send("ERR invalid\n")

@@ -68,12 +68,7 @@ proof fn last_shows_any_mixing(
     }
   } by {
     end = frame_after(history.depths, other)
-    hole_is_within_span(history, other)
-    moments.hole_never_shrinks(history, other, last)
-    if end <= start {
-      hole_is_within_span(history, end)
-      moments.hole_never_shrinks(history, end, start)
-    }
+    if end <= start { moments.hole_never_shrinks(history, end, start) }
 
     part_is_counted(history, first, other, time)
     moments.count_never_falls(history, first, other)
@@ -85,10 +80,8 @@ proof fn last_shows_any_mixing(
   hole_is_within_span(history, start)
   moments.hole_never_shrinks(history, start, last)
   if is_in_depth_gap(history, settings, last) {
-    prove first <= start
     part_is_counted(history, first, start, time)
     due_is_sorted(history, settings.lags, time)
-    prove surfaces_at(history, settings.lags, start, time)
   }
 }
 
@@ -100,13 +93,6 @@ proof fn hole_is_within_span(history: History, time: Int) {
 
   silence_changes_nothing(history, time)
   silence_changes_nothing(history, end - 1)
-  linear.line_joins_its_ends(
-    start,
-    moments.sent_bit(history, start),
-    end,
-    moments.sent_bit(history, end),
-    time,
-  )
 }
 
 // No reason is true of a reading whose cut is established, and it has only one cut.
@@ -168,10 +154,7 @@ proof fn cleared_if_uncounted(history: History, lags: LagTable, depth: Int, last
       if is_counted(history, cut, time) { not (cut <= last_cut <= time) }
     }
   } by {
-    if cut <= last_cut <= time {
-      part_is_counted(history, cut, last_cut, time)
-      part_is_counted(history, last_cut, last_cut, time)
-    }
+    if cut <= last_cut <= time { part_is_counted(history, cut, last_cut, time) }
   }
 }
 
@@ -197,8 +180,8 @@ proof fn cleared_once_gone(
       }
     }
   } by {
+    // After `cleared`, the count has passed the last cut, and so all the rock before it.
     if cut <= last_cut and cleared < time {
-      part_is_counted(history, cut, last_cut, time)
       part_is_counted(history, last_cut, cleared, time)
       moments.same_run(
         history,
@@ -209,10 +192,10 @@ proof fn cleared_once_gone(
       later_cut_is_due_later(history, lags, cut, last_cut, time)
     }
 
+    // Before `cleared`, the count hasn't passed the last cut, so no later rock is the first due.
     if cut > last_cut and time < cleared {
       part_is_counted(history, last_cut, time, cleared - 1)
       moments.count_never_falls(history, time, cleared - 1)
-      prove is_tracked(history, last_cut, time)
     }
   }
 }

@@ -17,8 +17,6 @@ pub proof fn part_is_counted(history: History, start: Int, middle: Int, end: Int
 
   claim covers(history.strokes, middle)
   claim is_counted(history, start, middle) and is_counted(history, middle, end)
-
-  same_run(history, frame_after(history.strokes, middle), frame_after(history.strokes, end))
 }
 
 proof fn count_step(history: History, time: Int) {
@@ -28,16 +26,11 @@ proof fn count_step(history: History, time: Int) {
 
   (start, end) = (frame_before(history.strokes, time), frame_after(history.strokes, time + 1))
   (first, last) = (1_000 * sent_count(history, start), 1_000 * sent_count(history, end))
-  prove 0 <= start <= time < end
-  prove frame_before(history.strokes, end - 1) == start
+
+  // Both moments are on the line between two neighbouring frames, and with no reset it can't fall.
   prove first <= last
   line_joins_its_ends(start, first, end, last, time)
-  line_joins_its_ends(start, first, end, last, time + 1)
-  line_joins_its_ends(start, first, start, first, start)
-  line_joins_its_ends(end, last, end, last, end)
   rising_line_never_falls(start, first, end, last, time, time + 1)
-  prove count_at(history, time) == on_line(start, first, end, last, time)
-  prove count_at(history, time + 1) == on_line(start, first, end, last, time + 1)
 }
 
 proof fn hole_step(history: History, time: Int) {
@@ -51,9 +44,7 @@ proof fn hole_step(history: History, time: Int) {
   silence_changes_nothing(history, time)
   line_joins_its_ends(start, first, end, last, time)
   line_joins_its_ends(start, first, end, last, time + 1)
-  line_joins_its_ends(start, first, start, first, start)
-  line_joins_its_ends(end, last, end, last, end)
+
+  // A bit that's going down only gets deeper, and one that's coming up stays inside the hole.
   rising_line_never_falls(start, first, end, last, time, time + 1)
-  prove bit_at(history, time) == on_line(start, first, end, last, time)
-  prove bit_at(history, time + 1) == on_line(start, first, end, last, time + 1)
 }
