@@ -104,15 +104,20 @@ pub spec fn is_out_of_reach(
   reason: Unassigned,
   time: Int,
 ) -> Bool {
+  (strokes_start, depths_start) = (frame_after(history.strokes, 0), frame_after(history.depths, 0))
   since = history.counting_since(frame_after(history.strokes, time))
-  was_reset = since > frame_after(history.strokes, 0)
+
+  // The history shows some rock, but even the oldest is still on its way up.
+  is_all_rising = not reaches_back(history, lags, time)
+    and any cut: Time { is_tracked(history, cut, time) }
+
   match reason {
     :awaiting_strokes => frame_after(history.strokes, time) < 0
     :awaiting_depth =>
       frame_after(history.depths, time) < 0 and not reaches_forward(history, lags, time)
-    :before_history => not reaches_back(history, lags, time)
-      and (not was_reset or since <= frame_after(history.depths, 0))
-    :counter_reset => not reaches_back(history, lags, time) and was_reset
+    :before_history => time < max(strokes_start, depths_start)
+      or (is_all_rising and since <= max(strokes_start, depths_start))
+    :counter_reset => since > strokes_start and (since > time or is_all_rising)
     :stroke_gap | :depth_gap | :off_bottom | :outside_table | :ambiguous => false
   }
 }
@@ -126,14 +131,15 @@ pub spec fn is_flaw(
   time: Int,
 ) -> Bool {
   depth = hole_at(history, cut)
+  is_measured = not is_in_depth_gap(history, settings, cut)
   match reason {
     :stroke_gap => is_in_stroke_gap(history, settings, cut)
     :depth_gap => is_in_depth_gap(history, settings, cut) or any other: Time {
       surfaces_at(history, settings.lags, other, time)
         and may_hide_drilling(history, settings, other, depth)
     }
-    :off_bottom => bit_at(history, cut) < depth - 100
-    :outside_table => not settings.lags.spans(depth)
+    :off_bottom => is_measured and bit_at(history, cut) < depth - 100
+    :outside_table => is_measured and not settings.lags.spans(depth)
     :ambiguous => any other: Time {
       surfaces_at(history, settings.lags, other, time)
         and not is_in_depth_gap(history, settings, other)
