@@ -14,6 +14,9 @@ import ./merge { Settings }
 import ./talk
 import ./units { Depth, Metres }
 
+// Frames reach the history by one path, whose claims say where they came from.
+claim never uses history.History.record except [talk.save]
+
 data Options is cli.Cli {
   listen: net.Address,      // where sensors and geologists connect
   data: cli.File,           // the folder that holds this well's frames

@@ -4,7 +4,7 @@ import net
 import tasks
 import server/listener
 import server/rules
-import ./history { Receipt, database }
+import ./history { History, Receipt, database }
 import ./merge { Settings }
 import ./protocol { Frame, Listing, Request }
 import ./queries
@@ -114,6 +114,8 @@ fn send_listing(edit connection: listener.Connection, settings: Settings, listin
 
 // Saves the frames in one change, and returns their replies.
 fn save(frames: [Frame]) -> Text {
+  claim before History.record_all(_, given) { given == frames }
+
   receipts = database.change(rules.no_caller(), (history, tx) => history.record_all(frames, tx.now))
   var replies = ""
   for at, frame in frames { replies.add("{verdict(receipts[at])} {frame.label()}\n") }
