@@ -311,27 +311,39 @@ test "a corrected lag table corrects the whole log" {
   })
 }
 
+// Asks for a listing that overfills the connection, and leaves it waiting for its reader. Returns
+// the rows that it should have.
+fn begin_long_listing(connection: Str) -> Text {
+  reading = "{"c".repeat(64)} {"v".repeat(64)}"
+  times = List.filled_by(2_000, i => 30_000 + i)
+  for batch in times.chunks(200) {
+    _ = send_frames("trap", batch.map(time => "CUTTINGS {time} {reading}"))
+  }
+
+  expect write_bytes(connection, "UNASSIGNED\n", 0s).bytes().is_empty()
+  times.map(time => "{time} {reading} awaiting_strokes\n").join("")
+}
+
 test "a listing ignores the frames that arrive while it's being sent" {
   with_server(() => {
-    // These rows overfill the connection, so the listing has to wait for its reader.
-    reading = "{"c".repeat(64)} {"v".repeat(64)}"
-    times = List.filled_by(2_000, i => 30_000 + i)
-    for batch in times.chunks(200) {
-      _ = send_frames("trap", batch.map(time => "CUTTINGS {time} {reading}"))
-    }
-
-    head = write_bytes("geologist", "UNASSIGNED\n", 0s).bytes()
-    scenarios.wait(1s)
-    expect not head.contains("END")
+    rows = begin_long_listing("geologist")
+    scenarios.wait(55s)
 
     // They'd give every reading a depth, and add a row at the end.
     frames = depth_frames + stroke_frames + ["CUTTINGS 70000 gas 1"]
     expect send_frames("rig", frames).count("OK ") == 5
 
-    listing = concat([head, write_bytes("geologist", "", 5s).bytes()]).utf8_lossy()
-    expect listing
-      == times.map(time => "{time} {reading} awaiting_strokes\n").join("") + "END 2000\n"
+    expect send("geologist", "") == rows + "END 2000"
     expect send("geologist", "UNASSIGNED\n") == "70000 gas 1 awaiting_strokes\nEND 1"
+  })
+}
+
+test "a listing that's left unread for a minute is cut off, and has no END" {
+  with_server(() => {
+    rows = begin_long_listing("geologist")
+    scenarios.wait(65s)
+    reply = write_bytes("geologist", "", 5s)
+    expect reply.is_closed() and rows.bytes.starts_with(reply.bytes())
   })
 }
 
