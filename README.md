@@ -81,16 +81,37 @@ A query has no checksum. A range includes both ends, and a listing is complete o
 A reading waits for a slow sensor for as long as it takes, and holds up nothing else. If the sensor comes back with its backlog, the reading is logged as usual. If it comes back without it, a silence of up to `--max-gap` is interpolated over, and a longer one is a gap.
 
 ## What's proved
-These rely on the store's tables working as documented.
-- Recording a frame changes the hole's depth only if the frame is saved and its bit is past the bottom. The hole is then exactly as deep as the bit.
-- A frame that's recorded as saved or as a repeat is in the history. A second copy is never saved, and a repeated or refused frame changes nothing.
-- No saved frame is ever changed or removed. That's also checked on every write.
-- A frame with any one byte changed before its `*` fails the checksum.
-- If a reading is given a depth, that's the hole's depth at a moment no later than the reading, when the bit was within 0.1 m of bottom and the lag table covered it. The count at that moment, plus the table's lag at that depth, is the count at the reading, to the nearest millisecond of drilling. Working out the count and the bit's position between two frames is only tested.
+The proofs rely on the store's tables working as documented. They're about calls that return, so they don't rule out a panic, which would end that connection.
+
+### Frames
+- A line becomes a frame just when its checksum is right and its fields are valid, and the frame has the values that the line gave. A frame with any one byte changed before its `*` fails the checksum. No other frame is ever saved.
+- A frame is saved unless it's a repeat, a conflict, late or from the future, and then it changes nothing. In a batch, each frame's verdict is true of that frame, and nothing is added but the frames that are reported as saved. Turning the verdicts into replies is only tested.
+- No change alters or removes a saved frame, puts a depth or stroke frame among older ones, or alters `--hole-depth` once there's a depth frame.
+- The hole is as deep as it began or as the bit has ever been, so a trip never changes it. Strokes are never counted across a fall in the count. Both are saved with each frame, and every change is proved to save them correctly. The proofs about the log start from that, and it isn't checked again when a data folder is opened.
+
+### The log
+These claims are stated over every millisecond of the sensors' own values, in src/meaning.stet and src/moments.stet, which share no code with the merge. Between two frames, they take the bit and the pumps to move steadily, and round down to a millimetre or a thousandth of a stroke.
+
+Rock is *due* at the count when it was cut, plus the table's lag at the hole's depth then. A reading's *cut* is the first millisecond whose rock is due at or after the reading's count. So it's the first millisecond at or after the exact moment, and not the nearest.
+
+- **A reading is logged if all of these hold, and not otherwise.** Its depth is then the hole's depth at its cut.
+  - The frames cover the cut, with no reset between it and the reading. They show some rock that has surfaced, and they either show some that hasn't or reach the reading's time.
+  - The cut isn't between depth frames that are over `--max-gap` apart. Nor is the cut or the reading between such stroke frames, unless the count stood still.
+  - The bit was within 0.1 m of bottom, at a depth that the lag table covers.
+  - No rock from over 0.1 m deeper is due at the same count, as when the pumps stop during drilling, and none could be hidden in a depth gap while they're stopped.
+- An unassigned reading's reason is true of it. If several are true, which one it gets is only tested.
+- Later frames never move a logged reading, or make it unassigned. Two histories with the same frames and `--hole-depth` log the same readings at the same depths, whichever sensor was slower.
+- A later reading is never logged above an earlier one.
+- `LOG` makes a row for every reading that's logged in its range, although it searches only a range of times, and for no other. `UNASSIGNED` does the same for those with no depth. What a row says, and that each is sent once and in order, is only tested.
+
+## What's checked as it runs
+- Every write is also checked not to change or remove a saved frame.
+- The lag table's rows are checked to be in order when it's read.
 
 ## What's only tested
-- Against a slow model, on generated rigs: that every reading that can be logged is, that resets, gaps and stopped pumps never give a guessed depth, and that each reading is in just the right listings.
-- That later frames never move a logged reading, and which reason an unassigned one gets.
-- Parsing, the replies, split frames and other kinds of damage. A CRC-32 misses about one in four billion heavily damaged frames.
-- On a simulated disk and network: that acknowledged frames survive crashes and power cuts, and that sensors can stream at once.
+- Against a slow model, on generated rigs: each reading's exact reason, and the text and order of every listing's rows. The rigs have trips, gaps, stopped pumps, resets to a count other than 0, a hole that was already there, and a lag of zero.
+- That a reason other than `awaiting_strokes` or `awaiting_depth` never changes.
+- Reading queries, flags and the lag table's file, and `STATUS`. That the default gap is exactly 60 seconds, that a bad flag or table or another `--hole-depth` exits with 2, and that a corrected table corrects the log.
+- Splitting the stream into lines, a connection's limits, and damage other than one changed byte. A CRC-32 misses about one in four billion heavily damaged frames.
+- On a simulated disk and network: that acknowledged frames survive crashes and power cuts, that sensors can stream at once, and that a listing ignores frames that arrive while it's being sent.
 - test/rig.py streams a simulated well through the built server. A 30-day well at a frame a second from each sensor, or 7 million frames, took about 170 MB of memory, 160 MB of disk and 2 s to restart. Ten metres of its log took 0.1 s, and all of it 80 s.
