@@ -84,7 +84,7 @@ A reading waits for a slow sensor for as long as it takes, and holds up nothing 
 The proofs rely on the store's tables working as documented. They're about calls that return, so they don't rule out a panic, which would end that connection.
 
 ### Frames
-- A line becomes a frame just when its checksum is right and its fields are valid, and the frame has the values that the line gave. A frame with any one byte changed before its `*` fails the checksum. No other frame is ever saved.
+- A line of up to 256 bytes is parsed as a frame just when its checksum is right and its fields are valid, and the frame has the values that the line gave. A frame with any one byte changed before its `*` fails the checksum. No other frame is ever saved.
 - A frame is saved unless it's a repeat, a conflict, late or from the future, and then it changes nothing. In a batch, each frame's verdict is true of that frame, and nothing is added but the frames that are reported as saved. Turning the verdicts into replies is only tested.
 - No change alters or removes a saved frame, puts a depth or stroke frame among older ones, or alters `--hole-depth` once there's a depth frame.
 - The hole is as deep as it began or as the bit has ever been, so a trip never changes it. Strokes are never counted across a fall in the count. Both are saved with each frame, and every change is proved to save them correctly. The proofs about the log start from that, and it isn't checked again when a data folder is opened.

@@ -86,6 +86,11 @@ pub fn find_cut(history: History, settings: Settings, time: Time) -> Cut fails U
   proof silence_changes_nothing(history, last)
   proof if history.is_valid() { last_shows_any_mixing(history, settings, first, last, time) }
   check_unmixed(depths_around(history, last), depth, settings)
+
+  // These are what the checks above have shown, in the claims' terms.
+  prove not meaning.is_in_stroke_gap(history, settings, time)
+  prove not meaning.is_in_stroke_gap(history, settings, first)
+  prove if history.is_valid() { not may_hide_drilling(history, settings, last, depth) }
   Cut { time: first, depth }
 }
 
