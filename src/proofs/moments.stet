@@ -40,10 +40,7 @@ proof fn hole_step(history: History, time: Int) {
 
   (start, end) = (frame_before(history.depths, time), frame_after(history.depths, time + 1))
   (first, last) = (sent_bit(history, start), sent_bit(history, end))
-  prove 0 <= start <= time < end
   silence_changes_nothing(history, time)
-  line_joins_its_ends(start, first, end, last, time)
-  line_joins_its_ends(start, first, end, last, time + 1)
 
   // A bit that's going down only gets deeper, and one that's coming up stays inside the hole.
   rising_line_never_falls(start, first, end, last, time, time + 1)
