@@ -154,6 +154,21 @@ test "a backlog doesn't wait for the disk once for each frame" {
   })
 }
 
+test "a reply doesn't wait for the disk to save a later frame" {
+  with_server(() => {
+    (request, reply) = each(
+      (framed("DEPTH 1 10"), "DUP DEPTH 1"),
+      ("STATUS\n", "STATUS hole=10.000 readings=0 bit=10.000 depth_time=1"),
+      ("LOG 1 2\n", "END 0"),
+    )
+    expect send_frame("rig", "DEPTH 1 10") == "OK DEPTH 1"
+    set_disk_fault(:slow(2s))
+    expect send("rig", request + "noise\nLOG\n" + framed("DEPTH 2 11") + "DEPTH 3").lines()
+      == [reply, "ERR garbled", "ERR invalid"]
+    expect send("rig", "") == "OK DEPTH 2"
+  })
+}
+
 test "a client that begins with noise is cut off" {
   with_server(() => {
     reply = write_bytes("stranger", "HELO\n" + framed("DEPTH 1000 99"), 5s)

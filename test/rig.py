@@ -51,12 +51,16 @@ def simulate():
     return depths, strokes, readings, hole
 
 
+def framed(body):
+    return f"{body}*{zlib.crc32(body.encode()):08x}\n".encode()
+
+
 def stream(bodies):
     """Sends frames in random pieces, with repeats and damaged copies, and checks the replies."""
     rng = random.Random(bodies[0])
     wire, expected = bytearray(), []
     for at, body in enumerate(bodies):
-        frame = f"{body}*{zlib.crc32(body.encode()):08x}\n".encode()
+        frame = framed(body)
         label = body.rsplit(" ", 1)[0]
         if at > 0 and rng.random() < 0.002:
             damaged = bytearray(frame)
@@ -117,9 +121,13 @@ def timed(name, work):
     return result
 
 
-def main():
+def write_lag_table():
     with open("lag.csv", "w") as table:
         table.write("depth,strokes\n0,0\n100000,200000\n")
+
+
+def main():
+    write_lag_table()
     assert start_server("missing.csv").wait(60) == 2
 
     depths, strokes, readings, hole = simulate()
@@ -151,4 +159,5 @@ def main():
         server.kill()
 
 
-main()
+if __name__ == "__main__":
+    main()
