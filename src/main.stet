@@ -17,6 +17,9 @@ import ./units { Depth, Metres }
 // Frames reach the history by one path, whose claims say where they came from.
 claim never uses history.History.record except [talk.save]
 
+// Replies leave by one path, whose claim says that they leave at once.
+claim never uses listener.Connection.send except [talk.reply]
+
 data Options is cli.Cli {
   listen: net.Address,      // where sensors and geologists connect
   data: cli.File,           // the folder that holds this well's frames

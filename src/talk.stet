@@ -32,7 +32,7 @@ pub fn handle_connection(edit connection: listener.Connection, settings: Setting
 
   // Noise doesn't end a stream. But a client that begins with it may be speaking another protocol,
   // so its later lines mustn't be taken for frames.
-  if requests[0] is :garbled { return connection.send("ERR garbled\n") }
+  if requests[0] is :garbled { return reply(edit connection, "ERR garbled\n") }
 
   loop {
     invariant were_parsed(requests)
@@ -41,7 +41,7 @@ pub fn handle_connection(edit connection: listener.Connection, settings: Setting
       answer(edit connection, settings, group) catch error.Error(e) {
         // Closing keeps later frames from being saved first, which would make these ones late.
         Log.line("can't save frames: {e}")
-        return connection.send("ERR down\n")
+        return reply(edit connection, "ERR down\n")
       }
     }
 
@@ -86,15 +86,15 @@ fn answer(edit connection: listener.Connection, settings: Settings, requests: [R
   var frames = List<Frame>()
   for request in requests {
     match request {
-      :garbled => connection.send("ERR garbled\n")
-      :invalid => connection.send("ERR invalid\n")
-      :status => connection.send(queries.status(database.state()))
+      :garbled => reply(edit connection, "ERR garbled\n")
+      :invalid => reply(edit connection, "ERR invalid\n")
+      :status => reply(edit connection, queries.status(database.state()))
       :list(listing) => send_listing(edit connection, settings, listing)
       :frame(frame) => frames.push(frame)
     }
   }
 
-  if not frames.is_empty() { connection.send(save(frames)) }
+  if not frames.is_empty() { reply(edit connection, save(frames)) }
 }
 
 // The listing is of the history as it stood when it began, and sensors carry on meanwhile.
@@ -102,14 +102,23 @@ fn send_listing(edit connection: listener.Connection, settings: Settings, listin
   var count = 0
   queries.scan(database.state(), settings, listing, row => {
     if row is some(text) {
-      connection.send(text)
+      reply(edit connection, text)
       count += 1
     }
 
     if not tasks.yield_now() { fail listener.EndReason.aborted }
   })
 
-  connection.send("END {count}\n")
+  reply(edit connection, "END {count}\n")
+}
+
+fn reply(edit connection: listener.Connection, text: Str) {
+  // Nothing is held back, since the requests that are waiting behind this one may take minutes.
+  claim if succeeds {
+    after listener.Connection.send(_, _) returned _ { listener.Connection.flush returned _ }
+  }
+
+  connection.send(text)
 }
 
 // Saves the frames in one change, and returns their replies.
