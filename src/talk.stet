@@ -119,6 +119,7 @@ fn reply(edit connection: listener.Connection, text: Str) {
   }
 
   connection.send(text)
+  connection.flush()
 }
 
 // Saves the frames in one change, and returns their replies.
