@@ -3,7 +3,48 @@
 
 Every reading in rig.py's well has a depth, so UNASSIGNED works through them all with nothing to say.
 """
+import socket
+import struct
+import time
+
 import rig
+
+
+def cpu_seconds(server):
+    with open(f"/proc/{server.pid}/stat") as stat:
+        return sum(map(int, stat.read().split()[13:15])) / 100
+
+
+def work_until_idle(server):
+    """Waits until the server has nothing to do, and returns the CPU time that it used meanwhile."""
+    began = latest = cpu_seconds(server)
+    for _ in range(200):
+        time.sleep(0.2)
+        earlier, latest = latest, cpu_seconds(server)
+        if latest == earlier:
+            return latest - began
+    raise AssertionError("the server is still busy")
+
+
+def reset(client):
+    client.setsockopt(socket.SOL_SOCKET, socket.SO_LINGER, struct.pack("ii", 1, 0))
+    client.close()
+
+
+def cost_of_a_listing(server):
+    began = cpu_seconds(server)
+    assert rig.listing("UNASSIGNED") == []
+    return cpu_seconds(server) - began
+
+
+def work_stops_when_the_client_has_gone(server):
+    whole = cost_of_a_listing(server)
+    client = rig.connect()
+    client.sendall(b"STATUS\nUNASSIGNED\n")
+    assert client.recv(1)
+    reset(client)
+    wasted = work_until_idle(server) / whole
+    assert wasted < 0.5, f"{wasted:.1f} listings were made for nobody"
 
 
 def replies_are_not_held():
@@ -22,6 +63,7 @@ def main():
         for frames in rig.simulate()[:3]:
             rig.stream(frames)
 
+        rig.timed("work stops", lambda: work_stops_when_the_client_has_gone(server))
         rig.timed("replies are not held", replies_are_not_held)
     finally:
         server.kill()
