@@ -3,6 +3,7 @@
 
 Every reading in rig.py's well has a depth, so UNASSIGNED works through them all with nothing to say.
 """
+import itertools
 import socket
 import struct
 import time
@@ -32,6 +33,7 @@ def reset(client):
 
 
 def cost_of_a_listing(server):
+    work_until_idle(server)
     began = cpu_seconds(server)
     assert rig.listing("UNASSIGNED") == []
     return cpu_seconds(server) - began
@@ -39,12 +41,27 @@ def cost_of_a_listing(server):
 
 def work_stops_when_the_client_has_gone(server):
     whole = cost_of_a_listing(server)
-    client = rig.connect()
-    client.sendall(b"STATUS\nUNASSIGNED\n")
-    assert client.recv(1)
-    reset(client)
-    wasted = work_until_idle(server) / whole
-    assert wasted < 0.5, f"{wasted:.1f} listings were made for nobody"
+    queries = [b"UNASSIGNED\n", b"LOG 0 100000\n"]
+
+    # A reset shows at once. A plain close only shows after a write, so one listing may be wasted.
+    exits = [(reset, 0.5), (socket.socket.close, 3)]
+    for query, count, (leave, most) in itertools.product(queries, [1, 2000], exits):
+        client = rig.connect()
+        client.sendall(b"STATUS\n" + query * count)
+        assert client.recv(1000)
+        leave(client)
+        wasted = work_until_idle(server) / whole
+        assert wasted < most, f"{wasted:.1f} listings wasted by {count} of {query} and {leave.__name__}"
+
+
+def a_client_may_close_its_side_and_still_read():
+    with rig.connect() as client:
+        replies = client.makefile()
+        client.sendall(b"STATUS\nUNASSIGNED\n")
+        status = replies.readline()
+        client.sendall(b"STATUS\n")
+        client.shutdown(socket.SHUT_WR)
+        assert replies.read() == "END 0\n" + status
 
 
 def replies_are_not_held():
@@ -63,6 +80,7 @@ def main():
         for frames in rig.simulate()[:3]:
             rig.stream(frames)
 
+        rig.timed("half closed", a_client_may_close_its_side_and_still_read)
         rig.timed("work stops", lambda: work_stops_when_the_client_has_gone(server))
         rig.timed("replies are not held", replies_are_not_held)
     finally:
