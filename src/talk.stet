@@ -14,6 +14,10 @@ const max_line_size = 256
 // Frames that arrive together are saved together, so a backlog doesn't wait for the disk each time.
 const max_batch_size = 1_000
 
+// A listing may have nothing to send for minutes, so it looks this often for a client that has
+// gone.
+const readings_per_check = 1_000
+
 pub const options: listener.Options = listener.Options {
   idle_timeout: 1h,  // Cuttings may be sampled rarely.
   request_read_timeout: 30s,
@@ -99,17 +103,24 @@ fn answer(edit connection: listener.Connection, settings: Settings, requests: [R
 
 // The listing is of the history as it stood when it began, and sensors carry on meanwhile.
 fn send_listing(edit connection: listener.Connection, settings: Settings, listing: Listing) {
-  var count = 0
+  var count = 0, searched = 0
   queries.scan(database.state(), settings, listing, row => {
     if row is some(text) {
       reply(edit connection, text)
       count += 1
     }
 
+    searched += 1
+    if searched % readings_per_check == 0 { fail_if_reset(edit connection) }
     if not tasks.yield_now() { fail listener.EndReason.aborted }
   })
 
   reply(edit connection, "END {count}\n")
+}
+
+// A client that has only closed its sending side may still be reading, so that isn't a failure.
+fn fail_if_reset(edit connection: listener.Connection) {
+  _ = connection.wait_for(tasks.Notify.new(), 0s, () => false)
 }
 
 fn reply(edit connection: listener.Connection, text: Str) {

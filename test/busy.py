@@ -77,7 +77,7 @@ def main():
     server = rig.start_server()
     try:
         assert server.stdout.readline()
-        for frames in rig.simulate()[:3]:
+        for frames in rig.simulate(8 * 3600)[:3]:
             rig.stream(frames)
 
         rig.timed("half closed", a_client_may_close_its_side_and_still_read)

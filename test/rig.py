@@ -24,13 +24,13 @@ def lag(depth_mm):
     return 2 * depth_mm / 1000
 
 
-def simulate():
+def simulate(seconds=SECONDS):
     """Returns the three sensors' frames, and the hole's final depth."""
     depths, strokes, readings = [], [], []
     rising = collections.deque()
     hole = bit = START_MM
     count = 0
-    for second in range(SECONDS):
+    for second in range(seconds):
         now = START_MS + 1000 * second
         into_day = second % 86_400
         is_tripping = 72_000 <= into_day < 79_200
