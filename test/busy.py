@@ -4,6 +4,7 @@
 Every reading in rig.py's well has a depth, so UNASSIGNED works through them all with nothing to say.
 """
 import itertools
+import select
 import socket
 import struct
 import time
@@ -72,6 +73,19 @@ def replies_are_not_held():
         assert replies.readline() == "END 0\n"
 
 
+def newcomers_do_not_wait_for_listings():
+    geologists = [rig.connect() for _ in range(100)]
+    for geologist in geologists:
+        geologist.sendall(f"UNASSIGNED {rig.START_MS} {2 * rig.START_MS}\n".encode())
+
+    rig.stream(["CUTTINGS 0 gas 1"])
+    assert rig.listing("UNASSIGNED 0 0") == [["0", "gas", "1", "before_history"]]
+    finished, _, _ = select.select(geologists, [], [], 0)
+    assert not finished, f"a sensor waited for {len(finished)} listings"
+    for geologist in geologists:
+        reset(geologist)
+
+
 def main():
     rig.write_lag_table()
     server = rig.start_server()
@@ -83,6 +97,8 @@ def main():
         rig.timed("half closed", a_client_may_close_its_side_and_still_read)
         rig.timed("work stops", lambda: work_stops_when_the_client_has_gone(server))
         rig.timed("replies are not held", replies_are_not_held)
+        work_until_idle(server)
+        rig.timed("newcomers", newcomers_do_not_wait_for_listings)
     finally:
         server.kill()
 
