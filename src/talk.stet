@@ -14,14 +14,14 @@ const max_line_size = 256
 // Frames that arrive together are saved together, so a backlog doesn't wait for the disk each time.
 const max_batch_size = 1_000
 
-// A listing may have nothing to send for minutes, so it looks this often for a client that has
-// gone.
+// A listing may have nothing to send for minutes, so it looks this often for a reset.
 const readings_per_check = 1_000
 
 pub const options: listener.Options = listener.Options {
   idle_timeout: 1h,  // Cuttings may be sampled rarely.
   request_read_timeout: 30s,
   shutdown_timeout: 4s,
+  queues_new_callers: false,  // A sensor that reconnects mustn't wait in line behind listings.
   files_per_connection: 0,
   memory_per_connection: 512 << 10,  // for a batch and its replies
 }
