@@ -44,15 +44,15 @@ def work_stops_when_the_client_has_gone(server):
     whole = cost_of_a_listing(server)
     queries = [b"UNASSIGNED\n", b"LOG 0 100000\n"]
 
-    # A reset shows at once. A plain close only shows after a write, so one listing may be wasted.
-    exits = [(reset, 0.5), (socket.socket.close, 3)]
+    # A reset shows at once. A plain close shows at the second write, so two listings may be wasted.
+    exits = [(reset, 0.5), (socket.socket.close, 5)]
     for query, count, (leave, most) in itertools.product(queries, [1, 2000], exits):
         client = rig.connect()
         client.sendall(b"STATUS\n" + query * count)
         assert client.recv(1000)
         leave(client)
         wasted = work_until_idle(server) / whole
-        assert wasted < most, f"{wasted:.1f} listings wasted by {count} of {query} and {leave.__name__}"
+        assert wasted < most, f"{wasted:.1f} listings wasted: {count} of {query}, {leave.__name__}"
 
 
 def a_client_may_close_its_side_and_still_read():
