@@ -1,12 +1,14 @@
 # Notes
 
 ## Open questions
+- **Should a garbled frame end the connection?** We carry on, so if a sensor has already sent its next depth or stroke frame, the garbled one is late when it's sent again. Its neighbours are then interpolated, which bends rule 4: with the bit at 100, 102 and 100 m, losing the middle frame logs a reading at 100 m and not 101. Closing would let the sensor send both again in order, but would cut off one that never resends.
 - **Which depth's lag applies?** The hole deepens while cuttings rise. We take the lag at the depth where they were cut, since that's the distance they travel, and not at the hole's depth when they surface.
 - **What if the bit was off bottom one lag earlier?** No depth was being drilled, so the reading is unassigned. It could be logged at the frozen hole depth, but that would pass off trip gas and cavings as new rock.
 - **May the lag fall as the hole deepens,** as it can once casing is set? We refuse such a table, because two depths could then surface together. Give each such section its own data folder and table.
-- **Should an unlikely depth be refused?** The spec gives no top drilling rate, so a frame with a good checksum is believed. A depth sensor that reports a false, deeper bottom deepens the hole for good.
-- **Can a sensor's silence hide something?** If the counter restarts and passes its old count without sending a frame, we can't see the reset. If the bit drills and pulls back while the depth sensor is silent, running in again looks like drilling. Only the sensors' backlogs can settle either.
-- **Is a cut on the very edge of a gap established?** We log it, since the frame there shows that its rock was due. But if the pumps stood still inside a stroke gap while the bit drilled, other rock surfaced with it. We refuse it only when the stroke frames show the pumps stopped and a depth gap then deepens the hole.
+- **Should an unlikely depth or count be refused?** The spec gives no top rate, so a frame with a good checksum is believed, whoever sends it, and can't be taken back. One false, deeper bottom makes every reading `off_bottom` until the bit really gets there. One false 0 among good counts logs a whole lag's readings at nearly one depth. One frame from five minutes ahead makes five minutes of true ones late.
+- **Can a sensor's silence hide something?** If the counter restarts and passes its old count without sending a frame, we can't see the reset. If the bit drills and pulls back while the depth sensor is silent, running in again looks like drilling, and its readings are logged. Only the sensors' backlogs can settle either. We could instead leave unassigned whatever is rising during a stroke gap, but that loses a lag's readings for each gap.
+- **Is a cut on the very edge of a gap established?** We log it, since the frame there shows that its rock was due. But if the pumps stood still inside a stroke gap while the bit drilled, other rock surfaced with it, and the backlog would have made it `ambiguous`. That takes a stretch where the table's lag is flat, and a reading at just that count. We could make such a reading `stroke_gap`.
+- **How quick must a whole-well listing be?** Each reading is searched for afresh, so at a reading a second, `UNASSIGNED` with no range takes about 25 s for each week of the well, even if it lists nothing. A client that gives up and asks again can pile these up, since a plain close isn't noticed until the second write after it. We could take a closed sending side as leaving, but that would cut off clients like `nc -N`.
 
 ## Rules that must always hold
 1. The hole gets deeper only when the bit passes the old bottom, and then it's exactly as deep as the bit. A trip never changes it.
@@ -22,7 +24,8 @@
 - Readings taken while the pumps are stopped all get the depth that had surfaced when they stopped.
 - If several reasons are true of a reading, a fault in the count at the reading's time comes first, and then a history that doesn't reach the cut. After those the order is `stroke_gap`, `depth_gap`, `off_bottom`, `outside_table`, `ambiguous`, and last a `depth_gap` that may hide drilling.
 - A garbled depth or stroke frame can be sent again until a later one is saved. After that it's late, and its neighbours are interpolated.
-- A listing shows the frames that were saved when it began.
+- A listing shows the frames that were saved when it began. It holds up no earlier reply, and shares the server's time with the other connections.
+- A listing stops when its connection is reset. But if the client had closed its sending side, or had over 64 KB of requests waiting, it runs on until it has something to write.
 - A line may have 256 bytes, and a longer one is garbled. A channel or a value is 1 to 64 printable ASCII characters, with no space or `*`. Depths run from 0 to 100,000 m, and counts to 10^12.
 - A connection is closed if it's silent for an hour, takes 30 s over one line, or leaves its replies unread for a minute.
 - The server exits with 2 if its lag table or a flag is bad, or `--hole-depth` differs from the one that the log began with.
