@@ -44,7 +44,7 @@ A frame ends with `*` and eight hex digits, which are the CRC-32 (as in zlib) of
 | `STROKES time count` | The running total for all the pumps. A count that falls is a reset, so a counter that restarts has to send its 0. |
 | `CUTTINGS time channel value` | A reading at the surface, such as `gas 2.5` or `rock shale`. Each is one word. |
 
-Depth frames have to come in order of time, and so do stroke frames. Readings may come in any order. A sensor may send many frames without waiting, but it has to read the replies. After a reconnection, it should send again whatever wasn't acknowledged.
+Depth frames have to come in order of time, and so do stroke frames. Readings may come in any order. A sensor may send many frames without waiting, but it has to read the replies. After a reconnection, it should send again whatever wasn't acknowledged. To be sure that it can replace a garbled depth or stroke frame, it has to wait for each reply before it sends the next.
 
 | Reply | Meaning |
 |-|-|
@@ -58,7 +58,7 @@ Depth frames have to come in order of time, and so do stroke frames. Readings ma
 | `ERR down` | Saving failed, as when the disk or memory is full. The connection is closed. |
 
 ### Queries
-A query has no checksum. A range includes both ends, and a listing is complete only when `END count` has arrived.
+A query has no checksum. A range includes both ends, and a listing is complete only when `END count` has arrived. `UNASSIGNED` looks at every reading in its range, so give it one on a long well.
 
 | Query | Reply |
 |-|-|
@@ -89,8 +89,11 @@ The proofs rely on the store's tables working as documented. They're about calls
 - No change alters or removes a saved frame, puts a depth or stroke frame among older ones, or alters `--hole-depth` once there's a depth frame.
 - The hole is as deep as it began or as the bit has ever been, so a trip never changes it. Strokes are never counted across a fall in the count. Both are saved with each frame, and every change is proved to save them correctly. The proofs about the log start from that, and it isn't checked again when a data folder is opened.
 
+### Replies
+- Sending a reply never leaves it waiting in the connection's buffer. That it's sent before the requests behind it are answered is only tested.
+
 ### The log
-These claims are stated over every millisecond of the sensors' own values, in src/meaning.stet and src/moments.stet, which share no code with the merge. Between two frames, they take the bit and the pumps to move steadily, and round down to a millimetre or a thousandth of a stroke.
+These claims are stated over every millisecond of the sensors' own values, in src/meaning.stet and src/moments.stet, which share no code with the merge. Between two frames, they take the bit and the pumps to move steadily, and round down to a millimetre or a thousandth of a stroke. So they say nothing of what no frame shows, such as a reset, a pump stop or a deeper bottom during a sensor's silence. NOTES.md has the wrong depths that those can cause.
 
 Rock is *due* at the count when it was cut, plus the table's lag at the hole's depth then. A reading's *cut* is the first millisecond whose rock is due at or after the reading's count. So it's the first millisecond at or after the exact moment, and not the nearest.
 
@@ -114,4 +117,5 @@ Rock is *due* at the count when it was cut, plus the table's lag at the hole's d
 - Reading queries, flags and the lag table's file, and `STATUS`. That the default gap is exactly 60 seconds, that a bad flag or table or another `--hole-depth` exits with 2, and that a corrected table corrects the log.
 - Splitting the stream into lines, a connection's limits, and damage other than one changed byte. A CRC-32 misses about one in four billion heavily damaged frames.
 - On a simulated disk and network: that acknowledged frames survive crashes and power cuts, that sensors can stream at once, and that a listing ignores frames that arrive while it's being sent.
-- test/rig.py streams a simulated well through the built server. A 30-day well at a frame a second from each sensor, or 7 million frames, took about 170 MB of memory, 160 MB of disk and 2 s to restart. Ten metres of its log took 0.1 s, and all of it 80 s.
+- test/busy.py checks that long listings don't hold up a sensor, that one stops when its connection is reset, and that a queue of them is dropped soon after a plain close.
+- test/rig.py streams a simulated well through the built server. A 30-day well at a frame a second from each sensor, or 7 million frames, took about 170 MB of memory, 160 MB of disk and 2 s to restart. Ten metres of its log took 0.1 to 0.2 s, and all of it 80 to 140 s, depending on the machine.
