@@ -369,6 +369,63 @@ test "a bad query is refused" {
   })
 }
 
+// ## Garbled frames
+
+// The frame with a wrong checksum.
+fn garbled(body: Str) -> Text { "{body}*{Int(~crc.crc32(0, body)).hex(8)}\n" }
+
+// Sends text, and expects the server to close the connection after the replies that are returned.
+fn last_replies(connection: Str, text: Str) -> Text {
+  reply = write_bytes(connection, text, 5s)
+  expect reply.is_closed()
+  reply.bytes().utf8_lossy().trim_end()
+}
+
+test "a garbled frame can be replaced, although later ones were sent behind it" {
+  with_server(() => {
+    _ = send_frames("rig", stroke_frames + ["CUTTINGS 25000 gas 1"])
+    lines = framed("DEPTH 0 100")
+      + garbled("DEPTH 10000 102")
+      + framed("DEPTH 20000 100")
+      + framed("CUTTINGS 26000 gas 2")
+    expect last_replies("rig", lines) == "OK DEPTH 0\nERR garbled\nERR resend DEPTH 20000"
+
+    expect send("again", "STATUS\n")
+      == "STATUS hole=100.000 readings=1 bit=100.000 depth_time=0 strokes=60 strokes_time=60000"
+    expect send_frames("again", ["DEPTH 10000 102", "DEPTH 20000 100"])
+      == "OK DEPTH 10000\nOK DEPTH 20000"
+    expect send("again", "LOG 0 200\n") == "101.000 gas 1 5000 25000\nEND 1"
+  })
+}
+
+test "a typo holds up no query or reading, and no other connection" {
+  with_server(() => {
+    for name in ["other", "typist"] {
+      expect send(name, "STATUS\n") == "STATUS hole=0.000 readings=0"
+    }
+
+    expect send("typist", "log 1 2\n") == "ERR garbled"
+    expect send_frame("typist", "CUTTINGS 5 gas 1") == "OK CUTTINGS 5 gas"
+    expect send_frame("typist", "DEPTH 5 -1") == "ERR invalid"
+    expect send("typist", "LOG 1 2\n") == "END 0"
+    expect last_replies("typist", framed("STROKES 0 0")) == "ERR resend STROKES 0"
+
+    expect send_frame("other", "DEPTH 5 -1") == "ERR invalid"
+    expect send_frame("other", "STROKES 0 0") == "OK STROKES 0"
+  })
+}
+
+test "a sensor that streams without waiting gets every reply up to ERR resend" {
+  with_server(() => {
+    var lines = List.filled_by(5_000, i => framed("STROKES {i + 1} {i + 1}"))
+    lines[1_999] = garbled("STROKES 2000 2000")
+    saved = List.filled_by(1_999, i => "OK STROKES {i + 1}\n").join("")
+    expect last_replies("pump", lines.join("")) == saved + "ERR garbled\nERR resend STROKES 2001"
+    expect send("again", "STATUS\n")
+      == "STATUS hole=0.000 readings=0 strokes=1999 strokes_time=1999"
+  })
+}
+
 // ## Failures
 
 test "a bad flag stops the server from starting" {
