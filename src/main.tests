@@ -426,6 +426,80 @@ test "a sensor that streams without waiting gets every reply up to ERR resend" {
   })
 }
 
+type Place = Int where 0 <= it <= 40  // how far from the end of a line, so 0 is the line ending
+type Damage = intact | changed(Place, u8) | dropped(Place) | split(Place) | buried
+type Sensor = bit | pump | trap
+type Amount = Int where 0 <= it <= 9
+
+// A frame, and what happens to it the first two times that it's sent.
+data Sending { sensor: Sensor, amount: Amount, damage: [Damage; 2] }
+
+fn damaged(body: Str, damage: Damage) -> List<u8> {
+  line = framed(body).into_bytes()
+  (place, replacement): (Int, List<u8>) = match damage {
+    :intact => return line
+    :buried => return concat(["x".repeat(300), line])
+    :changed(place, byte) => (place, [byte])
+    :dropped(place) => (place, [])
+    :split(place) => (place, ['\n'])
+  }
+
+  at = line.size - 1 - place % line.size
+  concat([line[..at], replacement, line[at + 1..]])
+}
+
+// Streams the frames, and keeps reconnecting to send those that weren't acknowledged. Returns all
+// that a geologist can then see.
+fn log_after_resending(sendings: [Sending], is_noisy: Bool, write_size: Int) -> Text {
+  var waiting = List<(Text, [Damage; 2])>(), log = ""
+  for at, sending in sendings {
+    time = 10_000 * (at + 1)
+    body = match sending.sensor {
+      :bit => "DEPTH {time} {100 + sending.amount}"
+      :pump => "STROKES {time} {10 * at + sending.amount}"
+      :trap => "CUTTINGS {time} gas {sending.amount}"
+    }
+
+    waiting.push((body, if is_noisy { sending.damage } else { [:intact, :intact] }))
+  }
+
+  with_server(() => {
+    _ = send_frames("rig", ["DEPTH 0 100", "STROKES 0 0"])
+    for round in 0..3 {
+      wire = waiting.flat_map(it => damaged(it.0, it.1.get(round) else :intact))
+      var replies = ""
+      for piece in wire.chunks(write_size) {
+        reply = write_bytes("round {round}", piece, 200ms)
+        replies += reply.bytes().utf8_lossy()
+        if reply.is_closed() { break }
+      }
+
+      waiting.retain(
+        it => ["OK", "DUP"].all(
+          verdict => not replies.lines().has("{verdict} {it.0.cut_last(' ').0}")
+        )
+      )
+    }
+
+    log = send("geologist", "STATUS\nLOG 0 200\nUNASSIGNED\n")
+  })
+
+  expect waiting.is_empty()
+  log
+}
+
+test "a sensor that resends gets a clean line's log, whatever was damaged" (
+  sendings: List<Sending>,
+  is_one_write: Bool,
+) {
+  frames = sendings.first_items(10)
+  expect log_after_resending(
+    frames,
+    is_noisy: true,
+    write_size: if is_one_write { 5_000 } else { 40 },
+  ) == log_after_resending(frames, is_noisy: false, write_size: 5_000)
+}
+
 // ## Failures
 
 test "a bad flag stops the server from starting" {

@@ -32,6 +32,13 @@ pub fn handle_connection(edit connection: listener.Connection, settings: Setting
     every frame in frames { protocol.parse returned :frame(frame) }
   }
 
+  // **A garbled frame can be replaced,** since nothing that would make it late is saved after it.
+  claim before save(frames) {
+    if has_said_garbled() {
+      every frame in frames { frame.measurement is :cuttings(_, _) }
+    }
+  }
+
   var requests = read_requests(edit connection)
 
   // Noise doesn't end a stream. But a client that begins with it may be speaking another protocol,
@@ -52,6 +59,8 @@ pub fn handle_connection(edit connection: listener.Connection, settings: Setting
     requests = read_requests(edit connection)
   }
 }
+
+spec fn has_said_garbled() -> Bool { reply(text: "ERR garbled\n") called }
 
 spec fn were_parsed(requests: [Request]) -> Bool {
   every request in requests {
