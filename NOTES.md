@@ -1,7 +1,6 @@
 # Notes
 
 ## Open questions
-- **Should a garbled frame end the connection?** We carry on, so if a sensor has already sent its next depth or stroke frame, the garbled one is late when it's sent again. Its neighbours are then interpolated, which bends rule 4: with the bit at 100, 102 and 100 m, losing the middle frame logs a reading at 100 m and not 101. Closing would let the sensor send both again in order, but would cut off one that never resends.
 - **Which depth's lag applies?** The hole deepens while cuttings rise. We take the lag at the depth where they were cut, since that's the distance they travel, and not at the hole's depth when they surface.
 - **What if the bit was off bottom one lag earlier?** No depth was being drilled, so the reading is unassigned. It could be logged at the frozen hole depth, but that would pass off trip gas and cavings as new rock.
 - **May the lag fall as the hole deepens,** as it can once casing is set? We refuse such a table, because two depths could then surface together. Give each such section its own data folder and table.
@@ -14,7 +13,7 @@
 1. The hole gets deeper only when the bit passes the old bottom, and then it's exactly as deep as the bit. A trip never changes it.
 2. A reading is logged at the depth that was being drilled one lag earlier, counted in pump strokes and never in time.
 3. A depth is never guessed. If the history can't establish it, the reading stays unassigned, and I can see why.
-4. A split, repeated or garbled frame never adds, changes or removes anything in my log.
+4. A split, repeated or garbled frame never adds, changes or removes anything in my log. If my sensor resends, in order, whatever wasn't acknowledged, my log is the one that a clean line would have given.
 5. A frame that was acknowledged is never lost or changed, even by a power cut.
 6. My log doesn't depend on which sensor was slower, and a logged reading never moves unless I change the settings or the lag table.
 
@@ -23,7 +22,7 @@
 - A bit that rests on bottom counts as drilling that depth.
 - Readings taken while the pumps are stopped all get the depth that had surfaced when they stopped.
 - If several reasons are true of a reading, a fault in the count at the reading's time comes first, and then a history that doesn't reach the cut. After those the order is `stroke_gap`, `depth_gap`, `off_bottom`, `outside_table`, `ambiguous`, and last a `depth_gap` that may hide drilling.
-- A garbled depth or stroke frame can be sent again until a later one is saved. After that it's late, and its neighbours are interpolated.
+- `ERR resend` comes before a frame's other verdicts, so after a garbled line even a repeat gets it.
 - A listing shows the frames that were saved when it began. It holds up no earlier reply, and shares the server's time with the other connections.
 - A listing stops when its connection is reset. But if the client had closed its sending side, or had over 64 KB of requests waiting, it runs on until it has something to write.
 - A line may have 256 bytes, and a longer one is garbled. A channel or a value is 1 to 64 printable ASCII characters, with no space or `*`. Depths run from 0 to 100,000 m, and counts to 10^12.

@@ -44,17 +44,18 @@ A frame ends with `*` and eight hex digits, which are the CRC-32 (as in zlib) of
 | `STROKES time count` | The running total for all the pumps. A count that falls is a reset, so a counter that restarts has to send its 0. |
 | `CUTTINGS time channel value` | A reading at the surface, such as `gas 2.5` or `rock shale`. Each is one word. |
 
-Depth frames have to come in order of time, and so do stroke frames. Readings may come in any order. A sensor may send many frames without waiting, but it has to read the replies. After a reconnection, it should send again whatever wasn't acknowledged. To be sure that it can replace a garbled depth or stroke frame, it has to wait for each reply before it sends the next.
+Depth frames have to come in order of time, and so do stroke frames. Readings may come in any order. A sensor may send many frames without waiting, but it has to read the replies. After a reconnection, it should send again, in order, whatever wasn't acknowledged. The log is then the one that a clean line would have given.
 
 | Reply | Meaning |
 |-|-|
-| `OK DEPTH 60000` | It's on disk. This and the next four name the frame's kind, its time and any channel. |
+| `OK DEPTH 60000` | It's on disk. This and the next five name the frame's kind, its time and any channel. |
 | `DUP …` | The same frame is on disk already. |
 | `ERR conflict …` | A different value was saved for that time, and that one stays. |
 | `ERR late …` | A later frame of that kind has been saved. |
 | `ERR future …` | It's over five minutes ahead of the server's clock. |
+| `ERR resend …` | It's the first valid depth or stroke frame since `ERR garbled`. It isn't saved, nothing behind it is saved or answered, and the connection is closed. |
 | `ERR invalid` | A field is missing, malformed or out of range. |
-| `ERR garbled` | It's neither a query nor a frame with the right checksum. If that's a connection's first line, the connection is closed. |
+| `ERR garbled` | It's neither a query nor a frame with the right checksum. If that's a connection's first line, the connection is closed. Otherwise it still serves queries and readings, but saves no more depth or stroke frames. |
 | `ERR down` | Saving failed, as when the disk or memory is full. The connection is closed. |
 
 ### Queries

@@ -86,7 +86,7 @@ test "a frame may arrive a byte at a time, and half of one is dropped" {
   })
 }
 
-test "a stream carries on after noise" {
+test "after noise, a stream carries on over a new connection" {
   with_server(() => {
     expect send_frame("bit", "DEPTH 1000 10") == "OK DEPTH 1000"
     noise = each(
@@ -95,20 +95,27 @@ test "a stream carries on after noise" {
       "DEPTH 2000 91\n",
       "x".repeat(10_000) + framed("DEPTH 2000 91"),
     )
-    expect send("bit", noise + framed("DEPTH 2000 11")) == "ERR garbled\nOK DEPTH 2000"
+    expect last_replies("bit", noise + framed("DEPTH 2000 11"))
+      == "ERR garbled\nERR resend DEPTH 2000"
+    expect send_frame("bit", "DEPTH 2000 11") == "OK DEPTH 2000"
     expect send_frame("bit", "DEPTH 3000 -1") == "ERR invalid"
   })
 }
 
 test "lines that arrive together are answered in order, and a query sees just the earlier frames" {
   with_server(() => {
-    lines = framed("DEPTH 1 10").repeat(2) + "STATUS\nnoise\n" + framed("DEPTH 2 11")
+    lines = framed("DEPTH 1 10").repeat(2)
+      + "STATUS\n"
+      + framed("DEPTH 2 11")
+      + "noise\n"
+      + framed("CUTTINGS 2 gas 1")
     expect send("bit", lines).lines() == [
       "OK DEPTH 1",
       "DUP DEPTH 1",
       "STATUS hole=10.000 readings=0 bit=10.000 depth_time=1",
-      "ERR garbled",
       "OK DEPTH 2",
+      "ERR garbled",
+      "OK CUTTINGS 2 gas",
     ]
   })
 }
@@ -163,9 +170,9 @@ test "a reply doesn't wait for the disk to save a later frame" {
     )
     expect send_frame("rig", "DEPTH 1 10") == "OK DEPTH 1"
     set_disk_fault(:slow(2s))
-    expect send("rig", request + "noise\nLOG\n" + framed("DEPTH 2 11") + "DEPTH 3").lines()
+    expect send("rig", request + "noise\nLOG\n" + framed("CUTTINGS 2 gas 1") + "DEPTH 3").lines()
       == [reply, "ERR garbled", "ERR invalid"]
-    expect send("rig", "") == "OK DEPTH 2"
+    expect send("rig", "") == "OK CUTTINGS 2 gas"
   })
 }
 
@@ -412,6 +419,16 @@ test "a typo holds up no query or reading, and no other connection" {
 
     expect send_frame("other", "DEPTH 5 -1") == "ERR invalid"
     expect send_frame("other", "STROKES 0 0") == "OK STROKES 0"
+  })
+}
+
+test "ERR resend comes before any other verdict, and only the readings ahead of it are saved" {
+  with_server(() => {
+    body = each("DEPTH 5 10", "DEPTH 5 11", "DEPTH 4 10", "DEPTH 99999999999999 10")
+    expect send("rig", framed("DEPTH 5 10") + "noise\n") == "OK DEPTH 5\nERR garbled"
+    lines = framed("CUTTINGS 1 gas 1") + framed(body) + framed("CUTTINGS 2 gas 2") + "STATUS\n"
+    expect last_replies("rig", lines) == "OK CUTTINGS 1 gas\nERR resend {body.cut_last(' ').0}"
+    expect send("again", "STATUS\n") == "STATUS hole=10.000 readings=1 bit=10.000 depth_time=5"
   })
 }
 

@@ -34,25 +34,37 @@ pub fn handle_connection(edit connection: listener.Connection, settings: Setting
 
   // **A garbled frame can be replaced,** since nothing that would make it late is saved after it.
   claim before save(frames) {
-    if has_said_garbled() {
+    if report_garbled called {
       every frame in frames { frame.measurement is :cuttings(_, _) }
     }
   }
 
   var requests = read_requests(edit connection)
 
-  // Noise doesn't end a stream. But a client that begins with it may be speaking another protocol,
-  // so its later lines mustn't be taken for frames.
-  if requests[0] is :garbled { return reply(edit connection, "ERR garbled\n") }
+  // A client that begins with noise may be speaking another protocol, so its later lines mustn't be
+  // taken for frames.
+  if requests[0] is :garbled { return report_garbled(edit connection) }
 
+  var has_garbled = false
   loop {
     invariant were_parsed(requests)
+    invariant has_garbled or report_garbled never called
 
     for group in requests.chunks_by(request => request is :frame(_)) {
-      answer(edit connection, settings, group) catch error.Error(e) {
+      invariant has_garbled or report_garbled never called
+
+      if group.has(:garbled) { has_garbled = true }
+
+      // The garbled line may have been a depth or stroke frame, which the next would make late.
+      refused = if has_garbled { group.find_where(needs_order) } else { none }
+      answer(edit connection, settings, group[..refused else group.size]) catch error.Error(e) {
         // Closing keeps later frames from being saved first, which would make these ones late.
         Log.line("can't save frames: {e}")
         return reply(edit connection, "ERR down\n")
+      }
+
+      if refused is some(at) and group[at] is :frame(frame) {
+        return reply(edit connection, "ERR resend {frame.label()}\n")
       }
     }
 
@@ -60,7 +72,9 @@ pub fn handle_connection(edit connection: listener.Connection, settings: Setting
   }
 }
 
-spec fn has_said_garbled() -> Bool { reply(text: "ERR garbled\n") called }
+fn needs_order(request: Request) -> Bool {
+  request is :frame(frame) and frame.measurement is :depth(_) | :strokes(_)
+}
 
 spec fn were_parsed(requests: [Request]) -> Bool {
   every request in requests {
@@ -96,10 +110,12 @@ fn answer(edit connection: listener.Connection, settings: Settings, requests: [R
     every frame in given { requests.has(:frame(frame)) }
   }
 
+  claim requests.has(:garbled) or report_garbled never called
+
   var frames = List<Frame>()
   for request in requests {
     match request {
-      :garbled => reply(edit connection, "ERR garbled\n")
+      :garbled => report_garbled(edit connection)
       :invalid => reply(edit connection, "ERR invalid\n")
       :status => reply(edit connection, queries.status(database.state()))
       :list(listing) => send_listing(edit connection, settings, listing)
@@ -131,6 +147,8 @@ fn send_listing(edit connection: listener.Connection, settings: Settings, listin
 fn fail_if_reset(edit connection: listener.Connection) {
   _ = connection.wait_for(tasks.Notify.new(), 0s, () => false)
 }
+
+fn report_garbled(edit connection: listener.Connection) { reply(edit connection, "ERR garbled\n") }
 
 fn reply(edit connection: listener.Connection, text: Str) {
   // Nothing is held back, since the requests that are waiting behind this one may take minutes.

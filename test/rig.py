@@ -6,6 +6,7 @@ depth that its rock really came from. Set HOURS for a longer well.
 """
 import collections
 import concurrent.futures
+import itertools
 import os
 import random
 import signal
@@ -56,36 +57,47 @@ def framed(body):
 
 
 def stream(bodies):
-    """Sends frames in random pieces, with repeats and damaged copies, and checks the replies."""
+    """Sends frames over a noisy line, and reconnects whenever it's told to resend."""
     rng = random.Random(bodies[0])
+    saved = 0
+    while saved < len(bodies):
+        wire, expected, saved = plan_connection(bodies, saved, rng)
+        with connect() as connection, concurrent.futures.ThreadPoolExecutor() as pool:
+            pool.submit(write_in_pieces, connection, wire, rng)
+            for reply, line in itertools.zip_longest(connection.makefile(), expected):
+                assert reply == line, (reply, line)
+
+
+def plan_connection(bodies, start, rng):
+    """Returns what to send, with repeats and damage, its replies, and the first unsaved frame."""
     wire, expected = bytearray(), []
-    for at, body in enumerate(bodies):
-        frame = framed(body)
-        label = body.rsplit(" ", 1)[0]
-        if at > 0 and rng.random() < 0.002:
+    for at in range(start, len(bodies)):
+        frame = framed(bodies[at])
+        label = bodies[at].rsplit(" ", 1)[0]
+        if at > start and rng.random() < 0.002:
             damaged = bytearray(frame)
-            damaged[rng.randrange(len(body))] ^= 1
+            damaged[rng.randrange(len(bodies[at]))] ^= 1
             wire += damaged
             expected.append("ERR garbled\n")
+            behind = bodies[at + 1:at + 200]
+            if behind and not label.startswith("CUTTINGS"):
+                expected.append(f"ERR resend {behind[0].rsplit(' ', 1)[0]}\n")
+                return wire + b"".join(map(framed, behind)), expected, at
         wire += frame
         expected.append(f"OK {label}\n")
         if rng.random() < 0.01:
             wire += frame
             expected.append(f"DUP {label}\n")
+    return wire, expected, len(bodies)
 
-    def write(connection):
-        at = 0
-        while at < len(wire):
-            size = rng.randint(1, 5000)
-            connection.sendall(wire[at:at + size])
-            at += size
 
-    with connect() as connection, concurrent.futures.ThreadPoolExecutor() as pool:
-        pool.submit(write, connection)
-        replies = connection.makefile()
-        for line in expected:
-            reply = replies.readline()
-            assert reply == line, (reply, line)
+def write_in_pieces(connection, wire, rng):
+    at = 0
+    while at < len(wire):
+        size = rng.randint(1, 5000)
+        connection.sendall(wire[at:at + size])
+        at += size
+    connection.shutdown(socket.SHUT_WR)
 
 
 def connect():
