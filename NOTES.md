@@ -23,6 +23,7 @@
 - Readings taken while the pumps are stopped all get the depth that had surfaced when they stopped.
 - If several reasons are true of a reading, a fault in the count at the reading's time comes first, and then a history that doesn't reach the cut. After those the order is `stroke_gap`, `depth_gap`, `off_bottom`, `outside_table`, `ambiguous`, and last a `depth_gap` that may hide drilling.
 - `ERR resend` comes before a frame's other verdicts, so after a garbled line even a repeat gets it.
+- After `ERR resend`, whatever the client sends is dropped until its replies have reached it. If it's still sending some seconds after that, it's reset.
 - A listing shows the frames that were saved when it began. It holds up no earlier reply, and shares the server's time with the other connections.
 - A listing stops when its connection is reset. But if the client had closed its sending side, or had over 64 KB of requests waiting, it runs on until it has something to write.
 - A line may have 256 bytes, and a longer one is garbled. A channel or a value is 1 to 64 printable ASCII characters, with no space or `*`. Depths run from 0 to 100,000 m, and counts to 10^12.

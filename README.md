@@ -119,4 +119,5 @@ Rock is *due* at the count when it was cut, plus the table's lag at the hole's d
 - Splitting the stream into lines, a connection's limits, and damage other than one changed byte. A CRC-32 misses about one in four billion heavily damaged frames.
 - On a simulated disk and network: that acknowledged frames survive crashes and power cuts, that sensors can stream at once, and that a listing ignores frames that arrive while it's being sent.
 - test/busy.py checks that long listings don't hold up a sensor, that one stops when its connection is reset, and that a queue of them is dropped soon after a plain close.
+- test/slow_reader.py checks that a sensor that reads slowly, and goes on sending, gets every reply up to `ERR resend`.
 - test/rig.py streams a simulated well through the built server. A 30-day well at a frame a second from each sensor, or 7 million frames, took about 170 MB of memory, 160 MB of disk and 2 s to restart. Ten metres of its log took 0.1 to 0.2 s, and all of it 80 to 140 s, depending on the machine.

@@ -64,7 +64,8 @@ pub fn handle_connection(edit connection: listener.Connection, settings: Setting
       }
 
       if refused is some(at) and group[at] is :frame(frame) {
-        return reply(edit connection, "ERR resend {frame.label()}\n")
+        reply(edit connection, "ERR resend {frame.label()}\n")
+        return finish_sending(edit connection)
       }
     }
 
@@ -158,6 +159,22 @@ fn reply(edit connection: listener.Connection, text: Str) {
 
   connection.send(text)
   connection.flush()
+}
+
+// Drops the client's input until the replies have reached it, or it has stopped reading them. The
+// listener waits only a few seconds, and input to a closed socket discards what's still unsent.
+fn finish_sending(edit connection: listener.Connection) {
+  Net.shutdown(connection.socket)
+  var unsent = Net.unacked_bytes(connection.socket), progressed_at = Clock.monotonic()
+  while unsent > 0 and Clock.monotonic() - progressed_at < options.write_timeout {
+    connection.skip(connection.buffered_size())
+    connection.mark_idle()
+    _ = connection.wait_for_input_or(tasks.Notify.new(), 100ms, () => false)
+
+    left = Net.unacked_bytes(connection.socket)
+    if left < unsent { progressed_at = Clock.monotonic() }
+    unsent = left
+  }
 }
 
 // Saves the frames in one change, and returns their replies.
