@@ -4,6 +4,7 @@ part proofs/history
 import server/saved_state
 import server/store
 import ./hole { Position }
+import ./limits { Limits }
 import ./protocol { Frame }
 import ./pumps { Counter }
 import ./span { Span }
@@ -89,7 +90,12 @@ pub type Receipt =
   | late      // A later frame from that sensor has been saved.
   | future    // It's too far ahead of the server's clock.
 
-pub fn History.record_all(edit self, frames: [Frame], now: Moment) -> List<Receipt> {
+pub fn History.record_all(
+  edit self,
+  frames: [Frame],
+  now: Moment,
+  limits: Limits,
+) -> List<Receipt> {
   claim @keeps_frames_of(old self)
   claim if (old self).is_valid() { @is_valid() }
 
@@ -118,7 +124,7 @@ pub fn History.record_all(edit self, frames: [Frame], now: Moment) -> List<Recei
       }
     }
 
-    receipts.push(@record(frame, now))
+    receipts.push(@record(frame, now, limits))
   }
 
   receipts
@@ -143,7 +149,7 @@ spec fn History.bears_out(
   }
 }
 
-pub fn History.record(edit self, frame: Frame, now: Moment) -> Receipt {
+pub fn History.record(edit self, frame: Frame, now: Moment, _limits: Limits) -> Receipt {
   // A frame is saved unless there's one of these reasons not to.
   claim result == (old self).receipt_for(frame, now)
 

@@ -4,7 +4,7 @@ test "the hole is as deep as the bit has ever been" (initial: Depth, bits: List<
   var history = History {}, deepest = initial
   expect history.set_initial_depth(initial)
   for at, bit in bits {
-    expect history.record(Frame { time: at, measurement: :depth(bit) }, now) == :saved
+    expect history.record(Frame { time: at, measurement: :depth(bit) }, now, Limits {}) == :saved
     if bit > deepest { deepest = bit }
     expect history.hole_depth() == deepest
   }

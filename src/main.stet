@@ -10,6 +10,7 @@ import server/rules
 import server/saved_state
 import ./history { database }
 import ./lag { LagTable }
+import ./limits { Limits, Rate }
 import ./merge { Settings }
 import ./talk
 import ./units { Depth, Metres }
@@ -26,6 +27,8 @@ data Options is cli.Cli {
   lag: cli.File,            // a CSV file with the columns depth and strokes
   max_gap: Duration = 60s,  // the longest time between a sensor's frames to interpolate over
   hole_depth: Metres?,      // how deep the hole already is, in metres, if the folder is new
+  max_pump_rate: Rate?,     // the most strokes a minute, for all the pumps
+  max_drill_rate: Rate?,    // the most metres that can be drilled in an hour
 }
 
 fn read_lag_table(path: Path) -> LagTable {
@@ -41,13 +44,13 @@ fn set_initial_depth(metres: Metres) {
   }
 }
 
-fn serve(address: net.Address, settings: Settings) {
+fn serve(address: net.Address, settings: Settings, limits: Limits) {
   has_listened = listener.serve(
     address.host,
     address.port,
     talk.options,
     port => Console.line("listening on {address.line_with_port(port)}"),
-    connection => talk.handle_connection(edit connection, settings),
+    connection => talk.handle_connection(edit connection, settings, limits),
     talk.send_goodbye,
   )
   if not has_listened { tasks.quit(1) }
@@ -57,10 +60,11 @@ fn main() {
   system.private_file_modes()  // so that this machine's other users can't read what it saves
   options = cli.read<Options>("merger")
   settings = Settings { lags: read_lag_table(options.lag.path()), max_gap: options.max_gap }
+  limits = Limits { pump_rate: options.max_pump_rate, drill_rate: options.max_drill_rate }
   with saved_state.Store = database.open_in(options.data.path(), saved_state.Options {}) {
     database.upkeep().run(() => {
       if options.hole_depth is some(metres) { set_initial_depth(metres) }
-      serve(options.listen, settings)
+      serve(options.listen, settings, limits)
     })
   }
 }

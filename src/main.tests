@@ -517,6 +517,19 @@ test "a sensor that resends gets a clean line's log, whatever was damaged" (
   ) == log_after_resending(frames, is_noisy: false, write_size: 5_000)
 }
 
+// ## Limits
+
+test "a limit is a whole number from 1 to 1,000,000" {
+  with_server(() => {
+    flag = each("--max-pump-rate", "--max-drill-rate")
+    expect refusal("{flag} {each("0", "1.5", "1000001", "fast")}").contains(flag)
+    for rate in ["1", "1000000"] {
+      start(usual_flags + [flag, rate])
+      expect send(rate, "STATUS\n") == "STATUS hole=0.000 readings=0"
+    }
+  })
+}
+
 // ## Failures
 
 test "a bad flag stops the server from starting" {

@@ -1,12 +1,13 @@
 // Builds histories for the other tests.
 import ./history { History }
 import ./lag
+import ./limits { Limits }
 import ./merge { Settings }
 import ./model { Rig, Well }
 import ./protocol { Frame, Measurement }
 
 pub fn add(edit history: History, time: Int, take measurement: Measurement) {
-  expect history.record(Frame { time, measurement }, Moment.from_ms(time)) == :saved
+  expect history.record(Frame { time, measurement }, Moment.from_ms(time), Limits {}) == :saved
 }
 
 // Each pair is a second, and the bit's depth or the count at that time.

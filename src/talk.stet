@@ -5,6 +5,7 @@ import tasks
 import server/listener
 import server/rules
 import ./history { History, Receipt, database }
+import ./limits { Limits }
 import ./merge { Settings }
 import ./protocol { Frame, Listing, Request }
 import ./queries
@@ -26,14 +27,14 @@ pub const options: listener.Options = listener.Options {
   memory_per_connection: 512 << 10,  // for a batch and its replies
 }
 
-pub fn handle_connection(edit connection: listener.Connection, settings: Settings) {
+pub fn handle_connection(edit connection: listener.Connection, settings: Settings, limits: Limits) {
   // Nothing is saved but the frames that were parsed from this connection.
-  claim before save(frames) {
+  claim before save(frames, _) {
     every frame in frames { protocol.parse returned :frame(frame) }
   }
 
   // **A garbled frame can be replaced,** since nothing that would make it late is saved after it.
-  claim before save(frames) {
+  claim before save(frames, _) {
     if report_garbled called {
       every frame in frames { frame.measurement is :cuttings(_, _) }
     }
@@ -57,7 +58,12 @@ pub fn handle_connection(edit connection: listener.Connection, settings: Setting
 
       // The garbled line may have been a depth or stroke frame, which the next would make late.
       refused = if has_garbled { group.find_where(needs_order) } else { none }
-      answer(edit connection, settings, group[..refused else group.size]) catch error.Error(e) {
+      answer(
+        edit connection,
+        settings,
+        limits,
+        group[..refused else group.size],
+      ) catch error.Error(e) {
         // Closing keeps later frames from being saved first, which would make these ones late.
         Log.line("can't save frames: {e}")
         return reply(edit connection, "ERR down\n")
@@ -106,8 +112,13 @@ fn read_request(edit connection: listener.Connection) -> Request {
 }
 
 // The requests are either all frames or none, so that the replies keep their order.
-fn answer(edit connection: listener.Connection, settings: Settings, requests: [Request]) {
-  claim before save(given) {
+fn answer(
+  edit connection: listener.Connection,
+  settings: Settings,
+  limits: Limits,
+  requests: [Request],
+) {
+  claim before save(given, _) {
     every frame in given { requests.has(:frame(frame)) }
   }
 
@@ -124,7 +135,7 @@ fn answer(edit connection: listener.Connection, settings: Settings, requests: [R
     }
   }
 
-  if not frames.is_empty() { reply(edit connection, save(frames)) }
+  if not frames.is_empty() { reply(edit connection, save(frames, limits)) }
 }
 
 // The listing is of the history as it stood when it began, and sensors carry on meanwhile.
@@ -178,10 +189,13 @@ fn finish_sending(edit connection: listener.Connection) {
 }
 
 // Saves the frames in one change, and returns their replies.
-fn save(frames: [Frame]) -> Text {
-  claim before History.record_all(_, given) { given == frames }
+fn save(frames: [Frame], limits: Limits) -> Text {
+  claim before History.record_all(_, given, _, judged_by) {
+    given == frames and judged_by == limits
+  }
 
-  receipts = database.change(rules.no_caller(), (history, tx) => history.record_all(frames, tx.now))
+  receipts =
+    database.change(rules.no_caller(), (history, tx) => history.record_all(frames, tx.now, limits))
   var replies = ""
   for at, frame in frames { replies.add("{verdict(receipts[at])} {frame.label()}\n") }
   replies
