@@ -530,6 +530,42 @@ test "a limit is a whole number from 1 to 1,000,000" {
   })
 }
 
+test "one false count gives no wrong depth, even after a restart with another limit" {
+  with_flags(["--max-pump-rate", "600"], () => {
+    counts: List<Text> = [
+      "STROKES 0 5000", "STROKES 29000 5029", "STROKES 30000 0", "STROKES 31000 5031",
+      "STROKES 60000 5060",
+    ]
+    readings: List<Text> = ["CUTTINGS 25000 gas 1", "CUTTINGS 35000 gas 2", "CUTTINGS 55000 gas 3"]
+    expect send_frames("rig", depth_frames + counts + readings).count("OK ") == 10
+
+    listings = [
+      "100.500 gas 1 5000 25000",
+      "103.500 gas 3 35000 55000",
+      "END 2",
+      "35000 gas 2 counter_reset",
+      "END 1",
+    ]
+    expect send("geologist", "LOG 0 200\nUNASSIGNED\n").lines() == listings
+    start(each(usual_flags, usual_flags + ["--max-pump-rate", "1"]))
+    expect send("again", "LOG 0 200\nUNASSIGNED\n").lines() == listings
+    expect send_frames("again", counts).count("DUP ") == 5
+    expect send("again", "LOG 0 200\nUNASSIGNED\n").lines() == listings
+  })
+}
+
+test "the count may rise by what the pump limit allows, and ten strokes more" {
+  with_flags(["--max-pump-rate", "600"], () => {
+    (count, listings) = each(
+      (50, "103.000 gas 1 30000 31000\nEND 1\nEND 0"),
+      (51, "END 0\n31000 gas 1 counter_reset\nEND 1"),
+    )
+    _ = send_frames("rig", depth_frames + ["STROKES 0 0", "STROKES 30000 30"])
+    _ = send_frames("rig", ["STROKES 31000 {count}", "CUTTINGS 31000 gas 1"])
+    expect send("geologist", "LOG 0 200\nUNASSIGNED\n") == listings
+  })
+}
+
 // ## Failures
 
 test "a bad flag stops the server from starting" {
