@@ -98,6 +98,7 @@ pub fn History.record_all(
 ) -> List<Receipt> {
   claim @keeps_frames_of(old self)
   claim if (old self).is_valid() { @is_valid() }
+  claim if (old self).is_valid() { @keeps_limits_since(old self, limits) }
 
   // Each receipt is true of the frame in the same place.
   claim result.size == frames.size
@@ -149,7 +150,7 @@ spec fn History.bears_out(
   }
 }
 
-pub fn History.record(edit self, frame: Frame, now: Moment, _limits: Limits) -> Receipt {
+pub fn History.record(edit self, frame: Frame, now: Moment, limits: Limits) -> Receipt {
   // A frame is saved unless there's one of these reasons not to.
   claim result == (old self).receipt_for(frame, now)
 
@@ -161,6 +162,7 @@ pub fn History.record(edit self, frame: Frame, now: Moment, _limits: Limits) -> 
 
   claim @keeps_frames_of(old self)
   claim if (old self).is_valid() { @is_valid() }
+  claim if (old self).is_valid() { @keeps_limits_since(old self, limits) }
 
   // Only a bit that passes the bottom changes the hole, which is then as deep as the bit.
   spec bottom = (old self).hole_depth()
@@ -215,6 +217,22 @@ pub spec fn History.has(self, frame: Frame) -> Bool {
     :strokes(count) => @strokes.row(frame.time) is some(counter) and counter.strokes == count
     :cuttings(channel, value) => @readings.row((frame.time, channel)) == some(value)
   }
+}
+
+// Whether each frame that has been added to `earlier` was held to these limits.
+pub spec fn History.keeps_limits_since(self, earlier: History, limits: Limits) -> Bool {
+  every time: Time {
+    if earlier.strokes.row(time) is none { @keeps_pump_limit(time, limits) }
+  }
+}
+
+// Whether any stroke frame at `time` was saved as a reset just if the count fell or jumped.
+spec fn History.keeps_pump_limit(self, time: Time, limits: Limits) -> Bool {
+  start = frame_before(@strokes, time - 1)
+  counter = @strokes.row(time) else return true
+  previous = frame_at(@strokes, start) else return true
+  rise = counter.strokes - previous.strokes
+  (counter.since == time) == (rise < 0 or limits.is_jump(rise, time - start))
 }
 
 // Whether this is `earlier` with frames added, and no depth or stroke frame among the older ones.

@@ -29,7 +29,22 @@ table Lag   | least_strokes: Int {
   from_zero | 0
 }
 
-pub data Well { hole: Hole, lag: Lag }
+// In strokes a minute, with 0 for none. The server is restarted with the later limit after 12 ms.
+// A race of 12 strokes just keeps to 30,000 if it takes 4 ms, and to 60,000 if it takes 2 ms.
+table PumpLimit | early: Int | later: Int {
+  none_given    | 0          | 0
+  fixed         | 30_000     | 30_000
+  lifted        | 29_999     | 0
+  imposed       | 0          | 60_000
+}
+
+pub data Well { hole: Hole, lag: Lag, pump_limit: PumpLimit }
+
+// The limit that was in force when the stroke frame for `time` arrived.
+pub fn Well.pump_rate(self, time: Int) -> Int? {
+  rate = if time < 12 { @pump_limit.early } else { @pump_limit.later }
+  if rate == 0 { none } else { rate }
+}
 
 pub fn Well.initial_depth(self) -> Int { @hole.depth }
 
@@ -112,7 +127,9 @@ fn Rig.is_count_known(self, time: Int) -> Bool {
 fn Rig.is_reset_between(self, start: Int, end: Int) -> Bool {
   for i in 1..@counts.size {
     (earlier, later) = (@counts[i - 1], @counts[i])
-    if later.1 < earlier.1 and later.0 > start and earlier.0 < end { return true }
+    is_too_fast = @well.pump_rate(later.0) is some(rate)
+      and later.1 > earlier.1 + rate * (later.0 - earlier.0) / 60_000 + 10
+    if (later.1 < earlier.1 or is_too_fast) and later.0 > start and earlier.0 < end { return true }
   }
 
   false

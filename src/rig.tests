@@ -6,8 +6,13 @@ import ./merge { Settings }
 import ./model { Rig, Well }
 import ./protocol { Frame, Measurement }
 
-pub fn add(edit history: History, time: Int, take measurement: Measurement) {
-  expect history.record(Frame { time, measurement }, Moment.from_ms(time), Limits {}) == :saved
+pub fn add(
+  edit history: History,
+  time: Int,
+  take measurement: Measurement,
+  limits: Limits = Limits {},
+) {
+  expect history.record(Frame { time, measurement }, Moment.from_ms(time), limits) == :saved
 }
 
 // Each pair is a second, and the bit's depth or the count at that time.
@@ -31,6 +36,6 @@ pub fn catch_up(edit history: History, rig: Rig) {
   expect history.set_initial_depth(rig.well.initial_depth())
   for (time, bit) in rig.bits[history.depths.size()..] { add(edit history, time, :depth(bit)) }
   for (time, count) in rig.counts[history.strokes.size()..] {
-    add(edit history, time, :strokes(count))
+    add(edit history, time, :strokes(count), Limits { pump_rate: rig.well.pump_rate(time) })
   }
 }
