@@ -13,6 +13,7 @@ A TCP server that merges a drilling rig's bit depth, pump strokes and cuttings r
 | `--lag FILE` | The strokes that lift cuttings from each depth, in at least two rows. Depths must rise, and strokes mustn't fall. The lag between rows is interpolated. |
 | `--hole-depth METRES` | How deep the hole already is. Give it if a new log begins with the bit off bottom. It's saved, and is fixed by the first depth frame. |
 | `--max-gap 60s` | The longest time between a sensor's frames that's interpolated over. The default is 60 seconds. |
+| `--max-pump-rate N` | The most strokes a minute, for all the pumps. From the last saved stroke frame, the count may rise by what this allows in the time between them, plus 10 strokes. A frame that rises more is saved and acknowledged, but counts as a reset. |
 
 In another shell, drill six metres in a minute, at a stroke a second, and ask for the log:
 
@@ -41,7 +42,7 @@ A frame ends with `*` and eight hex digits, which are the CRC-32 (as in zlib) of
 | Frame | Meaning |
 |-|-|
 | `DEPTH time metres` | Where the bit is. |
-| `STROKES time count` | The running total for all the pumps. A count that falls is a reset, so a counter that restarts has to send its 0. |
+| `STROKES time count` | The running total for all the pumps. A count that falls or breaks `--max-pump-rate` is a reset, so a counter that restarts has to send its 0. |
 | `CUTTINGS time channel value` | A reading at the surface, such as `gas 2.5` or `rock shale`. Each is one word. |
 
 Depth frames have to come in order of time, and so do stroke frames. Readings may come in any order. A sensor may send many frames without waiting, but it has to read the replies. After a reconnection, it should send again, in order, whatever wasn't acknowledged. The log is then the one that a clean line would have given.
@@ -71,7 +72,7 @@ A query has no checksum. A range includes both ends, and a listing is complete o
 |-|-|
 | `awaiting_strokes`, `awaiting_depth` | That sensor's frames haven't got far enough yet. |
 | `before_history` | The rock was cut before the depth or the stroke frames began. |
-| `counter_reset` | The counter was reset while the cuttings were rising. |
+| `counter_reset` | The count fell, or broke the pump limit, while the cuttings were rising. |
 | `stroke_gap` | The cut or the reading falls between stroke frames that are over `--max-gap` apart, and the pumps ran meanwhile. |
 | `depth_gap` | The cut falls between depth frames that are over `--max-gap` apart, or such a gap may hide drilling that would make it `ambiguous`. |
 | `off_bottom` | One lag earlier the bit was over 0.1 m off bottom, so nothing was being drilled. |

@@ -67,8 +67,8 @@ pub spec fn History.deepest_by(self, time: Int) -> Int {
   max(@deepest_by(time - 1), frame_at(@depths, time)?.bit else 0)
 }
 
-// The latest stroke frame up to `time` that's the first of all, or is lower than the one before it.
-// It's -1 if there's none.
+// The latest stroke frame up to `time` that's the first of all, is lower than the one before it, or
+// was saved as a reset, as `keeps_pump_limit` requires of a jump. It's -1 if there's none.
 pub spec fn History.counting_since(self, time: Int) -> Int {
   claim result <= frame_before(@strokes, time)
   claim if frame_before(@strokes, time) >= 0 {
@@ -80,7 +80,11 @@ pub spec fn History.counting_since(self, time: Int) -> Int {
   if time < 0 { return -1 }
   counter = frame_at(@strokes, time) else return @counting_since(time - 1)
   previous = frame_at(@strokes, frame_before(@strokes, time - 1)) else return time
-  if counter.strokes < previous.strokes { time } else { @counting_since(time - 1) }
+  if counter.strokes < previous.strokes or counter.since == time {
+    time
+  } else {
+    @counting_since(time - 1)
+  }
 }
 
 pub type Receipt =
@@ -175,7 +179,7 @@ pub fn History.record(edit self, frame: Frame, now: Moment, limits: Limits) -> R
   if Moment.from_ms(frame.time) > now + max_clock_lead { return :future }
   receipt = match frame.measurement {
     :depth(bit) => @record_depth(frame.time, bit)
-    :strokes(count) => @record_strokes(frame.time, count)
+    :strokes(count) => @record_strokes(frame.time, count, limits)
     :cuttings(channel, value) => @record_reading(frame.time, channel, value)
   }
 
@@ -296,14 +300,14 @@ pub fn History.hole_depth(self) -> Depth {
 
 // ## Strokes
 
-fn History.record_strokes(edit self, time: Time, count: Strokes) -> Receipt {
+fn History.record_strokes(edit self, time: Time, count: Strokes, limits: Limits) -> Receipt {
   if @strokes.get(time) is some(saved) {
     return if saved.strokes == count { :repeated } else { :conflict }
   }
 
   previous = @latest_counter()
   if previous is some((latest, _)) and latest > time { return :late }
-  @strokes.insert(time, pumps.advance(previous.map(((_, counter)) => counter), time, count))
+  @strokes.insert(time, pumps.advance(previous, time, count, limits))
   :saved
 }
 

@@ -21,7 +21,7 @@ test "the initial depth is fixed by the first depth frame" {
 test "a change that rewrites a saved frame is refused" {
   var before = History {}
   _ = before.record_depth(1, 10)
-  _ = before.record_strokes(1, 10)
+  _ = before.record_strokes(1, 10, Limits {})
   _ = before.record_reading(1, "gas", "10")
 
   var after = copy before, tx = saved_state.fake_tx("", now)

@@ -1,5 +1,9 @@
 // How fast the rig can really work. A frame is judged by these once, as it arrives, so they're kept
 // apart from the merge's settings, and changing them can't change the log.
+import ./units { Strokes, Time }
+
+const spare_strokes = 10
+const ms_per_minute = 60_000
 
 pub type Rate = Int where 1 <= it <= 1_000_000
 
@@ -13,3 +17,18 @@ pub data Limits {
 pub spec fn Limits.is_jump(self, rise: Int, ms: Int) -> Bool {
   @pump_rate is some(rate) and 60_000 * (rise - 10) > rate * ms
 }
+
+pub fn Limits.allows_pumping(self, rise: Strokes, ms: Time) -> Bool {
+  claim result == not @is_jump(rise, ms)
+
+  is_within(@pump_rate, rise - spare_strokes, ms, ms_per_minute)
+}
+
+// Whether there's time for `amount` at `rate`, if a rate of 1 takes `ms_each` for each unit.
+fn is_within(rate: Rate?, amount: Int, ms: Time, ms_each: Int) -> Bool {
+  i128(amount) * ms_each <= i128(rate else return true) * ms
+}
+
+expect Limits { pump_rate: 1 }.allows_pumping(11, 60_000)
+expect not Limits { pump_rate: 1 }.allows_pumping(11, 59_999)
+expect Limits { pump_rate: 1_000_000 }.allows_pumping(1_000_000_000_000, units.max_time)

@@ -39,8 +39,8 @@ pub spec fn due_at(history: History, lags: LagTable, time: Int) -> Int {
   count_at(history, time) + lags.lag_for(hole_at(history, time))
 }
 
-// Whether the strokes from `start` to `end` can be counted: the frames cover both, and the count
-// never falls between them.
+// Whether the strokes from `start` to `end` can be counted: the frames cover both, and there's no
+// reset between them.
 pub spec fn is_counted(history: History, start: Int, end: Int) -> Bool {
   start <= end and 0 <= history.counting_since(frame_after(history.strokes, end)) <= start
 }
