@@ -566,6 +566,60 @@ test "the count may rise by what the pump limit allows, and ten strokes more" {
   })
 }
 
+const false_bottom: List<Text> = stroke_frames + [
+  "DEPTH 0 100",
+  "DEPTH 1000 130",
+  "DEPTH 2000 100.2",
+  "DEPTH 60000 106",
+  "CUTTINGS 20500 gas 1",
+  "CUTTINGS 30000 gas 2",
+]
+
+test "one false bottom is refused, and gives no wrong depth" {
+  with_flags(["--max-drill-rate", "360"], () => {
+    replies = send_frames("rig", false_bottom)
+    expect replies.lines()[3] == "ERR unlikely DEPTH 1000" and replies.count("OK ") == 7
+    expect send("rig", "LOG 0 200\n") == "100.050 gas 1 500 20500\n101.000 gas 2 10000 30000\nEND 2"
+    expect send("rig", "STATUS\n").starts_with("STATUS hole=106.000 ")
+  })
+}
+
+test "a bottom that was believed stays after a restart with a drilling limit" {
+  with_server(() => {
+    expect send_frames("rig", false_bottom).count("OK ") == 8
+    expect send("rig", "LOG 0 200\n") == "115.000 gas 1 500 20500\nEND 1"
+
+    start(usual_flags + ["--max-drill-rate", "360"])
+    expect send_frames("again", false_bottom).count("DUP ") == 8
+    expect send("again", "LOG 0 200\n") == "115.000 gas 1 500 20500\nEND 1"
+  })
+}
+
+test "the drilling limit is on new hole alone, and other refusals come first" {
+  with_flags(["--max-drill-rate", "360"], () => {
+    exchange = [
+      ("DEPTH 0 100", "OK DEPTH 0"),
+      ("DEPTH 1000 100.201", "ERR unlikely DEPTH 1000"),
+      ("DEPTH 1000 100.2", "OK DEPTH 1000"),
+      ("DEPTH 2000 10", "OK DEPTH 2000"),
+      ("DEPTH 3000 100.4", "OK DEPTH 3000"),
+      ("DEPTH 2500 130", "ERR late DEPTH 2500"),
+      ("DEPTH 3000 130", "ERR conflict DEPTH 3000"),
+      ("DEPTH 303000 130", "OK DEPTH 303000"),
+    ]
+    for (body, reply) in exchange { expect send_frame("bit", body) == reply }
+  })
+}
+
+test "the first depth frame is believed, and a hole that was already there isn't new" {
+  with_flags(["--max-drill-rate", "1", "--hole-depth", "900"], () => {
+    (first, bottom) = each((100, 900), (1_500, 1_500))
+    expect send_frame("bit", "DEPTH 0 {first}") == "OK DEPTH 0"
+    expect send_frame("bit", "DEPTH 1 {bottom}.101") == "ERR unlikely DEPTH 1"
+    expect send_frame("bit", "DEPTH 1 {bottom}.1") == "OK DEPTH 1"
+  })
+}
+
 // ## Failures
 
 test "a bad flag stops the server from starting" {
