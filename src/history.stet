@@ -225,9 +225,23 @@ pub spec fn History.has(self, frame: Frame) -> Bool {
 
 // Whether each frame that has been added to `earlier` was held to these limits.
 pub spec fn History.keeps_limits_since(self, earlier: History, limits: Limits) -> Bool {
-  every time: Time {
+  depths_are_held = every time: Time {
+    if earlier.depths.row(time) is none { @keeps_drill_limit(time, limits) }
+  }
+
+  strokes_are_held = every time: Time {
     if earlier.strokes.row(time) is none { @keeps_pump_limit(time, limits) }
   }
+
+  depths_are_held and strokes_are_held
+}
+
+// Whether any depth frame at `time` is the first, or deepened the hole by no more than the limit.
+spec fn History.keeps_drill_limit(self, time: Time, limits: Limits) -> Bool {
+  start = frame_before(@depths, time - 1)
+  position = @depths.row(time) else return true
+  previous = frame_at(@depths, start) else return true
+  not limits.is_plunge(position.hole - previous.hole, time - start)
 }
 
 // Whether any stroke frame at `time` was saved as a reset just if the count fell or jumped.

@@ -18,6 +18,11 @@ pub spec fn Limits.is_jump(self, rise: Int, ms: Int) -> Bool {
   @pump_rate is some(rate) and 60_000 * (rise - 10) > rate * ms
 }
 
+// Whether the hole grew by over 0.1 m more than can be drilled in `ms`.
+pub spec fn Limits.is_plunge(self, millimetres: Int, ms: Int) -> Bool {
+  @drill_rate is some(rate) and 3_600_000 * (millimetres - 100) > 1_000 * rate * ms
+}
+
 pub fn Limits.allows_pumping(self, rise: Strokes, ms: Time) -> Bool {
   claim result == not @is_jump(rise, ms)
 
