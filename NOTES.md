@@ -16,7 +16,7 @@
 4. A split, repeated or garbled frame never adds, changes or removes anything in my log. If my sensor resends, in order, whatever wasn't acknowledged, my log is the one that a clean line would have given.
 5. A frame that was acknowledged is never lost or changed, even by a power cut.
 6. My log doesn't depend on which sensor was slower, and a logged reading never moves unless I change `--max-gap` or the lag table. Changing a rate limit never moves one.
-7. Strokes are never counted across a rise that broke my pump limit.
+7. Strokes are never counted across a rise that broke my pump limit, and no frame deepens the hole beyond my drilling limit.
 
 ## Other rules
 - Without `--hole-depth`, the hole begins as deep as the first depth frame's bit.

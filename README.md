@@ -14,6 +14,7 @@ A TCP server that merges a drilling rig's bit depth, pump strokes and cuttings r
 | `--hole-depth METRES` | How deep the hole already is. Give it if a new log begins with the bit off bottom. It's saved, and is fixed by the first depth frame. |
 | `--max-gap 60s` | The longest time between a sensor's frames that's interpolated over. The default is 60 seconds. |
 | `--max-pump-rate N` | The most strokes a minute, for all the pumps. From the last saved stroke frame, the count may rise by what this allows in the time between them, plus 10 strokes. A frame that rises more is saved and acknowledged, but counts as a reset. |
+| `--max-drill-rate N` | The most metres drilled in an hour. A depth frame may deepen the hole by what this allows in the time since the last saved depth frame, plus 0.1 m. One that goes deeper is refused. The first depth frame is believed, and the bit may move at any speed inside the hole. |
 
 In another shell, drill six metres in a minute, at a stroke a second, and ask for the log:
 
@@ -49,11 +50,12 @@ Depth frames have to come in order of time, and so do stroke frames. Readings ma
 
 | Reply | Meaning |
 |-|-|
-| `OK DEPTH 60000` | It's on disk. This and the next five name the frame's kind, its time and any channel. |
+| `OK DEPTH 60000` | It's on disk. This and the next six name the frame's kind, its time and any channel. |
 | `DUP …` | The same frame is on disk already. |
 | `ERR conflict …` | A different value was saved for that time, and that one stays. |
 | `ERR late …` | A later frame of that kind has been saved. |
 | `ERR future …` | It's over five minutes ahead of the server's clock. |
+| `ERR unlikely …` | It would deepen the hole by more than `--max-drill-rate` allows. It changes nothing, and the connection stays open. `DUP` and the other refusals come first. |
 | `ERR resend …` | It's the first valid depth or stroke frame since `ERR garbled`. It isn't saved, nothing behind it is saved or answered, and the connection is closed. |
 | `ERR invalid` | A field is missing, malformed or out of range. |
 | `ERR garbled` | It's neither a query nor a frame with the right checksum. If that's a connection's first line, the connection is closed. Otherwise it still serves queries and readings, but saves no more depth or stroke frames. |

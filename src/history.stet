@@ -93,6 +93,7 @@ pub type Receipt =
   | conflict  // A different value was saved for that time.
   | late      // A later frame from that sensor has been saved.
   | future    // It's too far ahead of the server's clock.
+  | unlikely  // It would deepen the hole faster than the drilling limit allows.
 
 pub fn History.record_all(
   edit self,
@@ -106,7 +107,7 @@ pub fn History.record_all(
 
   // Each receipt is true of the frame in the same place.
   claim result.size == frames.size
-  claim every at, frame in frames { @bears_out(result[at], frame, frames[..at], old self, now) }
+  claim every at in 0..frames.size { @bears_out(result, frames, at, old self, now, limits) }
 
   // Nothing is added but the frames that are reported as saved.
   claim every frame: Frame {
@@ -119,9 +120,7 @@ pub fn History.record_all(
   for done, frame in frames {
     invariant receipts.size == done
     invariant @keeps_frames_of(old self)
-    invariant every at in 0..done {
-      @bears_out(receipts[at], frames[at], frames[..at], old self, now)
-    }
+    invariant every at in 0..done { @bears_out(receipts, frames, at, old self, now, limits) }
 
     invariant every other: Frame {
       if @has(other) and not (old self).has(other) {
@@ -135,28 +134,37 @@ pub fn History.record_all(
   receipts
 }
 
-// Whether `receipt` is right for a frame that came behind the frames `ahead`, in a batch that took
-// the history from `before` to this.
+// Whether the receipt in place `at` is right, in a batch that took the history from `before` to
+// this.
 spec fn History.bears_out(
   self,
-  receipt: Receipt,
-  frame: Frame,
-  ahead: [Frame],
+  receipts: [Receipt],
+  frames: [Frame],
+  at: Int,
   before: History,
   now: Moment,
+  limits: Limits,
 ) -> Bool {
+  require 0 <= at < receipts.size <= frames.size
+
+  (receipt, frame) = (receipts[at], frames[at])
+  was_saved = before.has(frame)
+    or any ahead in 0..at { frames[ahead] == frame and receipts[ahead] is :saved }
   (receipt is :future) == is_from_future(frame, now) and match receipt {
-    :saved => @has(frame) and not before.has(frame) and not ahead.has(frame)
-    :repeated => @has(frame) and (before.has(frame) or ahead.has(frame))
+    :saved => @has(frame) and not was_saved
+    :repeated => @has(frame) and was_saved
     :conflict => @is_taken(frame) and not @has(frame)
     :late => @has_passed(frame) and not @is_taken(frame)
     :future => true
+    :unlikely => not was_saved and any start: Time {
+      @plunges_from(start, frame, limits) and start >= frame_before(before.depths, units.max_time)
+    }
   }
 }
 
 pub fn History.record(edit self, frame: Frame, now: Moment, limits: Limits) -> Receipt {
   // A frame is saved unless there's one of these reasons not to.
-  claim result == (old self).receipt_for(frame, now)
+  claim result == (old self).receipt_for(frame, now, limits)
 
   // A frame that's repeated or refused changes nothing, and one that's saved adds just itself.
   claim if result is not :saved { identical(self, old self) }
@@ -178,7 +186,7 @@ pub fn History.record(edit self, frame: Frame, now: Moment, limits: Limits) -> R
 
   if Moment.from_ms(frame.time) > now + max_clock_lead { return :future }
   receipt = match frame.measurement {
-    :depth(bit) => @record_depth(frame.time, bit)
+    :depth(bit) => @record_depth(frame.time, bit, limits)
     :strokes(count) => @record_strokes(frame.time, count, limits)
     :cuttings(channel, value) => @record_reading(frame.time, channel, value)
   }
@@ -188,11 +196,12 @@ pub fn History.record(edit self, frame: Frame, now: Moment, limits: Limits) -> R
   receipt
 }
 
-spec fn History.receipt_for(self, frame: Frame, now: Moment) -> Receipt {
+spec fn History.receipt_for(self, frame: Frame, now: Moment, limits: Limits) -> Receipt {
   if is_from_future(frame, now) { return :future }
   if @has(frame) { return :repeated }
   if @is_taken(frame) { return :conflict }
-  if @has_passed(frame) { :late } else { :saved }
+  if @has_passed(frame) { return :late }
+  if @plunges_from(frame_before(@depths, frame.time), frame, limits) { :unlikely } else { :saved }
 }
 
 spec fn is_from_future(frame: Frame, now: Moment) -> Bool { frame.time > now.ms() + 300_000 }
@@ -213,6 +222,14 @@ spec fn History.has_passed(self, frame: Frame) -> Bool {
     :strokes(_) => any later: Time { later > frame.time and @strokes.row(later) is not none }
     :cuttings(_, _) => false
   }
+}
+
+// Whether there's a depth frame at `start`, and `frame` is too deep to follow it.
+spec fn History.plunges_from(self, start: Int, frame: Frame, limits: Limits) -> Bool {
+  frame.measurement is :depth(bit)
+    and start < frame.time
+    and frame_at(@depths, start) is some(position)
+    and limits.is_plunge(bit - position.hole, frame.time - start)
 }
 
 pub spec fn History.has(self, frame: Frame) -> Bool {
@@ -291,12 +308,16 @@ pub fn History.set_initial_depth(edit self, depth: Depth) -> Bool {
   @initial_depth == depth
 }
 
-fn History.record_depth(edit self, time: Time, bit: Depth) -> Receipt {
+fn History.record_depth(edit self, time: Time, bit: Depth, limits: Limits) -> Receipt {
   if @depths.get(time) is some(saved) {
     return if saved.bit == bit { :repeated } else { :conflict }
   }
 
-  if @latest_position() is some((latest, _)) and latest > time { return :late }
+  if @latest_position() is some((latest, position)) {
+    if latest > time { return :late }
+    if not limits.allows_drilling(bit - position.hole, time - latest) { return :unlikely }
+  }
+
   @depths.insert(time, hole.move_bit(@hole_depth(), bit))
   :saved
 }

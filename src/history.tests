@@ -13,14 +13,14 @@ test "the hole is as deep as the bit has ever been" (initial: Depth, bits: List<
 test "the initial depth is fixed by the first depth frame" {
   var history = History {}
   expect history.set_initial_depth(9) and history.set_initial_depth(5)
-  _ = history.record_depth(1, 3)
+  _ = history.record_depth(1, 3, Limits {})
   expect history.set_initial_depth(5) and not history.set_initial_depth(9)
   expect history.initial_depth == 5
 }
 
 test "a change that rewrites a saved frame is refused" {
   var before = History {}
-  _ = before.record_depth(1, 10)
+  _ = before.record_depth(1, 10, Limits {})
   _ = before.record_strokes(1, 10, Limits {})
   _ = before.record_reading(1, "gas", "10")
 
@@ -37,7 +37,7 @@ test "a change that rewrites a saved frame is refused" {
 
 test "a span is the nearest frame on each side" {
   var history = History {}
-  for time in [10, 20, 30] { _ = history.record_depth(time, 5) }
+  for time in [10, 20, 30] { _ = history.record_depth(time, 5, Limits {}) }
   ends = [9, 10, 11, 20, 29, 30, 31].map(
     time => history.depths_around(time).map(it => (it.start, it.end))
   )

@@ -3,7 +3,7 @@
 import ./units { Strokes, Time }
 
 const spare_strokes = 10
-const ms_per_minute = 60_000
+const spare_millimetres = 100
 
 pub type Rate = Int where 1 <= it <= 1_000_000
 
@@ -26,7 +26,14 @@ pub spec fn Limits.is_plunge(self, millimetres: Int, ms: Int) -> Bool {
 pub fn Limits.allows_pumping(self, rise: Strokes, ms: Time) -> Bool {
   claim result == not @is_jump(rise, ms)
 
-  is_within(@pump_rate, rise - spare_strokes, ms, ms_per_minute)
+  is_within(@pump_rate, rise - spare_strokes, ms, ms_each: 60_000)
+}
+
+// `millimetres` is how far the bit is below the old bottom, so it's negative inside the hole.
+pub fn Limits.allows_drilling(self, millimetres: Int, ms: Time) -> Bool {
+  claim result == not @is_plunge(millimetres, ms)
+
+  is_within(@drill_rate, millimetres - spare_millimetres, ms, ms_each: 3_600)
 }
 
 // Whether there's time for `amount` at `rate`, if a rate of 1 takes `ms_each` for each unit.
@@ -37,3 +44,6 @@ fn is_within(rate: Rate?, amount: Int, ms: Time, ms_each: Int) -> Bool {
 expect Limits { pump_rate: 1 }.allows_pumping(11, 60_000)
 expect not Limits { pump_rate: 1 }.allows_pumping(11, 59_999)
 expect Limits { pump_rate: 1_000_000 }.allows_pumping(1_000_000_000_000, units.max_time)
+expect Limits { drill_rate: 1 }.allows_drilling(101, 3_600)
+expect not Limits { drill_rate: 1 }.allows_drilling(101, 3_599)
+expect Limits { drill_rate: 1_000_000 }.allows_drilling(100_000_000, units.max_time)

@@ -611,6 +611,20 @@ test "the drilling limit is on new hole alone, and other refusals come first" {
   })
 }
 
+test "an unlikely frame changes nothing, so it's judged afresh if it comes again" {
+  with_flags(["--max-drill-rate", "360"], () => {
+    exchange = [
+      ("DEPTH 0 100", "OK DEPTH 0"),
+      ("DEPTH 2000 100.4", "ERR unlikely DEPTH 2000"),
+      ("DEPTH 2000 100.4", "ERR unlikely DEPTH 2000"),
+      ("DEPTH 1000 100.2", "OK DEPTH 1000"),
+      ("DEPTH 2000 100.4", "OK DEPTH 2000"),
+      ("DEPTH 2000 100.4", "DUP DEPTH 2000"),
+    ]
+    expect send_frames("bit", exchange.map(it => copy it.0)).lines() == exchange.map(it => it.1)
+  })
+}
+
 test "the first depth frame is believed, and a hole that was already there isn't new" {
   with_flags(["--max-drill-rate", "1", "--hole-depth", "900"], () => {
     (first, bottom) = each((100, 900), (1_500, 1_500))

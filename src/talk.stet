@@ -207,6 +207,7 @@ table verdict(receipt: Receipt) -> Str {
   :conflict => "ERR conflict"
   :late     => "ERR late"
   :future   => "ERR future"
+  :unlikely => "ERR unlikely"
 }
 
 // The protocol has no message for the end of a connection.
