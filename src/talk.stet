@@ -122,6 +122,7 @@ fn answer(
     every frame in given { requests.has(:frame(frame)) }
   }
 
+  claim before save(_, _) { requests.has(:garbled) or report_garbled never called }
   claim requests.has(:garbled) or report_garbled never called
 
   var frames = List<Frame>()
