@@ -1,13 +1,7 @@
 # Notes
 
 ## Open questions
-- **Which depth's lag applies?** The hole deepens while cuttings rise. We take the lag at the depth where they were cut, since that's the distance they travel, and not at the hole's depth when they surface.
-- **What if the bit was off bottom one lag earlier?** No depth was being drilled, so the reading is unassigned. It could be logged at the frozen hole depth, but that would pass off trip gas and cavings as new rock.
-- **May the lag fall as the hole deepens,** as it can once casing is set? We refuse such a table, because two depths could then surface together. Give each such section its own data folder and table.
-- **Should an unlikely depth or count be refused?** The spec gives no top rate, so a frame with a good checksum is believed, whoever sends it, and can't be taken back. One false, deeper bottom makes every reading `off_bottom` until the bit really gets there. One false 0 among good counts logs a whole lag's readings at nearly one depth. One frame from five minutes ahead makes five minutes of true ones late.
-- **Can a sensor's silence hide something?** If the counter restarts and passes its old count without sending a frame, we can't see the reset. If the bit drills and pulls back while the depth sensor is silent, running in again looks like drilling, and its readings are logged. Only the sensors' backlogs can settle either. We could instead leave unassigned whatever is rising during a stroke gap, but that loses a lag's readings for each gap.
-- **Is a cut on the very edge of a gap established?** We log it, since the frame there shows that its rock was due. But if the pumps stood still inside a stroke gap while the bit drilled, other rock surfaced with it, and the backlog would have made it `ambiguous`. That takes a stretch where the table's lag is flat, and a reading at just that count. We could make such a reading `stroke_gap`.
-- **How quick must a whole-well listing be?** Each reading is searched for afresh, so at a reading a second, `UNASSIGNED` with no range takes about 25 s for each week of the well, even if it lists nothing. A client that gives up and asks again can pile these up, since a plain close isn't noticed until the second write after it. We could take a closed sending side as leaving, but that would cut off clients like `nc -N`.
+- **Should a query that swallows a frame count as garbled?** If a client sends `LOG 1 2` and then a frame, and the line ending between them is damaged, the two are one bad query and get `ERR invalid`. That doesn't ask for a resend, so the next frame makes the lost one late, which bends rule 4. We left it, since `ERR invalid` was to stay as it is. It can't happen on a connection that sends only frames and `STATUS`.
 
 ## Rules that must always hold
 1. The hole gets deeper only when the bit passes the old bottom, and then it's exactly as deep as the bit. A trip never changes it.

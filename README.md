@@ -4,7 +4,7 @@ A TCP server that merges a drilling rig's bit depth, pump strokes and cuttings r
 ## Running it
     stet build
     printf 'depth,strokes\n0,20\n2000,20\n' > tmp/lag.csv
-    tmp/main --listen 127.0.0.1:9000 --data data --lag tmp/lag.csv
+    tmp/main --listen 127.0.0.1:9000 --data data --lag tmp/lag.csv --max-pump-rate 600 --max-drill-rate 360
 
 | Flag | Meaning |
 |-|-|
@@ -15,6 +15,8 @@ A TCP server that merges a drilling rig's bit depth, pump strokes and cuttings r
 | `--max-gap 60s` | The longest time between a sensor's frames that's interpolated over. The default is 60 seconds. |
 | `--max-pump-rate N` | The most strokes a minute, for all the pumps. From the last saved stroke frame, the count may rise by what this allows in the time between them, plus 10 strokes. A frame that rises more is saved and acknowledged, but counts as a reset. |
 | `--max-drill-rate N` | The most metres drilled in an hour. A depth frame may deepen the hole by what this allows in the time since the last saved depth frame, plus 0.1 m. One that goes deeper is refused. The first depth frame is believed, and the bit may move at any speed inside the hole. |
+
+**Give both `--max-pump-rate` and `--max-drill-rate`,** set a little above what the rig can really do. Without a flag there's no limit, and one false count or depth can put many readings at wrong depths. N is a whole number from 1 to 1,000,000. A frame is judged once, when it arrives, exactly and by the frames' own times. So restarting with other limits, or none, changes nothing about saved frames.
 
 In another shell, drill six metres in a minute, at a stroke a second, and ask for the log:
 
@@ -46,7 +48,7 @@ A frame ends with `*` and eight hex digits, which are the CRC-32 (as in zlib) of
 | `STROKES time count` | The running total for all the pumps. A count that falls or breaks `--max-pump-rate` is a reset, so a counter that restarts has to send its 0. |
 | `CUTTINGS time channel value` | A reading at the surface, such as `gas 2.5` or `rock shale`. Each is one word. |
 
-Depth frames have to come in order of time, and so do stroke frames. Readings may come in any order. A sensor may send many frames without waiting, but it has to read the replies. After a reconnection, it should send again, in order, whatever wasn't acknowledged. The log is then the one that a clean line would have given.
+Depth frames have to come in order of time, and so do stroke frames. Readings may come in any order. A sensor may send many frames without waiting, but it has to read the replies. After a reconnection, it should send again, in order, whatever wasn't acknowledged. The log is then the one that a clean line would have given. Keep `LOG` and `UNASSIGNED` off a sensor's connection, since a frame that runs into one of those gets just `ERR invalid`.
 
 | Reply | Meaning |
 |-|-|
@@ -84,20 +86,33 @@ A query has no checksum. A range includes both ends, and a listing is complete o
 ### Slow sensors
 A reading waits for a slow sensor for as long as it takes, and holds up nothing else. If the sensor comes back with its backlog, the reading is logged as usual. If it comes back without it, a silence of up to `--max-gap` is interpolated over, and a longer one is a gap.
 
+## Rules and limits
+- The lag is the one at the depth of the cut, and not at the hole's depth when the cuttings surface.
+- If the bit was off bottom one lag earlier, the reading stays unassigned.
+- A table's lag mustn't fall as the hole deepens. Where it would, as once casing is set, give each section its own data folder and table.
+- A frame that's never sent again is part of a silence. What a silence hides can't be seen, and can give a wrong depth: a counter that restarts and passes its old count, or a bit that drills and pulls back.
+- A cut on the very edge of a gap is logged, although the backlog might have made it `ambiguous`.
+- A false frame with a good checksum is believed if it's within the limits, and can't be taken back. So is a time up to five minutes ahead, which makes the true frames before it late.
+- A listing searches afresh for each reading. At a reading a second, a whole well takes about 25 s for each week, which is quick enough.
+- Closing the sending side isn't leaving, so a client like `nc -N` gets its whole listing.
+
 ## What's proved
 The proofs rely on the store's tables working as documented. They're about calls that return, so they don't rule out a panic, which would end that connection.
 
 ### Frames
 - A line of up to 256 bytes is parsed as a frame just when its checksum is right and its fields are valid, and the frame has the values that the line gave. A frame with any one byte changed before its `*` fails the checksum. No other frame is ever saved.
-- A frame is saved unless it's a repeat, a conflict, late or from the future, and then it changes nothing. In a batch, each frame's verdict is true of that frame, and nothing is added but the frames that are reported as saved. Turning the verdicts into replies is only tested.
+- Once a connection has answered `ERR garbled`, it saves no depth or stroke frame. Sending `ERR resend` and closing are only tested.
+- A frame that's judged is saved unless it's a repeat, a conflict, late, from the future or unlikely, and then it changes nothing. In a batch, each frame's verdict is true of that frame, and nothing is added but the frames that are reported as saved. Turning the verdicts into replies is only tested.
 - No change alters or removes a saved frame, puts a depth or stroke frame among older ones, or alters `--hole-depth` once there's a depth frame.
 - The hole is as deep as it began or as the bit has ever been, so a trip never changes it. Strokes are never counted across a fall in the count. Both are saved with each frame, and every change is proved to save them correctly. The proofs about the log start from that, and it isn't checked again when a data folder is opened.
+- No depth frame but the first deepens the hole by more than the drilling limit that it arrived under.
+- A stroke frame after the first is saved as a reset just when its count fell or broke the pump limit that it arrived under. Strokes are never counted across such a rise, whatever frames or limits come later. That the flags become these limits is only tested.
 
 ### Replies
 - Sending a reply never leaves it waiting in the connection's buffer. That it's sent before the requests behind it are answered is only tested.
 
 ### The log
-These claims are stated over every millisecond of the sensors' own values, in src/meaning.stet and src/moments.stet, which share no code with the merge. Between two frames, they take the bit and the pumps to move steadily, and round down to a millimetre or a thousandth of a stroke. So they say nothing of what no frame shows, such as a reset, a pump stop or a deeper bottom during a sensor's silence. NOTES.md has the wrong depths that those can cause.
+These claims are stated over every millisecond of the sensors' own values, in src/meaning.stet and src/moments.stet, which share no code with the merge. Between two frames, they take the bit and the pumps to move steadily, and round down to a millimetre or a thousandth of a stroke. So they say nothing of what no frame shows, such as a reset, a pump stop or a deeper bottom during a sensor's silence.
 
 Rock is *due* at the count when it was cut, plus the table's lag at the hole's depth then. A reading's *cut* is the first millisecond whose rock is due at or after the reading's count. So it's the first millisecond at or after the exact moment, and not the nearest.
 
@@ -107,7 +122,7 @@ Rock is *due* at the count when it was cut, plus the table's lag at the hole's d
   - The bit was within 0.1 m of bottom, at a depth that the lag table covers.
   - No rock from over 0.1 m deeper is due at the same count, as when the pumps stop during drilling, and none could be hidden in a depth gap while they're stopped.
 - An unassigned reading's reason is true of it. If several are true, which one it gets is only tested.
-- Later frames never move a logged reading, or make it unassigned. Two histories with the same frames and `--hole-depth` log the same readings at the same depths, whichever sensor was slower.
+- Later frames never move a logged reading, or make it unassigned, whatever limits they arrive under. Two histories with the same frames, resets and `--hole-depth` log the same readings at the same depths, whichever sensor was slower.
 - A later reading is never logged above an earlier one.
 - `LOG` makes a row for every reading that's logged in its range, although it searches only a range of times, and for no other. `UNASSIGNED` does the same for those with no depth. What a row says, and that each is sent once and in order, is only tested.
 
@@ -116,7 +131,9 @@ Rock is *due* at the count when it was cut, plus the table's lag at the hole's d
 - The lag table's rows are checked to be in order when it's read.
 
 ## What's only tested
-- Against a slow model, on generated rigs: each reading's exact reason, and the text and order of every listing's rows. The rigs have trips, gaps, stopped pumps, resets to a count other than 0, a hole that was already there, and a lag of zero.
+- Against a slow model, on generated rigs: each reading's exact reason, and the text and order of every listing's rows. The rigs have trips, gaps, stopped pumps, resets to a count other than 0, a pump limit that may change, a hole that was already there, and a lag of zero.
+- That a sensor that resends gets a clean line's log, on generated streams with generated damage.
+- That a restart with other limits, or none, leaves the log as it was.
 - That a reason other than `awaiting_strokes` or `awaiting_depth` never changes.
 - Reading queries, flags and the lag table's file, and `STATUS`. That the default gap is exactly 60 seconds, that a bad flag or table or another `--hole-depth` exits with 2, and that a corrected table corrects the log.
 - Splitting the stream into lines, a connection's limits, and damage other than one changed byte. A CRC-32 misses about one in four billion heavily damaged frames.
