@@ -52,8 +52,6 @@ pub fn handle_connection(edit connection: listener.Connection, settings: Setting
     invariant has_garbled or report_garbled never called
 
     for group in requests.chunks_by(request => request is :frame(_)) {
-      invariant has_garbled or report_garbled never called
-
       if group.has(:garbled) { has_garbled = true }
 
       // The garbled line may have been a depth or stroke frame, which the next would make late.
