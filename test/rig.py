@@ -123,6 +123,7 @@ def status():
 
 def start_server(lag_file="lag.csv"):
     flags = ["--listen", f"127.0.0.1:{PORT}", "--data", "well", "--lag", lag_file]
+    flags += ["--max-pump-rate", "120", "--max-drill-rate", "22"]  # the simulated rig's top rates
     return subprocess.Popen([os.environ["PROGRAM"], *flags], stdout=subprocess.PIPE)
 
 
