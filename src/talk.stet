@@ -180,6 +180,7 @@ fn finish_sending(edit connection: listener.Connection) {
     connection.skip(connection.buffered_size())
     connection.mark_idle()
     _ = connection.wait_for_input_or(tasks.Notify.new(), 100ms, () => false)
+    if not tasks.yield_now() { return }  // A flood of input would never make that wait.
 
     left = Net.unacked_bytes(connection.socket)
     if left < unsent { progressed_at = Clock.monotonic() }
