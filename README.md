@@ -101,10 +101,10 @@ The proofs rely on the store's tables working as documented. They're about calls
 
 ### Frames
 - A line of up to 256 bytes is parsed as a frame just when its checksum is right and its fields are valid, and the frame has the values that the line gave. A frame with any one byte changed before its `*` fails the checksum. No other frame is ever saved.
-- Once a connection has answered `ERR garbled`, it saves no depth or stroke frame. Sending `ERR resend` and closing are only tested.
-- A frame that's judged is saved unless it's a repeat, a conflict, late, from the future or unlikely, and then it changes nothing. In a batch, each frame's verdict is true of that frame, and nothing is added but the frames that are reported as saved. Turning the verdicts into replies is only tested.
+- Once a connection has answered `ERR garbled`, it saves no depth or stroke frame. That each garbled line gets that answer, and that `ERR resend` and a close follow, is only tested.
+- A frame that's judged is saved unless it's a repeat, a conflict, late, from the future or unlikely, and then it changes nothing. In a batch, each frame's verdict is true of that frame, and nothing is added but the frames that are reported as saved. That an unlikely frame in a batch was measured from the very last one saved is only tested, as is turning the verdicts into replies.
 - No change alters or removes a saved frame, puts a depth or stroke frame among older ones, or alters `--hole-depth` once there's a depth frame.
-- The hole is as deep as it began or as the bit has ever been, so a trip never changes it. Strokes are never counted across a fall in the count. Both are saved with each frame, and every change is proved to save them correctly. The proofs about the log start from that, and it isn't checked again when a data folder is opened.
+- The hole is as deep as it began or as the bit has ever been, so a trip never changes it. Strokes are never counted across a fall in the count. Both are saved with each frame, and every change is proved to save the hole's depth and each fall correctly. The proofs about the log start from that, and it isn't checked again when a data folder is opened.
 - No depth frame but the first deepens the hole by more than the drilling limit that it arrived under.
 - A stroke frame after the first is saved as a reset just when its count fell or broke the pump limit that it arrived under. Strokes are never counted across such a rise, whatever frames or limits come later. That the flags become these limits is only tested.
 
