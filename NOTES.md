@@ -1,7 +1,7 @@
 # Notes
 
 ## Open questions
-- **Should a query that swallows a frame count as garbled?** If a client sends `LOG 1 2` and then a frame, and the line ending between them is damaged, the two are one bad query and get `ERR invalid`. That doesn't ask for a resend, so the next frame makes the lost one late, which bends rule 4. We left it, since `ERR invalid` was to stay as it is. It can't happen on a connection that sends only frames and `STATUS`.
+None.
 
 ## Rules that must always hold
 1. The hole gets deeper only when the bit passes the old bottom, and then it's exactly as deep as the bit. A trip never changes it.
@@ -11,12 +11,16 @@
 5. A frame that was acknowledged is never lost or changed, even by a power cut.
 6. My log doesn't depend on which sensor was slower, and a logged reading never moves unless I change `--max-gap` or the lag table. Changing a rate limit never moves one.
 7. Strokes are never counted across a rise that broke my pump limit, and no frame deepens the hole beyond my drilling limit.
+8. In `INTERVALS`, each logged reading in my range counts in exactly one interval, unless an earlier one of its channel has the same cut time. No other reading counts. Counts and metres add up the same, whatever my step.
+9. Time off bottom never lowers a rate, and a rate is never guessed across a gap.
+10. An interval that's `done` never changes, unless a reading arrives that's older than a saved one, or I change `--max-gap` or the lag table.
 
 ## Other rules
 - Without `--hole-depth`, the hole begins as deep as the first depth frame's bit.
-- A bit that rests on bottom counts as drilling that depth.
+- A bit that rests on bottom counts as drilling that depth, so that time lowers its interval's rate.
 - Readings taken while the pumps are stopped all get the depth that had surfaced when they stopped.
 - If several reasons are true of a reading, a fault in the count at the reading's time comes first, and then a history that doesn't reach the cut. After those the order is `stroke_gap`, `depth_gap`, `off_bottom`, `outside_table`, `ambiguous`, and last a `depth_gap` that may hide drilling.
+- A line with a `*` and no right checksum is garbled, even if it begins like a query. A query with the right checksum is invalid.
 - `ERR resend` comes before a frame's other verdicts, so after a garbled line even a repeat gets it.
 - After `ERR resend`, whatever the client sends is dropped until its replies have reached it. If it's still sending some seconds after that, it's reset.
 - A listing shows the frames that were saved when it began. It holds up no earlier reply, and shares the server's time with the other connections.
