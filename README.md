@@ -48,7 +48,7 @@ A frame ends with `*` and eight hex digits, which are the CRC-32 (as in zlib) of
 | `STROKES time count` | The running total for all the pumps. A count that falls or breaks `--max-pump-rate` is a reset, so a counter that restarts has to send its 0. |
 | `CUTTINGS time channel value` | A reading at the surface, such as `gas 2.5` or `rock shale`. Each is one word. |
 
-Depth frames have to come in order of time, and so do stroke frames. Readings may come in any order. A sensor may send many frames without waiting, but it has to read the replies. After a reconnection, it should send again, in order, whatever wasn't acknowledged. The log is then the one that a clean line would have given. Keep `LOG` and `UNASSIGNED` off a sensor's connection, since a frame that runs into one of those gets just `ERR invalid`.
+Depth frames have to come in order of time, and so do stroke frames. Readings may come in any order. A sensor may send many frames without waiting, but it has to read the replies. After a reconnection, it should send again, in order, whatever wasn't acknowledged. The log is then the one that a clean line would have given.
 
 | Reply | Meaning |
 |-|-|
@@ -60,7 +60,7 @@ Depth frames have to come in order of time, and so do stroke frames. Readings ma
 | `ERR unlikely …` | It would deepen the hole by more than `--max-drill-rate` allows. It changes nothing, and the connection stays open. `DUP` and the other refusals come first. |
 | `ERR resend …` | It's the first valid depth or stroke frame since `ERR garbled`. It isn't saved, nothing behind it is saved or answered, and the connection is closed. |
 | `ERR invalid` | A field is missing, malformed or out of range. |
-| `ERR garbled` | It's neither a query nor a frame with the right checksum. If that's a connection's first line, the connection is closed. Otherwise it still serves queries and readings, but saves no more depth or stroke frames. |
+| `ERR garbled` | It's neither a query nor a frame with the right checksum. A line with a `*` is never a query, since a frame may have run into it. If that's a connection's first line, the connection is closed. Otherwise it still serves queries and readings, but saves no more depth or stroke frames. |
 | `ERR down` | Saving failed, as when the disk or memory is full. The connection is closed. |
 
 ### Queries

@@ -405,6 +405,17 @@ test "a garbled frame can be replaced, although later ones were sent behind it" 
   })
 }
 
+test "a query that swallows a frame is garbled" {
+  with_server(() => {
+    line =
+      each("LOG 1 2", "UNASSIGNED 1 2", "STATUS") + each("x", " ", "") + framed("DEPTH 10000 102")
+    expect send_frame("rig", "DEPTH 0 100") == "OK DEPTH 0"
+    expect send("rig", line) == "ERR garbled"
+    expect last_replies("rig", framed("DEPTH 20000 100")) == "ERR resend DEPTH 20000"
+    expect last_replies("again", line + framed("DEPTH 20000 100")) == "ERR garbled"
+  })
+}
+
 test "a typo holds up no query or reading, and no other connection" {
   with_server(() => {
     for name in ["other", "typist"] {

@@ -21,9 +21,14 @@ pub fn parse(line: [u8]) -> Request {
     (result == :frame(frame)) == (checksum.is_intact(line) and spells(line[..line.size - 9], frame))
   }
 
+  // **A query can't hide a frame** that ran into it when a line ending was damaged.
+  claim if line.has('*') and not checksum.is_intact(line) { result is :garbled }
+
   if checksum.verified_body(line) is some(body) {
     return :frame(parse_frame(body) else return :invalid)
   }
+
+  if line.has('*') { return :garbled }
 
   // A query changes nothing, so it needs no checksum, and can be typed by hand.
   words = (line.utf8() else return :garbled).words().list()

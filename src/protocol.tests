@@ -41,4 +41,10 @@ test "no byte that's changed, added or lost makes a different frame, and nor doe
   }
 }
 
+test "a query with a * is garbled, unless its checksum is right" {
+  query = each("STATUS", "LOG", "LOG 1 2", "UNASSIGNED", "UNASSIGNED 1 2")
+  expect parse(query + each("*", " *", " * 3", "*00000000")) == :garbled
+  expect parse(framed(query)) == :invalid
+}
+
 test "noise is never a frame" (noise: List<u8>) { expect parse(noise) is not :frame(_) }
