@@ -25,7 +25,7 @@ import ./timeline { covers, frame_after, frame_before }
 import ./units { Depth, Millistrokes, Time }
 
 // Depths this many millimetres apart count as the same, since a bit on bottom still shakes.
-const depth_tolerance = 100
+pub const depth_tolerance = 100
 
 pub data Settings {
   lags: LagTable,
@@ -254,7 +254,7 @@ fn depths_around(history: History, time: Time) -> Span<Position> {
   history.depths_around(time) else panic("the depth frames cover this time")
 }
 
-fn position_at(history: History, time: Time) -> Position {
+pub fn position_at(history: History, time: Time) -> Position {
   claim result.bit == bit_at(history, time)
   claim if history.is_valid() { result.hole == hole_at(history, time) }
 

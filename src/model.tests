@@ -194,3 +194,28 @@ pub fn Rig.outcome(self, now: Int) -> Outcome {
 
   :logged(cut, depth)
 }
+
+// ## Intervals
+
+pub fn Rig.millimetres_drilled(self, top: Int, bottom: Int) -> Int {
+  if @bits.is_empty() { return 0 }
+  var count = 0
+  for depth in @hole_at(@bits[0].0)..@hole_at(@bits[@bits.size - 1].0) {
+    if top <= depth < bottom { count += 1 }
+  }
+
+  count
+}
+
+pub fn Rig.ms_drilling(self, top: Int, bottom: Int) -> Int? {
+  if @bits.is_empty() { return 0 }
+  var count = 0
+  for time in @bits[0].0..@bits[@bits.size - 1].0 {
+    hole = @hole_at(time)
+    if hole < top or hole >= bottom { continue }
+    if not @is_depth_known(time) { return none }
+    if value_at(@bits, time, 1) is some(bit) and hole - bit <= 100 { count += 1 }
+  }
+
+  count
+}
