@@ -219,3 +219,45 @@ pub fn Rig.ms_drilling(self, top: Int, bottom: Int) -> Int? {
 
   count
 }
+
+pub table Value | sent: Str    | millionths: Int? {
+  whole         | "07"         | 7_000_000
+  tiny          | "0.0000005"  | 1
+  negative      | "-2.50"      | -2_500_000
+  nearly_zero   | "-0.0000004" | 0
+  shale         | "shale"      | none
+  sand          | "Sand"       | none
+  exponent      | "1e3"        | none
+}
+
+fn number_text(millionths: Int) -> Text {
+  var text = "{millionths.abs() / 1_000_000}.{(millionths.abs() % 1_000_000).zero_pad(6)}"
+  while text.ends_with("0") { _ = text.pop() }
+  "{if millionths < 0 { "-" } else { "" }}{text.trim_suffix(".")}"
+}
+
+// The rows for the readings that count in one interval. Each is a channel and a value.
+pub fn summary_rows(prefix: Str, readings: [(Str, Value)]) -> List<Text> {
+  var rows = List<Text>()
+  for channel in Set.of(readings.map(it => copy it.0)).keys().sorted() {
+    values = readings.filter(it => it.0 == channel).map(it => it.1)
+    numbers = values.filter_map(it => it.millionths).sorted()
+    if not numbers.is_empty() {
+      (count, total) = (numbers.size, numbers.sum())
+      mean = total.sign() * ((2 * total.abs() + count) / (2 * count))
+      figures = [numbers[0], mean, numbers[count - 1]].map(number_text)
+      rows.push("{prefix} NUMBERS {channel} {count} {figures.join(" ")}")
+    }
+
+    words = Value.all.filter(it => it.millionths is none).sorted_by(it => it.sent)
+    for count in reverse 1..=values.size {
+      for word in words {
+        if values.count(it => it == word) == count {
+          rows.push("{prefix} WORD {channel} {count} {word.sent}")
+        }
+      }
+    }
+  }
+
+  rows
+}
