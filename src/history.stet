@@ -364,6 +364,12 @@ fn History.record_reading(edit self, time: Time, channel: Word, value: Word) -> 
   :saved
 }
 
+// The time of the first reading at or after `start`.
+pub fn History.next_reading_time(self, start: Time) -> Time? {
+  var rows = @readings.all().from(start)
+  (try rows.next()).key().0
+}
+
 // ## Lookups
 
 // Returns none before the first frame and after the last.

@@ -261,3 +261,47 @@ pub fn summary_rows(prefix: Str, readings: [(Str, Value)]) -> List<Text> {
 
   rows
 }
+
+pub data Reading { time: Int, channel: Text, value: Value }
+pub data Entry { reading: Reading, cut: Int, depth: Int }
+
+pub fn Rig.log_of(self, readings: [Reading]) -> List<Entry> {
+  readings.filter_map(reading => {
+    :logged(cut, depth) = @outcome(reading.time) else return none
+    Entry { reading, cut, depth }
+  })
+}
+
+fn is_repeat(entry: Entry, log: [Entry]) -> Bool {
+  log.any(
+    it => it.cut == entry.cut
+      and it.reading.channel == entry.reading.channel
+      and it.reading.time < entry.reading.time
+  )
+}
+
+fn three_places(thousandths: Int) -> Text {
+  "{thousandths / 1_000}.{(thousandths % 1_000).zero_pad(3)}"
+}
+
+pub fn Rig.interval_rows(self, log: [Entry], from: Int, to: Int, step: Int) -> List<Text> {
+  var rows = List<Text>(), top = from
+  while top < to {
+    bottom = min(top + step, to)
+    prefix = "{three_places(top)} {three_places(bottom)}"
+    drilled = @millimetres_drilled(top, bottom)
+    speed = match @ms_drilling(top, bottom) {
+      none => "- -"
+      some(ms) if ms == 0 or drilled == 0 => "{ms} -"
+      some(ms) => "{ms} {three_places((36_000_000 * drilled / ms + 5) / 10)}"
+    }
+
+    state = if log.any(it => it.depth >= bottom) { "done" } else { "open" }
+    rows.push("{prefix} DRILLED {three_places(drilled)} {speed} {state}")
+    counted = log.filter(it => top <= it.depth < bottom and not is_repeat(it, log))
+    rows += summary_rows(prefix, counted.map(it => (it.reading.channel[..], it.reading.value)))
+    top = bottom
+  }
+
+  rows
+}

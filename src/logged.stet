@@ -1,0 +1,27 @@
+// Steps through the times that have logged readings.
+import ./history { History }
+import ./merge { Cut, Settings, find_cut }
+import ./units { Time }
+
+// A time at which readings were taken, and where they're logged.
+pub data Logged { time: Time, cut: Cut }
+
+// The first at or after `start`. Calls `pause` for each time that it passes over.
+pub fn first_from<E>(
+  history: History,
+  settings: Settings,
+  start: Int,
+  pause: fn() fails E,
+) -> Logged? {
+  var from = start
+  loop {
+    time = try history.next_reading_time(try Time.of(from))
+    cut = find_cut(history, settings, time) catch _ {
+      from = time + 1
+      pause()
+      continue
+    }
+
+    return Logged { time, cut }
+  }
+}
