@@ -376,6 +376,155 @@ test "a bad query is refused" {
   })
 }
 
+// ## Intervals
+
+// Saves frames of one kind, whose fields are separated by commas.
+fn save_all(kind: Str, fields: Str) {
+  bodies = fields.split(',').map(it => "{kind} {it.trim()}")
+  expect send_frames("rig", bodies).count("OK ") == bodies.size
+}
+
+fn intervals_of(range: Str) -> List<Text> {
+  send("geologist", "INTERVALS {range}\n").lines().map(line => copy line)
+}
+
+test "each interval has its rate, its numbers and its words" {
+  with_server(() => {
+    _ = send_frames("rig", depth_frames + stroke_frames)
+    save_all("CUTTINGS", "19000 gas 50, 20000 gas 1, 25000 gas 2.50, 29999 gas 0.5, 30000 gas 4")
+    save_all("CUTTINGS", "25000 rock shale, 27000 rock sand, 29000 rock shale")
+    first_metre: List<Text> = [
+      "100.000 101.000 DRILLED 1.000 10000 360.000 done",
+      "100.000 101.000 NUMBERS gas 3 0.5 1.333333 2.5",
+      "100.000 101.000 WORD rock 2 shale",
+      "100.000 101.000 WORD rock 1 sand",
+    ]
+    expect intervals_of("100 101 5") == first_metre + ["END 4"]
+    expect intervals_of("100 102.5 1")
+      == first_metre + [
+        "101.000 102.000 DRILLED 1.000 10000 360.000 open",
+        "101.000 102.000 NUMBERS gas 1 4 4 4",
+        "102.000 102.500 DRILLED 0.500 5000 360.000 open",
+        "END 7",
+      ]
+  })
+}
+
+test "a trip doesn't count as drilling time" {
+  with_server(() => {
+    save_all("DEPTH", "0 100, 10000 100.5, 20000 90.5, 50000 90.5, 60000 100.5, 80000 101.5")
+    expect intervals_of("99 103 1") == [
+      "99.000 100.000 DRILLED 0.000 0 - open",
+      "100.000 101.000 DRILLED 1.000 20201 178.209 open",
+      "101.000 102.000 DRILLED 0.500 10000 180.000 open",
+      "102.000 103.000 DRILLED 0.000 0 - open",
+      "END 4",
+    ]
+  })
+}
+
+test "while the pumps are stopped, only each channel's earliest reading counts" {
+  with_server(() => {
+    save_all("DEPTH", "0 100, 20000 102")
+    save_all("STROKES", "0 0, 25000 25, 55000 25, 60000 30")
+    save_all("CUTTINGS", "50000 gas 0, 40000 gas 1, 25000 gas 6, 57000 gas 8, 40000 rock sand")
+    expect send("geologist", "LOG 100 101\n").ends_with("END 5")
+    expect intervals_of("100 101 1") == [
+      "100.000 101.000 DRILLED 1.000 10000 360.000 open",
+      "100.000 101.000 NUMBERS gas 2 6 7 8",
+      "100.000 101.000 WORD rock 1 sand",
+      "END 3",
+    ]
+  })
+}
+
+test "a rate isn't guessed across a gap" {
+  with_server(() => {
+    save_all("DEPTH", "0 100, 10000 101, 80000 102.5, 95000 104")
+    var rows: List<Text> = [
+      "100.000 101.000 DRILLED 1.000 10000 360.000 open",
+      "101.000 102.000 DRILLED 1.000 - - open",
+      "102.000 103.000 DRILLED 1.000 - - open",
+      "103.000 104.000 DRILLED 1.000 10000 360.000 open",
+      "END 4",
+    ]
+    expect intervals_of("100 104 1") == rows
+
+    close("geologist")
+    start(usual_flags + ["--max-gap", "70s"])
+    rows[1] = "101.000 102.000 DRILLED 1.000 46667 77.142 open"
+    rows[2] = "102.000 103.000 DRILLED 1.000 28333 127.060 open"
+    expect intervals_of("100 104 1") == rows
+  })
+}
+
+test "numbers are rounded before their mean is taken, and other values are words" {
+  with_server(() => {
+    _ = send_frames("rig", depth_frames + stroke_frames)
+    save_all("CUTTINGS", "21000 a -0.0000005, 22000 a 0")
+    save_all("CUTTINGS", "21000 b -0.0000004, 22000 b 010.0, 23000 b n/a, 24000 b 1e3, 25000 b .5")
+    expect intervals_of("100 101 1") == [
+      "100.000 101.000 DRILLED 1.000 10000 360.000 open",
+      "100.000 101.000 NUMBERS a 2 -0.000001 -0.000001 0",
+      "100.000 101.000 NUMBERS b 2 0 5 10",
+      "100.000 101.000 WORD b 1 .5",
+      "100.000 101.000 WORD b 1 1e3",
+      "100.000 101.000 WORD b 1 n/a",
+      "END 6",
+    ]
+  })
+}
+
+test "an interval is open until a deeper reading is logged, and an older one may still join it" {
+  with_server(() => {
+    _ = send_frames("rig", stroke_frames)
+    save_all("DEPTH", "0 100, 12000 101.2")
+    save_all("CUTTINGS", "25000 gas 1, 45000 gas 9")
+    drilled = "100.000 101.000 DRILLED 1.000 10000 360.000"
+    gas = "100.000 101.000 NUMBERS gas"
+    expect intervals_of("100 101 1") == ["{drilled} open", "{gas} 1 1 1 1", "END 2"]
+    save_all("DEPTH", "60000 106")
+    expect intervals_of("100 101 1") == ["{drilled} done", "{gas} 1 1 1 1", "END 2"]
+    save_all("CUTTINGS", "26000 gas 2")
+    expect intervals_of("100 101 1") == ["{drilled} done", "{gas} 2 1 1.5 2", "END 2"]
+  })
+}
+
+test "bad intervals are refused" {
+  with_server(() => {
+    range = each(
+      "",
+      "5 5 1",
+      "6 5 1",
+      "0 5 0",
+      "0 5 -1",
+      "0 5 0.0005",
+      "0 5",
+      "0 5 1 1",
+      "0 100.001 0.001",
+      "0 200.001 0.002",
+      "0 5 100000.001",
+    )
+    expect intervals_of(range) == ["ERR invalid"]
+  })
+}
+
+test "100,000 intervals can be listed, and ignore the frames that arrive meanwhile" {
+  set_time_limit(120s)
+  with_server(() => {
+    expect write_bytes("geologist", "INTERVALS 0 100 0.001\n", 0s).bytes().is_empty()
+    scenarios.wait(10s)
+    _ = send_frames("rig", stroke_frames)
+    save_all("DEPTH", "0 99, 60000 105")
+    save_all("CUTTINGS", "25000 gas 1, 45000 gas 9")
+
+    listing = send("geologist", "")
+    expect listing.starts_with("0.000 0.001 DRILLED 0.000 0 - open\n")
+    expect listing.ends_with("\n99.999 100.000 DRILLED 0.000 0 - open\nEND 100000")
+    expect intervals_of("99.999 100 1") == ["99.999 100.000 DRILLED 0.001 10 360.000 done", "END 1"]
+  })
+}
+
 // ## Garbled frames
 
 // The frame with a wrong checksum.
@@ -407,8 +556,9 @@ test "a garbled frame can be replaced, although later ones were sent behind it" 
 
 test "a query that swallows a frame is garbled" {
   with_server(() => {
-    line =
-      each("LOG 1 2", "UNASSIGNED 1 2", "STATUS") + each("x", " ", "") + framed("DEPTH 10000 102")
+    line = each("LOG 1 2", "UNASSIGNED 1 2", "INTERVALS 1 2 1", "STATUS")
+      + each("x", " ", "")
+      + framed("DEPTH 10000 102")
     expect send_frame("rig", "DEPTH 0 100") == "OK DEPTH 0"
     expect send("rig", line) == "ERR garbled"
     expect last_replies("rig", framed("DEPTH 20000 100")) == "ERR resend DEPTH 20000"

@@ -1,12 +1,17 @@
 // Parses a line into a request. README.md describes the protocol.
 import ./checksum
+import ./grid { Grid }
 import ./units { Depth, Strokes, Time, Word, parse_depth, parse_strokes, parse_time }
+
+const max_intervals = 100_000
 
 pub type Measurement = depth(Depth) | strokes(Strokes) | cuttings(channel: Word, value: Word)
 pub data Frame { time: Time, measurement: Measurement }
 
-// Both ends of a range are included.
-pub type Listing = log(top: Depth, bottom: Depth) | unassigned(start: Time, end: Time)
+pub type Listing =
+  | log(top: Depth, bottom: Depth)      // with both ends
+  | unassigned(start: Time, end: Time)  // with both ends
+  | intervals(Grid)
 
 pub type Request =
   | frame(Frame)
@@ -34,7 +39,7 @@ pub fn parse(line: [u8]) -> Request {
   words = (line.utf8() else return :garbled).words().list()
   match words {
     ["STATUS"] => :status
-    ["LOG" | "UNASSIGNED", ..] => :list(parse_listing(words) else return :invalid)
+    ["LOG" | "UNASSIGNED" | "INTERVALS", ..] => :list(parse_listing(words) else return :invalid)
     else => :garbled
   }
 }
@@ -66,6 +71,12 @@ fn parse_listing(words: [Str]) -> Listing? {
     ["UNASSIGNED", from, to] => {
       (start, end) = (try parse_time(from), try parse_time(to))
       if start <= end { :unassigned(start, end) } else { none }
+    }
+    ["INTERVALS", from, to, length] => {
+      (top, bottom, step) = (try parse_depth(from), try parse_depth(to), try parse_depth(length))
+      if top >= bottom or step == 0 { return none }
+      grid = Grid { top, bottom, step }
+      if grid.count() <= max_intervals { :intervals(grid) } else { none }
     }
     else => none
   }

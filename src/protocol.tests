@@ -42,7 +42,7 @@ test "no byte that's changed, added or lost makes a different frame, and nor doe
 }
 
 test "a query with a * is garbled, unless its checksum is right" {
-  query = each("STATUS", "LOG", "LOG 1 2", "UNASSIGNED", "UNASSIGNED 1 2")
+  query = each("STATUS", "LOG", "LOG 1 2", "UNASSIGNED", "UNASSIGNED 1 2", "INTERVALS 1 2 1")
   expect parse(query + each("*", " *", " * 3", "*00000000")) == :garbled
   expect parse(framed(query)) == :invalid
 }

@@ -1,5 +1,6 @@
 // Answers a geologist's queries.
 import ./history { History }
+import ./intervals
 import ./meaning { is_established }
 import ./merge { Settings }
 import ./moments { hole_at }
@@ -19,8 +20,8 @@ pub fn status(history: History) -> Text {
   reply + "\n"
 }
 
-// Calls `visit` for each reading that might be in the listing, with its row if it is. The rows come
-// in order of time, which for the log is also the order of depth.
+// Calls `visit` for each small step of the listing, with its row if it makes one. Readings come in
+// order of time, which for the log is also the order of depth.
 pub fn scan<E>(history: History, settings: Settings, listing: Listing, visit: fn(Text?) fails E) {
   // Every reading that belongs in the listing is given a row, and nothing else is.
   claim every key: (Time, Word) {
@@ -39,6 +40,7 @@ pub fn scan<E>(history: History, settings: Settings, listing: Listing, visit: fn
   (start, end) = match listing {
     :log(top, bottom) => merge.surfacing_times(history, settings.lags, top, bottom)
     :unassigned(start, end) => (start, end)
+    :intervals(grid) => return intervals.scan(history, settings, grid, visit)
   }
 
   prove every time: Time {
@@ -101,5 +103,6 @@ spec fn is_of_kind(history: History, settings: Settings, listing: Listing, time:
       is_established(history, settings, cut, time) and top <= hole_at(history, cut) <= bottom
     }
     :unassigned(_, _) => every cut: Time { not is_established(history, settings, cut, time) }
+    :intervals(_) => false  // No reading has a row of its own.
   }
 }

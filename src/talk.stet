@@ -16,7 +16,7 @@ const max_line_size = 256
 const max_batch_size = 1_000
 
 // A listing may have nothing to send for minutes, so it looks this often for a reset.
-const readings_per_check = 1_000
+const steps_per_check = 1_000
 
 pub const options: listener.Options = listener.Options {
   idle_timeout: 1h,  // Cuttings may be sampled rarely.
@@ -139,15 +139,15 @@ fn answer(
 
 // The listing is of the history as it stood when it began, and sensors carry on meanwhile.
 fn send_listing(edit connection: listener.Connection, settings: Settings, listing: Listing) {
-  var count = 0, searched = 0
+  var count = 0, steps = 0
   queries.scan(database.state(), settings, listing, row => {
     if row is some(text) {
       reply(edit connection, text)
       count += 1
     }
 
-    searched += 1
-    if searched % readings_per_check == 0 { fail_if_reset(edit connection) }
+    steps += 1
+    if steps % steps_per_check == 0 { fail_if_reset(edit connection) }
     if not tasks.yield_now() { fail listener.EndReason.aborted }
   })
 
