@@ -48,6 +48,8 @@ pub fn parse(text: Str) -> LagTable {
   LagTable(rows)
 }
 
+pub fn LagTable.top(self) -> Depth { @rows[0].depth }
+
 pub fn LagTable.covers(self, depth: Depth) -> Bool {
   claim result == @spans(depth)
 

@@ -27,6 +27,9 @@ import ./units { Depth, Millistrokes, Time }
 // Depths this many millimetres apart count as the same, since a bit on bottom still shakes.
 pub const depth_tolerance = 100
 
+// A trip is passed over this many depth frames at a time, so that it holds up no sensor.
+const frames_per_skip = 10_000
+
 pub data Settings {
   lags: LagTable,
   max_gap: Duration,  // the longest time between two frames that may be interpolated over
@@ -222,9 +225,18 @@ fn time_cleared(history: History, lags: LagTable, depth: Int) -> Time {
   passed = first_time(depths_start, depths_end, time => position_at(history, time).hole > depth)
   last_cut = passed - 1
   prove if history.is_valid() { is_last_moment_above(history, depth, last_cut) }
+  time_gone(history, lags, last_cut)
+}
+
+// Rock that was cut up to `last_cut` surfaces no later than this, and the rest no earlier.
+fn time_gone(history: History, lags: LagTable, last_cut: Time) -> Time {
+  claim if history.is_valid() and covers(history.depths, last_cut) {
+    is_gone_at(history, lags, last_cut, result)
+  }
+
   proof reset_in_span(history, last_cut)
   proof if history.is_valid() and not is_counted(history, last_cut, last_cut) {
-    cleared_if_uncounted(history, lags, depth, last_cut)
+    cleared_if_uncounted(history, lags, last_cut)
   }
 
   // Cuttings that were rising at a time with no count are never logged.
@@ -238,8 +250,46 @@ fn time_cleared(history: History, lags: LagTable, depth: Int) -> Time {
     strokes.last.since != at_cut.first.since or span.pumped(strokes) > count
   })
 
-  proof if history.is_valid() { cleared_once_gone(history, lags, depth, last_cut, cleared) }
+  proof if history.is_valid() { cleared_once_gone(history, lags, last_cut, cleared) }
   cleared
+}
+
+// ## Passing over unassigned readings
+
+// No reading from `time` is logged before this, and none at all if it's none.
+pub fn next_chance(history: History, settings: Settings, time: Time) -> Time? {
+  (strokes_end, _) = try history.latest_counter()
+  if strokes_end < time { return none }
+  surface = history.strokes_around(time) else return time
+  check_strokes(surface, settings) catch _ { return surface.end }
+
+  (cut, _) = times_due(history, settings.lags, surface) catch reason {
+    return if reason is :awaiting_depth { none } else { time }
+  }
+
+  depth = position_at(history, cut).hole
+  if depth < settings.lags.top() {
+    return max(time, time_cleared(history, settings.lags, settings.lags.top() - 1))
+  }
+
+  if not settings.lags.covers(depth) { return none }
+  last = last_barren_moment(history, settings, cut) else return time
+  max(time, time_gone(history, settings.lags, last))
+}
+
+// A moment until which the bit stayed off bottom, or in a gap, from `start`.
+fn last_barren_moment(history: History, settings: Settings, start: Time) -> Time? {
+  depths = depths_around(history, start)
+  if depths.duration() > settings.max_gap and start < depths.end { return depths.end - 1 }
+
+  var last: Time? = none
+  for frame in history.depths.all().from(depths.start).limit(frames_per_skip) {
+    position = frame.value()
+    if position.hole - position.bit <= depth_tolerance { break }
+    if frame.key() >= start { last = frame.key() }
+  }
+
+  last
 }
 
 // ## Lookups at a time that the frames are known to cover

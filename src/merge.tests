@@ -135,6 +135,31 @@ test "a range of depths narrows the search to the times when they surfaced" {
   expect surfacing_times(history, lags, 1_010_000, 1_020_000) == (200_000, 300_010)
 }
 
+test "a trip, a gap, a slow sensor or a depth outside the table is passed over in one step" {
+  trip: List<(Int, Int)> = [
+    (0, 1000),
+    (200, 1020),
+    (210, 900),
+    (700, 900),
+    (710, 1020),
+    (1000, 1040),
+  ]
+  (bits, counts, rows, expected): (List<(Int, Int)>, List<(Int, Int)>, Str, Int?) = match each(
+    0..8
+  ) {
+    0 => (drilling, pumping, lag_of_100, 400_000)
+    1 => (trip, pumping, lag_of_100, 800_001)
+    2 => ([(0, 1000), (1001, 1100)], pumping + [(2000, 2000)], lag_of_100, 1_101_000)
+    3 => (drilling, [(0, 0), (1001, 1001)], lag_of_100, 1_001_000)
+    4 => (drilling, pumping, "1050,100\n1100,100", 600_000)
+    5 => (drilling, pumping, "0,100\n1029,100", none)
+    6 => ([(0, 1000), (200, 1020)], pumping, lag_of_100, none)
+    else => (drilling, [(0, 0), (399, 399)], lag_of_100, none)
+  }
+
+  expect next_chance(history_of(bits, counts), settings_of(rows, 1000s), 400_000) == expected
+}
+
 // ## Generated rigs
 
 fn outcome_at(history: History, settings: Settings, time: Time) -> Outcome {
@@ -169,5 +194,18 @@ test "later frames never move a reading that has stopped waiting" (well: Well, s
         settled[time] = outcome
       }
     }
+  }
+}
+
+test "no logged reading is passed over" (well: Well, steps: List<Step>) {
+  settings = model_settings(well)
+  var rig = Rig { well }, history = History(), next_logged: Int? = none
+  for step in steps.first_items(20) { rig.apply(step) }
+  catch_up(edit history, rig)
+
+  for time in reverse 0..=rig.end() + 1 {
+    if rig.outcome(time) is :logged(_, _) { next_logged = time }
+    chance = next_chance(history, settings, time)
+    if next_logged is some(latest) { expect chance is some(found) and time <= found <= latest }
   }
 }

@@ -118,6 +118,17 @@ spec fn is_cleared_at(history: History, lags: LagTable, depth: Int, cleared: Tim
   }
 }
 
+// The same, for the rock that was cut up to `last_cut`.
+spec fn is_gone_at(history: History, lags: LagTable, last_cut: Time, cleared: Time) -> Bool {
+  every time: Time {
+    every cut: Time {
+      if is_one_lag_before(history, lags, cut, time) {
+        if cut <= last_cut { time <= cleared } else { time >= cleared }
+      }
+    }
+  }
+}
+
 spec fn is_last_moment_above(history: History, depth: Int, last_cut: Time) -> Bool {
   covers(history.depths, last_cut) and every cut: Time {
     if covers(history.depths, cut) { (hole_at(history, cut) <= depth) == (cut <= last_cut) }
@@ -143,11 +154,10 @@ proof fn hole_is_sorted(history: History) {
   }
 }
 
-proof fn cleared_if_uncounted(history: History, lags: LagTable, depth: Int, last_cut: Time) {
-  require is_last_moment_above(history, depth, last_cut)
-    and not is_counted(history, last_cut, last_cut)
+proof fn cleared_if_uncounted(history: History, lags: LagTable, last_cut: Time) {
+  require not is_counted(history, last_cut, last_cut)
 
-  claim is_cleared_at(history, lags, depth, last_cut)
+  claim is_gone_at(history, lags, last_cut, last_cut)
 
   prove every time: Time {
     every cut: Time {
@@ -158,20 +168,14 @@ proof fn cleared_if_uncounted(history: History, lags: LagTable, depth: Int, last
   }
 }
 
-proof fn cleared_once_gone(
-  history: History,
-  lags: LagTable,
-  depth: Int,
-  last_cut: Time,
-  cleared: Time,
-) {
-  require is_last_moment_above(history, depth, last_cut) and is_counted(history, last_cut, last_cut)
+proof fn cleared_once_gone(history: History, lags: LagTable, last_cut: Time, cleared: Time) {
+  require covers(history.depths, last_cut) and is_counted(history, last_cut, last_cut)
   require last_cut <= cleared <= frame_before(history.strokes, units.max_time)
   require cleared == frame_before(history.strokes, units.max_time)
     or is_gone(history, lags, last_cut, cleared)
   require cleared == last_cut or not is_gone(history, lags, last_cut, cleared - 1)
 
-  claim is_cleared_at(history, lags, depth, cleared)
+  claim is_gone_at(history, lags, last_cut, cleared)
 
   prove every time: Time {
     every cut: Time {
