@@ -42,7 +42,7 @@ def cost_of_a_listing(server):
 
 def work_stops_when_the_client_has_gone(server):
     whole = cost_of_a_listing(server)
-    queries = [b"UNASSIGNED\n", b"LOG 0 100000\n"]
+    queries = [b"UNASSIGNED\n", b"LOG 0 100000\n", b"INTERVALS 0 100000 100000\n"]
 
     # A reset shows at once. A plain close shows at the second write, so two listings may be wasted.
     exits = [(reset, 0.5), (socket.socket.close, 5)]
@@ -73,17 +73,35 @@ def replies_are_not_held():
         assert replies.readline() == "END 0\n"
 
 
-def newcomers_do_not_wait_for_listings():
+def newcomers_do_not_wait_for_listings(query, at):
     geologists = [rig.connect() for _ in range(100)]
     for geologist in geologists:
-        geologist.sendall(f"UNASSIGNED {rig.START_MS} {2 * rig.START_MS}\n".encode())
+        geologist.sendall(f"{query}\n".encode())
 
-    rig.stream(["CUTTINGS 0 gas 1"])
-    assert rig.listing("UNASSIGNED 0 0") == [["0", "gas", "1", "before_history"]]
+    rig.stream([f"CUTTINGS {at} gas 1"])
+    assert rig.listing(f"UNASSIGNED {at} {at}") == [[str(at), "gas", "1", "before_history"]]
     finished, _, _ = select.select(geologists, [], [], 0)
     assert not finished, f"a sensor waited for {len(finished)} listings"
     for geologist in geologists:
         reset(geologist)
+
+
+def a_trip_does_not_slow_the_intervals_above_it(server, whole):
+    """Adds a long trip, whose readings have to be ruled out before an interval is called open."""
+    status = dict(field.split("=") for field in rig.status().split()[1:])
+    start, count, hole = int(status["depth_time"]), int(status["strokes"]), float(status["hole"])
+    seconds = range(1, 60_000)
+    bits = [hole + 0.1 if second == 1 else 500 for second in seconds]
+    rig.stream([f"DEPTH {start + 1000 * second} {bit:.3f}" for second, bit in zip(seconds, bits)])
+    rig.stream([f"STROKES {start + 1000 * second} {count + second}" for second in seconds])
+    rig.stream([f"CUTTINGS {start + 1000 * second} gas 1" for second in seconds[3000:]])
+
+    work_until_idle(server)
+    began = cpu_seconds(server)
+    rows = rig.listing(f"INTERVALS {hole - 0.95:.3f} {hole + 0.05:.3f} 1")
+    cost = (cpu_seconds(server) - began) / whole
+    assert rows[0][-1] == "open"
+    assert cost < 0.5, f"one metre cost {cost:.1f} listings"
 
 
 def main():
@@ -98,7 +116,12 @@ def main():
         rig.timed("work stops", lambda: work_stops_when_the_client_has_gone(server))
         rig.timed("replies are not held", replies_are_not_held)
         work_until_idle(server)
-        rig.timed("newcomers", newcomers_do_not_wait_for_listings)
+        whole = cost_of_a_listing(server)
+        queries = [f"UNASSIGNED {rig.START_MS} {2 * rig.START_MS}", "INTERVALS 0 100000 100000"]
+        for at, query in enumerate(queries):
+            rig.timed("newcomers", lambda: newcomers_do_not_wait_for_listings(query, at))
+
+        rig.timed("trip", lambda: a_trip_does_not_slow_the_intervals_above_it(server, whole))
     finally:
         server.kill()
 

@@ -134,6 +134,27 @@ def timed(name, work):
     return result
 
 
+def check_intervals(log, hole, step):
+    """Groups the log by hand, and compares it with the server's intervals of `step` metres.
+
+    Returns their millimetres and milliseconds of drilling.
+    """
+    query = f"INTERVALS 0 {hole // 1000 + 1} {step}"
+    rows = timed(query, lambda: listing(query))
+    origins = collections.defaultdict(dict)
+    for depth, _, origin, cut, _ in log:
+        origins[int(float(depth)) // step * step].setdefault(cut, int(origin))
+
+    numbers = [row for row in rows if row[2] == "NUMBERS"]
+    assert [(float(row[0]), int(row[4]), int(row[5]), int(row[7])) for row in numbers] == [
+        (top, len(cuts), min(cuts.values()), max(cuts.values())) for top, cuts in origins.items()
+    ]
+
+    drilled = [row for row in rows if row[2] == "DRILLED"]
+    assert all((row[6] == "done") == (float(row[1]) <= float(log[-1][0])) for row in drilled)
+    return sum(round(float(row[3]) * 1000) for row in drilled), sum(int(row[4]) for row in drilled)
+
+
 def write_lag_table():
     with open("lag.csv", "w") as table:
         table.write("depth,strokes\n0,0\n100000,200000\n")
@@ -165,6 +186,10 @@ def main():
         part = timed("ten metres", lambda: listing("LOG 1100 1110"))
         assert part and part == [row for row in log if 1100 <= float(row[0]) <= 1110]
         assert timed("unassigned", lambda: listing("UNASSIGNED")) == []
+
+        totals = [check_intervals(log, hole, step) for step in [1, 7, 100_000]]
+        assert totals[0] == totals[1] == totals[2]
+        assert totals[0][0] == hole - round(float(depths[0].split()[2]) * 1000)
 
         server.send_signal(signal.SIGTERM)
         assert server.wait(30) == 0
