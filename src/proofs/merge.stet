@@ -142,7 +142,7 @@ spec fn is_gone(history: History, lags: LagTable, cut: Time, time: Int) -> Bool 
     or count_at(history, time) > due_at(history, lags, cut)
 }
 
-proof fn hole_is_sorted(history: History) {
+pub proof fn hole_is_sorted(history: History) {
   claim every early: Time {
     every late: Time {
       if early <= late and covers(history.depths, early) and covers(history.depths, late) {

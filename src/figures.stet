@@ -1,0 +1,44 @@
+// What INTERVALS has to say of the depths from `top` to `bottom`, for claims. Like the log's
+// meaning, it's stated over every millisecond and every reading, with no search.
+import ./history { History }
+import ./meaning { is_in_depth_gap }
+import ./merge { Settings }
+import ./moments { bit_at, hole_at }
+import ./timeline { covers, frame_after, frame_before }
+import ./units { Time }
+
+// ## Drilling
+
+pub spec fn millimetres_drilled(history: History, top: Int, bottom: Int) -> Int {
+  (first, last) = (frame_after(history.depths, 0), frame_before(history.depths, units.max_time))
+  if first < 0 { return 0 }
+  max(min(bottom, hole_at(history, last)) - max(top, hole_at(history, first)), 0)
+}
+
+// Whether the hole's depth was in the interval, from the first depth frame until the last.
+pub spec fn is_inside(history: History, top: Int, bottom: Int, time: Int) -> Bool {
+  0 <= frame_after(history.depths, 0) <= time < frame_before(history.depths, units.max_time)
+    and top <= hole_at(history, time) < bottom
+}
+
+pub spec fn is_on_bottom(history: History, time: Int) -> Bool {
+  bit_at(history, time) >= hole_at(history, time) - 100
+}
+
+// How many of the milliseconds before `end` were spent on bottom in the interval.
+pub spec fn ms_drilling(history: History, top: Int, bottom: Int, end: Int) -> Int {
+  if end <= 0 { return 0 }
+  is_drilling = is_inside(history, top, bottom, end - 1) and is_on_bottom(history, end - 1)
+  ms_drilling(history, top, bottom, end - 1) + Int(is_drilling)
+}
+
+// Whether `time` is strictly between neighbouring depth frames that are too far apart.
+pub spec fn is_hidden(history: History, settings: Settings, time: Int) -> Bool {
+  frame_before(history.depths, time) < time and is_in_depth_gap(history, settings, time)
+}
+
+pub spec fn has_gap(history: History, settings: Settings, top: Int, bottom: Int) -> Bool {
+  any time: Time {
+    is_inside(history, top, bottom, time) and is_hidden(history, settings, time)
+  }
+}
