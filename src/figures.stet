@@ -1,11 +1,11 @@
 // What INTERVALS has to say of the depths from `top` to `bottom`, for claims. Like the log's
 // meaning, it's stated over every millisecond and every reading, with no search.
 import ./history { History }
-import ./meaning { is_in_depth_gap }
+import ./meaning { is_established, is_in_depth_gap }
 import ./merge { Settings }
 import ./moments { bit_at, hole_at }
 import ./timeline { covers, frame_after, frame_before }
-import ./units { Time }
+import ./units { Time, Word }
 
 // ## Drilling
 
@@ -41,4 +41,13 @@ pub spec fn has_gap(history: History, settings: Settings, top: Int, bottom: Int)
   any time: Time {
     is_inside(history, top, bottom, time) and is_hidden(history, settings, time)
   }
+}
+
+// ## Readings
+
+// Whether there's a reading with this time and channel, and it's logged with this cut time.
+pub spec fn is_logged(history: History, settings: Settings, key: (Time, Word), cut: Time) -> Bool {
+  opaque
+
+  history.readings.row(key) is not none and is_established(history, settings, cut, key.0)
 }

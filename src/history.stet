@@ -366,6 +366,14 @@ fn History.record_reading(edit self, time: Time, channel: Word, value: Word) -> 
 
 // The time of the first reading at or after `start`.
 pub fn History.next_reading_time(self, start: Time) -> Time? {
+  claim if result is some(time) {
+    time >= start and any key: (Time, Word) { key.0 == time and @readings.row(key) is not none }
+  }
+
+  claim every key: (Time, Word) {
+    if key.0 >= start and @readings.row(key) is not none { result is some(time) and time <= key.0 }
+  }
+
   var rows = @readings.all().from(start)
   (try rows.next()).key().0
 }

@@ -48,7 +48,11 @@ pub fn parse(text: Str) -> LagTable {
   LagTable(rows)
 }
 
-pub fn LagTable.top(self) -> Depth { @rows[0].depth }
+pub fn LagTable.top(self) -> Depth {
+  claim @spans(result) and every row in @rows { result <= row.depth }
+
+  @rows[0].depth
+}
 
 pub fn LagTable.covers(self, depth: Depth) -> Bool {
   claim result == @spans(depth)

@@ -164,6 +164,7 @@ pub proof fn log_is_in_order(
   require is_one_lag_before(history, lags, second_cut, second_time)
   require first_time <= second_time
 
+  claim first_cut <= second_cut
   claim hole_at(history, first_cut) <= hole_at(history, second_cut)
 
   if second_cut < first_cut {

@@ -258,6 +258,17 @@ fn time_gone(history: History, lags: LagTable, last_cut: Time) -> Time {
 
 // No reading from `time` is logged before this, and none at all if it's none.
 pub fn next_chance(history: History, settings: Settings, time: Time) -> Time? {
+  claim every later: Time {
+    every cut: Time {
+      if history.is_valid() and later >= time and is_established(history, settings, cut, later) {
+        result is some(chance) and chance <= later
+      }
+    }
+  } by {
+    later_reading_is_no_easier(history, settings, time, cut, later)
+  }
+
+  proof reset_in_span(history, time)
   (strokes_end, _) = try history.latest_counter()
   if strokes_end < time { return none }
   surface = history.strokes_around(time) else return time
@@ -279,11 +290,34 @@ pub fn next_chance(history: History, settings: Settings, time: Time) -> Time? {
 
 // A moment until which the bit stayed off bottom, or in a gap, from `start`.
 fn last_barren_moment(history: History, settings: Settings, start: Time) -> Time? {
+  claim every time: Time {
+    if history.is_valid() and result is some(end) and start <= time <= end {
+      is_in_depth_gap(history, settings, time)
+        or bit_at(history, time) < hole_at(history, time) - 100
+    }
+  } by {
+    off_bottom_between_frames(history, time)
+  }
+
+  claim if result is some(end) { covers(history.depths, end) }
+
   depths = depths_around(history, start)
   if depths.duration() > settings.max_gap and start < depths.end { return depths.end - 1 }
 
   var last: Time? = none
   for frame in history.depths.all().from(depths.start).limit(frames_per_skip) {
+    invariant if last is some(end) {
+      history.depths.row(end) is not none and every time: Time {
+        if time <= end { not _rest.rows_left().has(time) }
+      }
+    }
+
+    invariant every time: Time {
+      if time >= depths.start and history.depths.row(time) is some(passed) {
+        _rest.rows_left().has(time) or passed.hole - passed.bit > 100
+      }
+    }
+
     position = frame.value()
     if position.hole - position.bit <= depth_tolerance { break }
     if frame.key() >= start { last = frame.key() }

@@ -1,6 +1,8 @@
 // Lemmas that connect the merge's searches with what the log has to say.
 part of merge
 
+import ../linear
+
 // Whether `first` is one lag before `time`, and just the moments up to `last` surface with it.
 spec fn are_due(history: History, lags: LagTable, first: Time, last: Time, time: Time) -> Bool {
   is_one_lag_before(history, lags, first, time)
@@ -201,5 +203,66 @@ proof fn cleared_once_gone(history: History, lags: LagTable, last_cut: Time, cle
       part_is_counted(history, last_cut, time, cleared - 1)
       moments.count_never_falls(history, time, cleared - 1)
     }
+  }
+}
+
+// ## Passing over unassigned readings
+
+// What a reading that's logged at `later` shows about an earlier one at `time`.
+proof fn later_reading_is_no_easier(
+  history: History,
+  settings: Settings,
+  time: Time,
+  cut: Time,
+  later: Time,
+) {
+  require time <= later and is_established(history, settings, cut, later)
+
+  claim frame_after(history.strokes, time) >= 0
+  claim not meaning.is_out_of_reach(history, settings.lags, :awaiting_depth, time)
+  claim if later < frame_after(history.strokes, time) {
+    is_counted(history, time, time) and not meaning.is_in_stroke_gap(history, settings, time)
+  }
+
+  claim every other: Time {
+    if is_one_lag_before(history, settings.lags, other, time) {
+      other <= cut and hole_at(history, other) <= hole_at(history, cut)
+    }
+  } by {
+    meaning.log_is_in_order(history, settings.lags, other, time, cut, later)
+  }
+
+  claim hole_at(history, cut) >= settings.lags.top()
+
+  part_is_counted(history, cut, later, later)
+  if cut <= time {
+    part_is_counted(history, cut, time, later)
+    moments.count_never_falls(history, time, later)
+  }
+
+  prove every rising: Time {
+    if rising <= time and is_tracked(history, rising, later) { is_tracked(history, rising, time) }
+  } by {
+    part_is_counted(history, rising, time, later)
+  }
+}
+
+proof fn off_bottom_between_frames(history: History, time: Time) {
+  (start, end) = (frame_before(history.depths, time), frame_after(history.depths, time))
+  claim if history.is_valid()
+      and timeline.frame_at(history.depths, start) is some(first)
+      and timeline.frame_at(history.depths, end) is some(last)
+      and first.hole - first.bit > 100
+      and last.hole - last.bit > 100 {
+    bit_at(history, time) < hole_at(history, time) - 100
+  }
+
+  silence_changes_nothing(history, time)
+  silence_changes_nothing(history, end - 1)
+  if covers(history.depths, time) and start < end {
+    prove frame_before(history.depths, end - 1) == start
+    (first_bit, last_bit) = (moments.sent_bit(history, start), moments.sent_bit(history, end))
+    prove history.deepest_by(end) == max(history.deepest_by(start), last_bit)
+    linear.line_joins_its_ends(start, first_bit, end, last_bit, time)
   }
 }
