@@ -51,3 +51,62 @@ pub spec fn is_logged(history: History, settings: Settings, key: (Time, Word), c
 
   history.readings.row(key) is not none and is_established(history, settings, cut, key.0)
 }
+
+// Whether the reading is logged in the interval, and is its channel's earliest with that cut time.
+pub spec fn counts_in(
+  history: History,
+  settings: Settings,
+  top: Int,
+  bottom: Int,
+  key: (Time, Word),
+) -> Bool {
+  any cut: Time {
+    is_logged(history, settings, key, cut)
+      and top <= hole_at(history, cut) < bottom
+      and every earlier: (Time, Word) {
+        if earlier.0 < key.0 and earlier.1 == key.1 {
+          not is_logged(history, settings, earlier, cut)
+        }
+      }
+  }
+}
+
+pub spec fn is_done(history: History, settings: Settings, bottom: Int) -> Bool {
+  any key: (Time, Word) {
+    any cut: Time {
+      is_logged(history, settings, key, cut) and hole_at(history, cut) >= bottom
+    }
+  }
+}
+
+// ## What follows
+
+// **Counts and metres add up the same,** wherever an interval is split.
+pub proof fn intervals_add_up(
+  history: History,
+  settings: Settings,
+  top: Int,
+  middle: Int,
+  bottom: Int,
+) {
+  require top <= middle <= bottom
+
+  claim millimetres_drilled(history, top, bottom)
+    == millimetres_drilled(history, top, middle) + millimetres_drilled(history, middle, bottom)
+
+  claim every key: (Time, Word) {
+    Int(counts_in(history, settings, top, bottom, key))
+      == Int(counts_in(history, settings, top, middle, key))
+        + Int(counts_in(history, settings, middle, bottom, key))
+  } by {
+    prove every cut: Time {
+      every other: Time {
+        if is_logged(history, settings, key, cut) and is_logged(history, settings, key, other) {
+          cut <= other
+        }
+      }
+    } by {
+      meaning.log_is_in_order(history, settings.lags, cut, key.0, other, key.0)
+    }
+  }
+}

@@ -12,6 +12,10 @@ pub fn Grid.count(self) -> Int { (@bottom - @top).ceil_div(@step) }
 pub fn Grid.interval(self, at: Int) -> Interval {
   require 0 <= at < @count()
 
+  // Each begins where the one before it ended, and together they fill the range.
+  claim result.top == @top + at * @step
+  claim result.bottom == if at + 1 == @count() { @bottom } else { result.top + @step }
+
   top = @top + at * @step
   Interval { top, bottom: min(top + @step, @bottom) }
 }

@@ -10,6 +10,7 @@ part proofs/merge
 import ./history { History, silence_changes_nothing }
 import ./hole { Position }
 import ./lag { LagTable }
+import ./linear
 import ./meaning {
   is_established, is_flaw, is_in_depth_gap, is_one_lag_before, is_reason, may_hide_drilling,
   surfaces_at,

@@ -1,8 +1,6 @@
 // Lemmas that connect the merge's searches with what the log has to say.
 part of merge
 
-import ../linear
-
 // Whether `first` is one lag before `time`, and just the moments up to `last` surface with it.
 spec fn are_due(history: History, lags: LagTable, first: Time, last: Time, time: Time) -> Bool {
   is_one_lag_before(history, lags, first, time)

@@ -1,0 +1,103 @@
+// Terms and lemmas for the pass over the readings.
+part of intervals
+
+// Whether `next` is a logged reading or the end, and all those before it are above `depth`.
+spec fn is_frontier(history: History, settings: Settings, next: Logged?, depth: Int) -> Bool {
+  (if next is some(found) { found.is_true(history, settings) } else { true })
+    and every key: (Time, Word) {
+      every cut: Time {
+        if is_behind(key, next) and is_logged(history, settings, key, cut) {
+          hole_at(history, cut) < depth
+        }
+      }
+    }
+}
+
+spec fn is_behind(key: (Time, Word), next: Logged?) -> Bool {
+  if next is some(found) { key.0 < found.time } else { true }
+}
+
+// Earlier readings were cut no later than `found` and no deeper, and later ones the other way
+// round.
+proof fn cuts_are_sorted(history: History, settings: Settings, found: Logged) {
+  require found.is_true(history, settings)
+
+  claim every key: (Time, Word) {
+    every cut: Time {
+      if is_logged(history, settings, key, cut) {
+        (key.0 > found.time or (cut <= found.cut.time and hole_at(history, cut) <= found.cut.depth))
+          and (key.0 < found.time
+            or (cut >= found.cut.time and hole_at(history, cut) >= found.cut.depth))
+      }
+    }
+  } by {
+    prove meaning.is_established(history, settings, found.cut.time, found.time)
+    if key.0 <= found.time {
+      meaning.log_is_in_order(history, settings.lags, cut, key.0, found.cut.time, found.time)
+    }
+
+    if key.0 >= found.time {
+      meaning.log_is_in_order(history, settings.lags, found.cut.time, found.time, cut, key.0)
+    }
+  }
+}
+
+// Whether `cuts` has each channel's latest cut time, of the readings from `top` until `next`.
+spec fn are_latest(
+  history: History,
+  settings: Settings,
+  cuts: Map<Word, Time>,
+  next: Logged?,
+  top: Int,
+) -> Bool {
+  are_real = every name: Word {
+    if cuts.get(name) is some(latest) {
+      any key: (Time, Word) {
+        key.1 == name and is_behind(key, next) and is_logged(history, settings, key, latest)
+      }
+    }
+  }
+
+  are_real and every key: (Time, Word) {
+    every cut: Time {
+      if is_behind(key, next)
+          and is_logged(history, settings, key, cut)
+          and hole_at(history, cut) >= top {
+        cuts.get(key.1) is some(latest) and latest >= cut
+      }
+    }
+  }
+}
+
+// Whether `key` is one of the readings that were found, and its channel's latest cut is another.
+spec fn is_fresh(
+  history: History,
+  found: Logged,
+  cuts: Map<Word, Time>,
+  key: (Time, Word),
+) -> Bool {
+  key.0 == found.time
+    and history.readings.row(key) is not none
+    and cuts.get(key.1) != some(found.cut.time)
+}
+
+// Cuts come in order, so a repeat can only be of its channel's latest.
+proof fn repeats_are_known(
+  history: History,
+  settings: Settings,
+  cuts: Map<Word, Time>,
+  found: Logged,
+  interval: Interval,
+) {
+  require found.is_true(history, settings) and found.cut.depth < interval.bottom
+  require are_latest(history, settings, cuts, found, interval.top)
+
+  claim every key: (Time, Word) {
+    if key.0 == found.time {
+      counts_in(history, settings, interval.top, interval.bottom, key)
+        == (found.cut.depth >= interval.top and is_fresh(history, found, cuts, key))
+    }
+  }
+
+  cuts_are_sorted(history, settings, found)
+}
