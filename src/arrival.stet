@@ -129,7 +129,7 @@ proof fn same_rows(a: History, b: History, end: Int) {
   }
 }
 
-proof fn stays_established(
+pub proof fn stays_established(
   before: History,
   after: History,
   settings: Settings,
@@ -178,7 +178,7 @@ proof fn stays_established(
   prove meaning.is_one_lag_before(after, lags, cut, time)
 }
 
-proof fn strokes_stay(before: History, after: History, time: Time) {
+pub proof fn strokes_stay(before: History, after: History, time: Time) {
   require after.keeps_frames_of(before) and covers(before.strokes, time)
 
   (start, end) = (frame_before(before.strokes, time), frame_after(before.strokes, time))
@@ -192,7 +192,7 @@ proof fn strokes_stay(before: History, after: History, time: Time) {
   past_is_fixed(before, after, end)
 }
 
-proof fn depths_stay(before: History, after: History, time: Time) {
+pub proof fn depths_stay(before: History, after: History, time: Time) {
   require after.keeps_frames_of(before) and covers(before.depths, time)
 
   (start, end) = (frame_before(before.depths, time), frame_after(before.depths, time))

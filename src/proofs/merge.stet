@@ -207,7 +207,7 @@ proof fn cleared_once_gone(history: History, lags: LagTable, last_cut: Time, cle
 // ## Passing over unassigned readings
 
 // What a reading that's logged at `later` shows about an earlier one at `time`.
-proof fn later_reading_is_no_easier(
+pub proof fn later_reading_is_no_easier(
   history: History,
   settings: Settings,
   time: Time,
