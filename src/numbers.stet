@@ -26,6 +26,7 @@ pub type Summary {
   pub readonly greatest: Number,
   total: i128,  // in millionths
 }
+  claim @count >= 1 and @least.units * @count <= @total <= @greatest.units * @count
 
 pub fn Summary.new(first: Number) -> Summary {
   Summary { count: 1, least: first, greatest: first, total: first.units }
@@ -39,5 +40,7 @@ pub fn Summary.add(edit self, number: Number) {
 }
 
 pub fn Summary.mean(self) -> Number {
+  claim @least <= result <= @greatest
+
   Number.units(Int(@total.div_round(@count, :half_up) else panic("there's at least one number")))
 }
