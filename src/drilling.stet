@@ -69,6 +69,8 @@ pub fn measure<E>(
 
   entered = first_time(first, last, time => position_at(history, time).hole >= interval.top)
   left = first_time(entered, last, time => position_at(history, time).hole >= interval.bottom)
+
+  // The hole only deepens, so it's in the interval for one stretch of time.
   prove if history.is_valid() {
     every time in 0..units.max_time {
       is_inside(history, top, bottom, time) == (entered <= time < left)

@@ -98,15 +98,5 @@ pub proof fn intervals_add_up(
     Int(counts_in(history, settings, top, bottom, key))
       == Int(counts_in(history, settings, top, middle, key))
         + Int(counts_in(history, settings, middle, bottom, key))
-  } by {
-    prove every cut: Time {
-      every other: Time {
-        if is_logged(history, settings, key, cut) and is_logged(history, settings, key, other) {
-          cut <= other
-        }
-      }
-    } by {
-      meaning.log_is_in_order(history, settings.lags, cut, key.0, other, key.0)
-    }
   }
 }

@@ -90,7 +90,6 @@ fn count_readings<E>(
 
   var readings = Tally(), latest_cuts = Map<Word, Time>()
   while next is some(found) and found.cut.depth < interval.bottom {
-    invariant if is_valid { is_frontier(history, settings, next, interval.bottom) }
     invariant every key: (Time, Word) {
       if is_valid {
         (count(key: key) called)

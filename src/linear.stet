@@ -44,9 +44,5 @@ pub proof fn rising_line_never_falls(x0: Int, y0: Int, x1: Int, y1: Int, a: Int,
   claim if y0 <= y1 and a <= b { on_line(x0, y0, x1, y1, a) <= on_line(x0, y0, x1, y1, b) }
 }
 
-pub proof fn falling_line_never_rises(x0: Int, y0: Int, x1: Int, y1: Int, a: Int, b: Int) {
-  claim if y0 >= y1 and a <= b { on_line(x0, y0, x1, y1, a) >= on_line(x0, y0, x1, y1, b) }
-}
-
 expect interpolate(Point { x: 10, y: 100 }, Point { x: 13, y: 200 }, 11) == 133
 expect interpolate(Point { x: 10, y: 200 }, Point { x: 13, y: 100 }, 11) == 166

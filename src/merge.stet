@@ -225,7 +225,6 @@ fn time_cleared(history: History, lags: LagTable, depth: Int) -> Time {
 
   passed = first_time(depths_start, depths_end, time => position_at(history, time).hole > depth)
   last_cut = passed - 1
-  prove if history.is_valid() { is_last_moment_above(history, depth, last_cut) }
   time_gone(history, lags, last_cut)
 }
 

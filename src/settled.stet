@@ -51,7 +51,6 @@ pub proof fn done_interval_never_changes(
     }
   } by {
     stays_established(before, after, settings, cut, deeper.0)
-    prove is_logged(after, settings, deeper, cut)
     drilling_stays(before, after, settings, top, bottom, cut)
     readings_stay(before, after, settings, top, bottom, deeper, cut)
   }
@@ -129,10 +128,7 @@ proof fn ms_stay(a: History, b: History, settings: Settings, top: Int, bottom: I
 
   claim ms_drilling(a, top, bottom, end) == ms_drilling(b, top, bottom, end)
 
-  if end > 0 {
-    prove is_same_moment(a, b, settings, top, bottom, end - 1)
-    ms_stay(a, b, settings, top, bottom, end - 1)
-  }
+  if end > 0 { ms_stay(a, b, settings, top, bottom, end - 1) }
 }
 
 // A reading that's logged above `deeper` is older than it, so it was already saved and logged.
@@ -157,8 +153,6 @@ proof fn readings_stay(
         is_logged(after, settings, key, cut) and hole_at(after, cut) == hole_at(before, cut)
       }
     }
-  } by {
-    stays_established(before, after, settings, cut, key.0)
   }
 
   prove every key: (Time, Word) {
@@ -225,5 +219,4 @@ proof fn was_established(
   depths_stay(before, after, cut)
   prove meaning.reaches_back(before, lags, time)
   prove meaning.reaches_forward(before, lags, time)
-  prove meaning.is_one_lag_before(before, lags, cut, time)
 }

@@ -61,11 +61,7 @@ proof fn moment_in_span(history: History, depths: Span<Position>, time: Time) {
 
   claim is_on_bottom(history, time) == (bit_in(depths, time) >= depths.first.hole - 100)
 
-  prove frame_before(history.depths, time) == depths.start
-  prove time == depths.start or frame_after(history.depths, time) == depths.end
-
   silence_changes_nothing(history, time)
-  linear.line_joins_its_ends(depths.start, depths.first.bit, depths.end, depths.last.bit, time)
 }
 
 // Between two frames the bit moves one way.
@@ -78,8 +74,5 @@ proof fn bit_moves_one_way(depths: Span<Position>, early: Int, late: Int) {
 
   if depths.start <= early <= late <= depths.end {
     linear.line_joins_its_ends(depths.start, first, depths.end, last, early)
-    linear.line_joins_its_ends(depths.start, first, depths.end, last, late)
-    linear.rising_line_never_falls(depths.start, first, depths.end, last, early, late)
-    linear.falling_line_never_rises(depths.start, first, depths.end, last, early, late)
   }
 }

@@ -31,7 +31,6 @@ proof fn cuts_are_sorted(history: History, settings: Settings, found: Logged) {
       }
     }
   } by {
-    prove meaning.is_established(history, settings, found.cut.time, found.time)
     if key.0 <= found.time {
       meaning.log_is_in_order(history, settings.lags, cut, key.0, found.cut.time, found.time)
     }

@@ -129,12 +129,6 @@ spec fn is_gone_at(history: History, lags: LagTable, last_cut: Time, cleared: Ti
   }
 }
 
-spec fn is_last_moment_above(history: History, depth: Int, last_cut: Time) -> Bool {
-  covers(history.depths, last_cut) and every cut: Time {
-    if covers(history.depths, cut) { (hole_at(history, cut) <= depth) == (cut <= last_cut) }
-  }
-}
-
 // Whether the rock from `cut` has gone by at `time`, or a reset has lost track of it.
 spec fn is_gone(history: History, lags: LagTable, cut: Time, time: Int) -> Bool {
   history.counting_since(frame_after(history.strokes, time))
@@ -232,11 +226,7 @@ pub proof fn later_reading_is_no_easier(
 
   claim hole_at(history, cut) >= settings.lags.top()
 
-  part_is_counted(history, cut, later, later)
-  if cut <= time {
-    part_is_counted(history, cut, time, later)
-    moments.count_never_falls(history, time, later)
-  }
+  if cut <= time { moments.count_never_falls(history, time, later) }
 
   prove every rising: Time {
     if rising <= time and is_tracked(history, rising, later) { is_tracked(history, rising, time) }
@@ -258,9 +248,7 @@ proof fn off_bottom_between_frames(history: History, time: Time) {
   silence_changes_nothing(history, time)
   silence_changes_nothing(history, end - 1)
   if covers(history.depths, time) and start < end {
-    prove frame_before(history.depths, end - 1) == start
     (first_bit, last_bit) = (moments.sent_bit(history, start), moments.sent_bit(history, end))
-    prove history.deepest_by(end) == max(history.deepest_by(start), last_bit)
     linear.line_joins_its_ends(start, first_bit, end, last_bit, time)
   }
 }
