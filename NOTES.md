@@ -21,6 +21,7 @@ None.
 - Readings taken while the pumps are stopped all get the depth that had surfaced when they stopped.
 - If several reasons are true of a reading, a fault in the count at the reading's time comes first, and then a history that doesn't reach the cut. After those the order is `stroke_gap`, `depth_gap`, `off_bottom`, `outside_table`, `ambiguous`, and last a `depth_gap` that may hide drilling.
 - A line with a `*` and no right checksum is garbled, even if it begins like a query. A query with the right checksum is invalid.
+- A gap in the depths withholds an interval's rate even if the bit was off bottom at both ends of it.
 - `ERR resend` comes before a frame's other verdicts, so after a garbled line even a repeat gets it.
 - After `ERR resend`, whatever the client sends is dropped until its replies have reached it. If it's still sending some seconds after that, it's reset.
 - A listing shows the frames that were saved when it began. It holds up no earlier reply, and shares the server's time with the other connections.

@@ -18,7 +18,7 @@ A TCP server that merges a drilling rig's bit depth, pump strokes and cuttings r
 
 **Give both `--max-pump-rate` and `--max-drill-rate`,** set a little above what the rig can really do. Without a flag there's no limit, and one false count or depth can put many readings at wrong depths. N is a whole number from 1 to 1,000,000. A frame is judged once, when it arrives, exactly and by the frames' own times. So restarting with other limits, or none, changes nothing about saved frames.
 
-In another shell, drill six metres in a minute, at a stroke a second, and ask for the log:
+In another shell, drill six metres in a minute, at a stroke a second, and ask for the log, and for two metres of it by the metre:
 
     exec 3<>/dev/tcp/127.0.0.1/9000    # This needs bash.
     cat >&3 <<END
@@ -28,13 +28,21 @@ In another shell, drill six metres in a minute, at a stroke a second, and ask fo
     STROKES 60000 60*4a52bb9c
     CUTTINGS 30000 gas 2.5*4ac56b07
     LOG 100 106
+    INTERVALS 100 102 1
     END
-    head -7 <&3
+    head -11 <&3
 
 After five `OK` lines, it says that the gas seen at 30 s was cut 20 strokes earlier, at 101 m:
 
     101.000 gas 2.5 10000 30000
     END 1
+
+Then it says that each metre took 10 s, which is 360 m an hour. The second has the gas, and more of its cuttings may come:
+
+    100.000 101.000 DRILLED 1.000 10000 360.000 done
+    101.000 102.000 DRILLED 1.000 10000 360.000 open
+    101.000 102.000 NUMBERS gas 1 2.5 2.5 2.5
+    END 3
 
 ## The protocol
 Requests and replies are lines, and any connection may send any request. Times are milliseconds since 1970, on a clock that the sensors share. Depths are metres, with up to three decimal places.
@@ -64,11 +72,12 @@ Depth frames have to come in order of time, and so do stroke frames. Readings ma
 | `ERR down` | Saving failed, as when the disk or memory is full. The connection is closed. |
 
 ### Queries
-A query has no checksum. A range includes both ends, and a listing is complete only when `END count` has arrived. `UNASSIGNED` looks at every reading in its range, so give it one on a long well.
+A query has no checksum. A range includes both ends, except in `INTERVALS`, and a listing is complete only when `END count` has arrived. `UNASSIGNED` looks at every reading in its range, so give it one on a long well.
 
 | Query | Reply |
 |-|-|
 | `LOG top bottom` | `depth channel value cut_time surface_time` for each reading, in order of depth. |
+| `INTERVALS top bottom step` | Each interval's rate of drilling, and a summary of its readings, as below. |
 | `UNASSIGNED`, or `UNASSIGNED start end` | `surface_time channel value reason` for each reading that has no depth, in order of time. |
 | `STATUS` | One line, with `hole` and `readings`, and then `bit`, `depth_time`, `strokes` and `strokes_time` once they're known. |
 
@@ -83,6 +92,26 @@ A query has no checksum. A range includes both ends, and a listing is complete o
 | `outside_table` | The lag table doesn't cover the depth. |
 | `ambiguous` | Over 0.1 m was drilled with the pumps stopped, and it all surfaced at one count. |
 
+### Intervals
+Intervals run down from `top`, each `step` metres long, and the last is cut short at `bottom`. Each includes its top and not its bottom. The reply is `ERR invalid` unless all three are valid depths, `top` is less than `bottom`, `step` isn't 0, and there are at most 100,000 intervals. They come in order of depth, with these rows:
+
+    top bottom DRILLED metres milliseconds rate state
+    top bottom NUMBERS channel count least mean greatest
+    top bottom WORD channel count word
+
+Each begins with one `DRILLED` row.
+
+| Field | Meaning |
+|-|-|
+| `metres` | How much of it lies between the hole's depth at the first depth frame and at the last. |
+| `milliseconds` | How long the hole's depth was in it with the bit within 0.1 m of bottom, from the first depth frame until the last. It's `-` if the hole's depth was ever in it strictly between depth frames that are over `--max-gap` apart. |
+| `rate` | Those metres in that time, in metres an hour, with halves rounded up. It's `-` if either is 0 or `-`. |
+| `state` | `done` if any reading is logged at or below its bottom, even outside the range, and otherwise `open`. One that's `done` never changes, unless a reading arrives that's older than a saved one, or you change `--max-gap` or the lag table. |
+
+Its logged readings follow, by channel in byte order. Where a channel's readings share a cut time, as while the pumps are stopped, only the earliest counts. A channel has one `NUMBERS` row if it has numbers there, and then a `WORD` row for each different word, commonest first, with ties in byte order.
+
+A number is an optional `-`, one to twelve digits, and optionally a point with digits after it. Any other value, such as `.5` or `1e3`, is a word. Each number is rounded to six places, and so is the exact mean of those, with halves away from zero.
+
 ### Slow sensors
 A reading waits for a slow sensor for as long as it takes, and holds up nothing else. If the sensor comes back with its backlog, the reading is logged as usual. If it comes back without it, a silence of up to `--max-gap` is interpolated over, and a longer one is a gap.
 
@@ -94,6 +123,8 @@ A reading waits for a slow sensor for as long as it takes, and holds up nothing 
 - A cut on the very edge of a gap is logged, although the backlog might have made it `ambiguous`.
 - A false frame with a good checksum is believed if it's within the limits, and can't be taken back. So is a time up to five minutes ahead, which makes the true frames before it late.
 - A listing searches afresh for each reading. At a reading a second, a whole well takes about 25 s for each week, which is quick enough.
+- `INTERVALS` takes about as long as `LOG`, and up to a second more for each 10,000 intervals. It holds one interval's different words in memory, at about 110 MB a million.
+- A frame that runs into a query gets just `ERR invalid` if its `*` was damaged as well as the line ending, and no resend is asked for.
 - Closing the sending side isn't leaving, so a client like `nc -N` gets its whole listing.
 
 ## What's proved
@@ -101,6 +132,7 @@ The proofs rely on the store's tables working as documented. They're about calls
 
 ### Frames
 - A line of up to 256 bytes is parsed as a frame just when its checksum is right and its fields are valid, and the frame has the values that the line gave. A frame with any one byte changed before its `*` fails the checksum. No other frame is ever saved.
+- A line that has a `*` and lacks the right checksum is parsed as garbled, however it begins.
 - Once a connection has answered `ERR garbled`, it saves no depth or stroke frame. That each garbled line gets that answer, and that `ERR resend` and a close follow, is only tested.
 - A frame that's judged is saved unless it's a repeat, a conflict, late, from the future or unlikely, and then it changes nothing. In a batch, each frame's verdict is true of that frame, and nothing is added but the frames that are reported as saved. That an unlikely frame in a batch was measured from the very last one saved is only tested, as is turning the verdicts into replies.
 - No change alters or removes a saved frame, puts a depth or stroke frame among older ones, or alters `--hole-depth` once there's a depth frame.
@@ -126,6 +158,15 @@ Rock is *due* at the count when it was cut, plus the table's lag at the hole's d
 - A later reading is never logged above an earlier one.
 - `LOG` makes a row for every reading that's logged in its range, although it searches only a range of times, and for no other. `UNASSIGNED` does the same for those with no depth. What a row says, and that each is sent once and in order, is only tested.
 
+### Intervals
+These are stated in the same way, in src/figures.stet.
+
+- The intervals fill the range, each beginning where the one before it ended.
+- An interval's metres and milliseconds are just as defined above, so time off bottom never counts. The milliseconds are withheld just when there's a gap, and the rate is rounded as described.
+- Each logged reading in the range, but for repeats, is added once to the tally of its own interval, and no other reading is. The readings that count, and the metres, add up the same whatever the step.
+- An interval is `done` just when a reading is logged at or below its bottom. After that, later frames change none of its state, metres, milliseconds or the readings that count in it, unless they include a reading that's older than a saved one.
+- A mean lies between the least and the greatest. The rest of what a tally makes of its readings is only tested: telling numbers from words, rounding, the counts and the order. So is the text of every row.
+
 ## What's checked as it runs
 - Every write is also checked not to change or remove a saved frame.
 - The lag table's rows are checked to be in order when it's read.
@@ -138,6 +179,6 @@ Rock is *due* at the count when it was cut, plus the table's lag at the hole's d
 - Reading queries, flags and the lag table's file, and `STATUS`. That the default gap is exactly 60 seconds, that a bad flag or table or another `--hole-depth` exits with 2, and that a corrected table corrects the log.
 - Splitting the stream into lines, a connection's limits, and damage other than one changed byte. A CRC-32 misses about one in four billion heavily damaged frames.
 - On a simulated disk and network: that acknowledged frames survive crashes and power cuts, that sensors can stream at once, and that a listing ignores frames that arrive while it's being sent.
-- test/busy.py checks that long listings don't hold up a sensor, that one stops when its connection is reset, and that a queue of them is dropped soon after a plain close.
+- test/busy.py checks that long listings don't hold up a sensor, that one stops when its connection is reset, and that a queue of them is dropped soon after a plain close. It also checks that a long trip doesn't slow `INTERVALS` for the depths above it.
 - test/slow_reader.py checks that a sensor that reads slowly, and goes on sending, gets every reply up to `ERR resend`.
-- test/rig.py streams a simulated well through the built server. A 30-day well at a frame a second from each sensor, or 7 million frames, took about 170 MB of memory, 160 MB of disk and 2 s to restart. Ten metres of its log took 0.1 to 0.2 s, and all of it 80 to 140 s, depending on the machine.
+- test/rig.py streams a simulated well through the built server, and checks its log and its intervals. A 30-day well at a frame a second from each sensor, or 7 million frames, took about 170 MB of memory, 160 MB of disk and 2 s to restart. Ten metres of its log took 0.1 to 0.2 s, and all of it 80 to 140 s, depending on the machine.
