@@ -1,7 +1,7 @@
 # Notes
 
 ## Open questions
-None.
+- **Should a new `--bottom-tolerance` also judge the shifts that are already saved?** It doesn't, because that would take readings out of the log and change intervals that are `done`, against rules 6 and 10, which the ticket leaves standing. So "my tolerance" is the one that was set for that moment, and readings that are already `off_bottom` stay so. To judge a shift afresh, send its frames to a new folder.
 
 ## Rules that must always hold
 1. The hole gets deeper only when the bit passes the old bottom, and then it's exactly as deep as the bit. A trip never changes it.
@@ -14,8 +14,11 @@ None.
 8. In `INTERVALS`, each logged reading in my range counts in exactly one interval, unless an earlier one of its channel has the same cut time. No other reading counts. Counts and metres add up the same, whatever my step.
 9. Time off bottom never lowers a rate, and a rate is never guessed across a gap.
 10. An interval that's `done` never changes, unless a reading arrives that's older than a saved one, or I change `--max-gap` or the lag table.
+11. No reading is logged, and no millisecond counts toward a rate, where the bit was further off bottom than my tolerance for that moment.
+12. `LOG`, `UNASSIGNED` and `INTERVALS` always agree on when the bit was on bottom.
 
 ## Other rules
+- A new `--bottom-tolerance` begins just after the time of the latest saved frame, from any sensor, so a slow sensor's backlog up to then keeps the earlier one. A reading goes by the tolerance at its cut.
 - Without `--hole-depth`, the hole begins as deep as the first depth frame's bit.
 - A bit that rests on bottom counts as drilling that depth, so that time lowers its interval's rate.
 - Readings taken while the pumps are stopped all get the depth that had surfaced when they stopped.
