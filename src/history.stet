@@ -1,4 +1,4 @@
-// Every frame that has been accepted. Frames are only ever added.
+// Every accepted frame, and each moment's bottom tolerance. Frames are only ever added.
 part proofs/history
 
 import server/saved_state
@@ -9,7 +9,7 @@ import ./protocol { Frame }
 import ./pumps { Counter }
 import ./span { Span }
 import ./timeline { agree_through, covers, frame_after, frame_at, frame_before }
-import ./units { Depth, Strokes, Time, Word }
+import ./units { Depth, Strokes, Time, Tolerance, Word }
 
 // A frame from the far future would make every honest one after it late.
 const max_clock_lead = 5m
@@ -19,6 +19,11 @@ pub type History {
   pub readonly depths: store.Table<Time, Position> = store.Table(),
   pub readonly strokes: store.Table<Time, Counter> = store.Table(),
   pub readonly readings: store.Table<(Time, Word), Word> = store.Table(),  // by time and channel
+
+  // Each earlier tolerance is kept by the last moment that it covers, and `tolerance` has the rest.
+  // A folder from before these were saved was logged with 0.1 m.
+  pub readonly past_tolerances: store.Table<Time, Tolerance> = store.Table(),
+  pub readonly tolerance: Tolerance = 100,
 }
 
 pub History is store.Tables
@@ -43,7 +48,7 @@ pub History is saved_state.Stored {
 }
 
 // Each frame is saved with something that's worked out from those before it, and which the merge
-// trusts. This says that all of those are right.
+// trusts. This says that all of those are right, and that no earlier tolerance outlasts the frames.
 pub spec fn History.is_valid(self) -> Bool {
   holes_are_right = every time: Time {
     if @depths.row(time) is some(position) { position.hole == @deepest_by(time) }
@@ -53,7 +58,11 @@ pub spec fn History.is_valid(self) -> Bool {
     if @strokes.row(time) is some(counter) { counter.since == @counting_since(time) }
   }
 
-  holes_are_right and resets_are_right
+  tolerances_are_past = every time: Time {
+    if @past_tolerances.row(time) is not none { @has_reached(time) }
+  }
+
+  holes_are_right and resets_are_right and tolerances_are_past
 }
 
 pub proof fn new_history_is_valid() { claim History {}.is_valid() }
@@ -271,6 +280,7 @@ spec fn History.keeps_pump_limit(self, time: Time, limits: Limits) -> Bool {
 }
 
 // Whether this is `earlier` with frames added, and no depth or stroke frame among the older ones.
+// The moments that `earlier` had reached also have to keep their tolerances.
 pub spec fn History.keeps_frames_of(self, earlier: History) -> Bool {
   keeps_readings = every key: (Time, Word) {
     if earlier.readings.row(key) is some(row) { @readings.row(key) == some(row) }
@@ -280,10 +290,15 @@ pub spec fn History.keeps_frames_of(self, earlier: History) -> Bool {
     if earlier.depths.row(time) is not none { @initial_depth == earlier.initial_depth }
   }
 
+  keeps_tolerances = every time: Time {
+    if earlier.has_reached(time) { @tolerance_at(time) == earlier.tolerance_at(time) }
+  }
+
   keeps_start
     and continues(@depths, earlier.depths)
     and continues(@strokes, earlier.strokes)
     and keeps_readings
+    and keeps_tolerances
 }
 
 // Whether `frames` is the same as `earlier`, up to the latest frame in that.
@@ -376,6 +391,62 @@ pub fn History.next_reading_time(self, start: Time) -> Time? {
 
   var rows = @readings.all().from(start)
   (try rows.next()).key().0
+}
+
+// ## Bottom tolerance
+
+pub spec fn History.tolerance_at(self, time: Int) -> Int {
+  frame_at(@past_tolerances, frame_after(@past_tolerances, time)) else @tolerance
+}
+
+// Whether any sensor has a frame at or after `time`.
+pub spec fn History.has_reached(self, time: Int) -> Bool {
+  frame_after(@depths, time) >= 0
+    or frame_after(@strokes, time) >= 0
+    or any key: (Time, Word) { key.0 >= time and @readings.row(key) is not none }
+}
+
+// The change goes by the frames' times and not by when they arrive, so that a slow sensor's backlog
+// is judged as it would have been on time.
+pub fn History.set_tolerance(edit self, tolerance: Tolerance) {
+  // **The past keeps its tolerance,** and every later moment gets the new one.
+  claim every time: Time {
+    if (old self).is_valid() {
+      @tolerance_at(time)
+        == if (old self).has_reached(time) { (old self).tolerance_at(time) } else { tolerance }
+    }
+  }
+
+  claim @keeps_frames_of(old self)
+  claim if (old self).is_valid() { @is_valid() }
+
+  if tolerance == @tolerance { return }
+
+  // If no frame has passed the last change, the outgoing tolerance covers nothing.
+  if @latest_time() is some(end) and not @past_tolerances.has(end) {
+    @past_tolerances.insert(end, @tolerance)
+  }
+
+  @tolerance = tolerance
+}
+
+// The tolerance at `time`, and a moment that it lasts through.
+pub fn History.tolerance_from(self, time: Time) -> (Tolerance, Time) {
+  claim time <= result.1
+  claim every moment in time..=result.1 { @tolerance_at(moment) == result.0 }
+
+  (end, tolerance) =
+    first_row(@past_tolerances.all().from(time)) else return (@tolerance, units.max_time)
+  (tolerance, end)
+}
+
+// The time of the latest frame from any sensor.
+fn History.latest_time(self) -> Time? {
+  claim every time: Time { @has_reached(time) == (time <= (result else -1)) }
+
+  var readings = @readings.all().reversed()
+  reading = readings.next()?.key().0 else -1
+  Time.of(max(reading, max(@latest_position()?.0 else -1, @latest_counter()?.0 else -1)))
 }
 
 // ## Lookups

@@ -44,3 +44,31 @@ test "a span is the nearest frame on each side" {
   expect ends
     == [none, some((10, 10)), some((10, 20)), some((20, 20)), some((20, 30)), some((30, 30)), none]
 }
+
+fn tolerances(history: History, times: [Time]) -> List<Int> {
+  times.map(time => history.tolerance_from(time).0)
+}
+
+test "a new tolerance begins just after the latest frame, whichever sensor sent it" {
+  (depth, strokes, reading) = each((20, 5, 10), (10, 20, 5), (5, 10, 20))
+  var history = History {}
+  _ = history.record_depth(depth, 10, Limits {})
+  _ = history.record_strokes(strokes, 10, Limits {})
+  _ = history.record_reading(reading, "gas", "10")
+  _ = history.record_reading(0, "rock", "shale")
+  history.set_tolerance(300)
+  expect tolerances(history, [0, 20, 21, units.max_time]) == [100, 100, 300, 300]
+}
+
+test "a tolerance is replaced until a frame reaches it, and then it stays" {
+  var history = History {}
+  history.set_tolerance(2_000)
+  history.set_tolerance(0)
+  _ = history.record_depth(0, 10, Limits {})
+  history.set_tolerance(2_000)
+  _ = history.record_strokes(0, 10, Limits {})
+  history.set_tolerance(300)
+  _ = history.record_depth(2, 10, Limits {})
+  history.set_tolerance(100)
+  expect tolerances(history, [0, 1, 2, 3]) == [0, 300, 300, 100]
+}

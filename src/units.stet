@@ -9,6 +9,9 @@ pub type Time = Int where 0 <= it <= max_time
 // Millimetres below the rig floor.
 pub type Depth = Int where 0 <= it <= 100_000_000
 
+// How many millimetres above the hole's depth the bit may be, and still be on bottom.
+pub type Tolerance = Int where 0 <= it <= 2_000
+
 pub type Strokes = Int where 0 <= it <= 1_000_000_000_000
 
 // Between two frames, or two rows of the lag table, strokes are counted in thousandths.
