@@ -6,11 +6,11 @@ import ./grid { Interval }
 import ./history { History, silence_changes_nothing }
 import ./hole { Position }
 import ./linear { on_line }
-import ./merge { Settings, depth_tolerance, position_at }
+import ./merge { Settings, position_at }
 import ./search { first_time }
 import ./span { Span }
 import ./timeline { covers, frame_after, frame_before }
-import ./units { Depth, Time }
+import ./units { Depth, Time, Tolerance }
 
 pub type MetresAnHour = Decimal(3)
 
@@ -102,6 +102,42 @@ fn time_on_bottom<E>(
     ms == ms_on_bottom(history, start, end)
   }
 
+  var time = start, total = 0
+  while time < end {
+    invariant start <= time <= end
+    invariant every moment in start..time { not is_hidden(history, settings, moment) }
+    invariant if history.is_valid() { total == ms_on_bottom(history, start, time) }
+
+    (tolerance, until) = history.tolerance_from(time)
+    next = min(until + 1, end)
+    proof ms_add_up(history, start, time, next)
+    total += try time_within(history, settings, tolerance, time, next, pause)
+    time = next
+  }
+
+  total
+}
+
+// The same, for moments that all have one tolerance.
+fn time_within<E>(
+  history: History,
+  settings: Settings,
+  tolerance: Tolerance,
+  start: Time,
+  end: Time,
+  pause: fn() fails E,
+) -> Time? {
+  proved require start <= end <= frame_before(history.depths, units.max_time)
+  proved require every moment in start..end { history.tolerance_at(moment) == tolerance }
+
+  claim if succeeds {
+    (result is none) == any moment in start..end { is_hidden(history, settings, moment) }
+  }
+
+  claim if history.is_valid() and succeeds and result is some(ms) {
+    ms == ms_on_bottom(history, start, end)
+  }
+
   around = history.depths_around(start) else panic("the depth frames cover this time")
   var previous = (around.start, around.first), time = start, total = 0
   for frame in history.depths.all().after(start) {
@@ -136,7 +172,7 @@ fn time_on_bottom<E>(
       == (depths.duration() > settings.max_gap and time - 1 > depths.start)
     proof ms_add_up(history, start, depths.time, time)
     if depths.duration() > settings.max_gap and time > depths.start + 1 { return none }
-    (from, to) = stretch_on_bottom(depths, time)
+    (from, to) = stretch_on_bottom(depths, tolerance, time)
     prove every moment in depths.time..time {
       if history.is_valid() { is_on_bottom(history, moment) == (from <= moment < to) }
     } by {
@@ -154,15 +190,15 @@ fn time_on_bottom<E>(
 
 // When the bit is on bottom, from `depths.time` until `end`. It moves one way between two frames,
 // so that's one stretch.
-fn stretch_on_bottom(depths: Span<Position>, end: Time) -> (Time, Time) {
+fn stretch_on_bottom(depths: Span<Position>, tolerance: Tolerance, end: Time) -> (Time, Time) {
   require depths.time < end <= depths.end
 
   claim depths.time <= result.0 <= result.1 <= end
   claim every time in depths.time..end {
-    (bit_in(depths, time) >= depths.first.hole - 100) == (result.0 <= time < result.1)
+    (bit_in(depths, time) >= depths.first.hole - tolerance) == (result.0 <= time < result.1)
   }
 
-  least_bit = depths.first.hole - depth_tolerance
+  least_bit = depths.first.hole - tolerance
   ends_on_bottom = depths.last.bit >= least_bit
   changed = if (depths.first.bit >= least_bit) == ends_on_bottom {
     depths.time

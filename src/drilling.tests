@@ -39,6 +39,18 @@ test "a bit that rests on the bottom of the hole counts in the interval that beg
   expect drilled(history, 101_000, 102_000) == Drilling { millimetres: 0, ms: 20_000 }
 }
 
+test "each millisecond between two frames goes by its own tolerance" {
+  var history = history_of([(0, 101), (1, 100)], [])
+  for (tolerance, until) in [(1_000, 1_007), (999, 2_000), (2_000, 2_500)] {
+    history.set_tolerance(tolerance)
+    add(edit history, until, :strokes(0))
+  }
+
+  history.set_tolerance(0)
+  add(edit history, 9_000, :depth(100_000))
+  expect drilled(history, 101_000, 102_000).ms == 101 + 7 + 500
+}
+
 test "a gap hides the time even if the bit was off bottom at both its ends" {
   history = history_of([(0, 100), (10, 101), (20, 50), (81, 50), (90, 102)], [])
   expect drilled(history, 100_000, 101_000).ms == 10_000

@@ -22,7 +22,7 @@ pub spec fn is_inside(history: History, top: Int, bottom: Int, time: Int) -> Boo
 }
 
 pub spec fn is_on_bottom(history: History, time: Int) -> Bool {
-  bit_at(history, time) >= hole_at(history, time) - 100
+  bit_at(history, time) >= hole_at(history, time) - history.tolerance_at(time)
 }
 
 // How many of the milliseconds before `end` were spent on bottom in the interval.

@@ -44,7 +44,7 @@ test "every row agrees with the model" (well: Well, steps: List<Step>, pattern: 
   }
 }
 
-test "an interval that's done never changes, whichever sensor is slow" (
+test "an interval that's done never changes, whichever sensor is slow or tolerance is set" (
   well: Well,
   steps: List<Step>,
   pattern: List<Sample>,

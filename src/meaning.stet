@@ -1,5 +1,5 @@
 // What the log has to say of a reading that's taken at `time`, for claims. It's stated over every
-// millisecond of the history, with no search, and with its own copy of the 0.1 m tolerance.
+// millisecond of the history, with no search, and with its own copy of the 0.1 m that may be mixed.
 import ./history { History }
 import ./lag { LagTable }
 import ./merge { Settings, Unassigned }
@@ -21,7 +21,7 @@ pub spec fn is_established(history: History, settings: Settings, cut: Int, time:
     and not is_in_stroke_gap(history, settings, time)
     and not is_in_stroke_gap(history, settings, cut)
     and not is_in_depth_gap(history, settings, cut)
-    and bit_at(history, cut) >= depth - 100
+    and bit_at(history, cut) >= depth - history.tolerance_at(cut)
     and settings.lags.spans(depth)
     and is_unmixed
 }
@@ -138,7 +138,7 @@ pub spec fn is_flaw(
       surfaces_at(history, settings.lags, other, time)
         and may_hide_drilling(history, settings, other, depth)
     }
-    :off_bottom => is_measured and bit_at(history, cut) < depth - 100
+    :off_bottom => is_measured and bit_at(history, cut) < depth - history.tolerance_at(cut)
     :outside_table => is_measured and not settings.lags.spans(depth)
     :ambiguous => any other: Time {
       surfaces_at(history, settings.lags, other, time)

@@ -23,10 +23,10 @@ import ./pumps { Counter }
 import ./search { first_time }
 import ./span { Span }
 import ./timeline { covers, frame_after, frame_before }
-import ./units { Depth, Millistrokes, Time }
+import ./units { Depth, Millistrokes, Time, Tolerance }
 
-// Depths this many millimetres apart count as the same, since a bit on bottom still shakes.
-pub const depth_tolerance = 100
+// Rock from depths this many millimetres apart may surface together, and count as from one depth.
+const max_mixing = 100
 
 // A trip is passed over this many depth frames at a time, so that it holds up no sensor.
 const frames_per_skip = 10_000
@@ -85,7 +85,8 @@ pub fn find_cut(history: History, settings: Settings, time: Time) -> Cut fails U
   proof if history.is_valid() { part_is_counted(history, first, first, time) }
   check_strokes(strokes_around(history, first), settings)
   proof silence_changes_nothing(history, first)
-  depth = drilled_depth(depths_around(history, first), settings)
+  (tolerance, _) = history.tolerance_from(first)
+  depth = drilled_depth(depths_around(history, first), tolerance, settings)
   prove if history.is_valid() { depth == hole_at(history, first) }
   proof silence_changes_nothing(history, last)
   proof if history.is_valid() { last_shows_any_mixing(history, settings, first, last, time) }
@@ -166,10 +167,10 @@ fn check_strokes(strokes: Span<Counter>, settings: Settings) {
   }
 }
 
-fn drilled_depth(depths: Span<Position>, settings: Settings) -> Depth {
+fn drilled_depth(depths: Span<Position>, tolerance: Tolerance, settings: Settings) -> Depth {
   if depths.duration() > settings.max_gap { fail Unassigned.depth_gap }
   position = span.position(depths)
-  if position.hole - position.bit > depth_tolerance { fail Unassigned.off_bottom }
+  if position.hole - position.bit > tolerance { fail Unassigned.off_bottom }
   if not settings.lags.covers(position.hole) { fail Unassigned.outside_table }
   position.hole
 }
@@ -177,7 +178,7 @@ fn drilled_depth(depths: Span<Position>, settings: Settings) -> Depth {
 // Fails if rock from too far below `depth` may have surfaced with it. `depths` is the last moment
 // that's due at the same count.
 fn check_unmixed(depths: Span<Position>, depth: Depth, settings: Settings) {
-  too_deep = depth + depth_tolerance + 1
+  too_deep = depth + max_mixing + 1
   is_gap = depths.duration() > settings.max_gap
   known = if is_gap { depths.first } else { span.position(depths) }
   if known.hole >= too_deep { fail Unassigned.ambiguous }
@@ -293,7 +294,7 @@ fn last_barren_moment(history: History, settings: Settings, start: Time) -> Time
   claim every time: Time {
     if history.is_valid() and result is some(end) and start <= time <= end {
       is_in_depth_gap(history, settings, time)
-        or bit_at(history, time) < hole_at(history, time) - 100
+        or bit_at(history, time) < hole_at(history, time) - history.tolerance_at(time)
     }
   } by {
     off_bottom_between_frames(history, time)
@@ -304,8 +305,9 @@ fn last_barren_moment(history: History, settings: Settings, start: Time) -> Time
   depths = depths_around(history, start)
   if depths.duration() > settings.max_gap and start < depths.end { return depths.end - 1 }
 
+  (tolerance, until) = history.tolerance_from(start)
   var last: Time? = none
-  for frame in history.depths.all().from(depths.start).limit(frames_per_skip) {
+  for frame in history.depths.all().from(depths.start).through(until).limit(frames_per_skip) {
     invariant if last is some(end) {
       history.depths.row(end) is not none and every time: Time {
         if time <= end { not _rest.rows_left().has(time) }
@@ -314,12 +316,12 @@ fn last_barren_moment(history: History, settings: Settings, start: Time) -> Time
 
     invariant every time: Time {
       if time >= depths.start and history.depths.row(time) is some(passed) {
-        _rest.rows_left().has(time) or passed.hole - passed.bit > 100
+        _rest.rows_left().has(time) or passed.hole - passed.bit > tolerance
       }
     }
 
     position = frame.value()
-    if position.hole - position.bit <= depth_tolerance { break }
+    if position.hole - position.bit <= tolerance { break }
     if frame.key() >= start { last = frame.key() }
   }
 

@@ -1,5 +1,5 @@
 import ./model { Outcome, Rig, Step, Well }
-import ./rig { catch_up, history_of, model_settings, settings_of }
+import ./rig { add, catch_up, history_of, model_settings, settings_of }
 
 const lag_of_100 = "0,100\n5000,100"
 
@@ -158,6 +158,28 @@ test "a trip, a gap, a slow sensor or a depth outside the table is passed over i
   }
 
   expect next_chance(history_of(bits, counts), settings_of(rows, 1000s), 400_000) == expected
+}
+
+test "a bit that's off bottom is passed over only until the tolerance changes" {
+  var history = history_of([(0, 1000), (200, 1020), (210, 1019), (500, 1019)], [(0, 0), (500, 500)])
+  history.set_tolerance(1_000)
+  add(edit history, 1_000_000, :depth(1_019_000))
+  add(edit history, 1_000_000, :strokes(1000))
+  expect logged(history, 600) == "off_bottom" and logged(history, 601) == "1020.000"
+  expect next_chance(history, settings_of(lag_of_100), 400_000) == 600_001
+}
+
+test "the bottom tolerance doesn't change what's ambiguous" {
+  (drilled, expected) = each((100, "1000.000"), (101, "ambiguous"))
+  var history = History()
+  history.set_tolerance(each(0, 2_000))
+  add(edit history, 0, :depth(1_000_000))
+  for time in [10_000, 200_000] { add(edit history, time, :depth(1_000_000 + drilled)) }
+  for (time, count) in [(0, 0), (10_000, 0), (200_000, 190)] {
+    add(edit history, time, :strokes(count))
+  }
+
+  expect logged(history, 110) == expected
 }
 
 // ## Generated rigs

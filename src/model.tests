@@ -12,6 +12,7 @@ pub type Step =
   | both(Pause, Move, Pump)
   | steady(Pause)
   | reset(Pause, Restart)
+  | new_sea(Sea, Pause, Move)  // The server is restarted with that tolerance before the bit moves.
 
 pub const max_gap_ms = 3
 
@@ -38,7 +39,15 @@ table PumpLimit | early: Int | later: Int {
   imposed       | 0          | 60_000
 }
 
-pub data Well { hole: Hole, lag: Lag, pump_limit: PumpLimit }
+pub table Sea | tolerance: Int {
+  usual       | 100
+  flat        | 0
+  calm        | 30
+  rough       | 200
+  wild        | 2_000
+}
+
+pub data Well { hole: Hole, lag: Lag, pump_limit: PumpLimit, sea: Sea }
 
 // The limit that was in force when the stroke frame for `time` arrived.
 pub fn Well.pump_rate(self, time: Int) -> Int? {
@@ -58,8 +67,16 @@ fn Well.lag_in_thousandths(self, depth: Int) -> Int {
   1_000 * @lag.least_strokes + depth.clamp(2_000, 5_000) - 2_000
 }
 
+// A restart with another tolerance, and how many frames of each kind had been saved by then.
+pub data SeaChange { sea: Sea, bits: Int, counts: Int }
+
 // Each frame is a time and a value.
-pub data Rig { well: Well, bits: List<(Int, Int)> = [], counts: List<(Int, Int)> = [] }
+pub data Rig {
+  well: Well,
+  bits: List<(Int, Int)> = [],
+  counts: List<(Int, Int)> = [],
+  changes: List<SeaChange> = [],
+}
 
 pub fn Rig.apply(edit self, step: Step) {
   match step {
@@ -74,6 +91,10 @@ pub fn Rig.apply(edit self, step: Step) {
       @pump(2, :pump(1))
     }
     :reset(pause, count) => @counts.push(((@counts.last() else (-1, 0)).0 + pause, count))
+    :new_sea(sea, pause, move) => {
+      @changes.push(SeaChange { sea, bits: @bits.size, counts: @counts.size })
+      @move(pause, move)
+    }
   }
 }
 
@@ -118,6 +139,17 @@ fn value_at(frames: [(Int, Int)], time: Int, scale: Int) -> Int? {
 fn Rig.hole_at(self, time: Int) -> Int {
   deepest = @bits.filter(it => it.0 <= time).map(it => it.1).max() else 0
   max(max(@well.initial_depth(), deepest), value_at(@bits, time, 1) else 0)
+}
+
+// The last that was given before any sensor reached `time`.
+fn Rig.tolerance_at(self, time: Int) -> Int {
+  var sea = @well.sea
+  for change in @changes {
+    saved = @bits[..change.bits] + @counts[..change.counts]
+    if saved.all(it => it.0 < time) { sea = change.sea }
+  }
+
+  sea.tolerance
 }
 
 fn Rig.is_count_known(self, time: Int) -> Bool {
@@ -177,7 +209,7 @@ pub fn Rig.outcome(self, now: Int) -> Outcome {
   bit = value_at(@bits, cut, 1) else panic("the depth frames cover every known cut")
   if not @is_count_known(cut) { return :unassigned("stroke_gap") }
   if not @is_depth_known(cut) { return :unassigned("depth_gap") }
-  if depth - bit > 100 { return :unassigned("off_bottom") }
+  if depth - bit > @tolerance_at(cut) { return :unassigned("off_bottom") }
   if depth < 1_000 or depth > 5_000 { return :unassigned("outside_table") }
 
   // Everything up to `last_surfaced` came up together. In a gap, the hole may have had any depth
@@ -214,7 +246,7 @@ pub fn Rig.ms_drilling(self, top: Int, bottom: Int) -> Int? {
     hole = @hole_at(time)
     if hole < top or hole >= bottom { continue }
     if not @is_depth_known(time) { return none }
-    if value_at(@bits, time, 1) is some(bit) and hole - bit <= 100 { count += 1 }
+    if value_at(@bits, time, 1) is some(bit) and hole - bit <= @tolerance_at(time) { count += 1 }
   }
 
   count

@@ -31,11 +31,22 @@ pub fn model_settings(well: Well) -> Settings {
   settings_of(well.lag_rows(), Duration.from_ms(model.max_gap_ms))
 }
 
-// Adds the model's frames that the history doesn't have yet.
+// Adds the model's frames and changes of tolerance that the history doesn't have yet.
 pub fn catch_up(edit history: History, rig: Rig) {
   expect history.set_initial_depth(rig.well.initial_depth())
-  for (time, bit) in rig.bits[history.depths.size()..] { add(edit history, time, :depth(bit)) }
-  for (time, count) in rig.counts[history.strokes.size()..] {
+  saved = history.depths.size() + history.strokes.size()
+  if saved == 0 { history.set_tolerance(rig.well.sea.tolerance) }
+  for change in rig.changes.filter(it => it.bits + it.counts >= saved) {
+    add_frames_until(edit history, rig, change.bits, change.counts)
+    history.set_tolerance(change.sea.tolerance)
+  }
+
+  add_frames_until(edit history, rig, rig.bits.size, rig.counts.size)
+}
+
+fn add_frames_until(edit history: History, rig: Rig, bits: Int, counts: Int) {
+  for (time, bit) in rig.bits[history.depths.size()..bits] { add(edit history, time, :depth(bit)) }
+  for (time, count) in rig.counts[history.strokes.size()..counts] {
     add(edit history, time, :strokes(count), Limits { pump_rate: rig.well.pump_rate(time) })
   }
 }

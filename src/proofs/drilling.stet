@@ -59,7 +59,8 @@ proof fn moment_in_span(history: History, depths: Span<Position>, time: Time) {
     and are_neighbours(history, depths)
     and depths.start <= time < depths.end
 
-  claim is_on_bottom(history, time) == (bit_in(depths, time) >= depths.first.hole - 100)
+  claim is_on_bottom(history, time)
+    == (bit_in(depths, time) >= depths.first.hole - history.tolerance_at(time))
 
   silence_changes_nothing(history, time)
 }

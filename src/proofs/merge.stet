@@ -237,12 +237,13 @@ pub proof fn later_reading_is_no_easier(
 
 proof fn off_bottom_between_frames(history: History, time: Time) {
   (start, end) = (frame_before(history.depths, time), frame_after(history.depths, time))
+  tolerance = history.tolerance_at(time)
   claim if history.is_valid()
       and timeline.frame_at(history.depths, start) is some(first)
       and timeline.frame_at(history.depths, end) is some(last)
-      and first.hole - first.bit > 100
-      and last.hole - last.bit > 100 {
-    bit_at(history, time) < hole_at(history, time) - 100
+      and first.hole - first.bit > tolerance
+      and last.hole - last.bit > tolerance {
+    bit_at(history, time) < hole_at(history, time) - tolerance
   }
 
   silence_changes_nothing(history, time)
