@@ -13,7 +13,7 @@ import ./lag { LagTable }
 import ./limits { Limits, Rate }
 import ./merge { Settings }
 import ./talk
-import ./units { Depth, Metres }
+import ./units { Depth, Metres, Tolerance }
 
 // Frames reach the history by one path, whose claims say where they came from.
 claim never uses history.History.record except [talk.save]
@@ -22,13 +22,14 @@ claim never uses history.History.record except [talk.save]
 claim never uses listener.Connection.send except [talk.reply]
 
 data Options is cli.Cli {
-  listen: net.Address,      // where sensors and geologists connect
-  data: cli.File,           // the folder that holds this well's frames
-  lag: cli.File,            // a CSV file with the columns depth and strokes
-  max_gap: Duration = 60s,  // the longest time between a sensor's frames to interpolate over
-  hole_depth: Metres?,      // how deep the hole already is, in metres, if the folder is new
-  max_pump_rate: Rate?,     // the most strokes a minute, for all the pumps
-  max_drill_rate: Rate?,    // the most metres that can be drilled in an hour
+  listen: net.Address,             // where sensors and geologists connect
+  data: cli.File,                  // the folder that holds this well's frames
+  lag: cli.File,                   // a CSV file with the columns depth and strokes
+  max_gap: Duration = 60s,         // the longest time between a sensor's frames to interpolate over
+  hole_depth: Metres?,             // how deep the hole already is, in metres, if the folder is new
+  max_pump_rate: Rate?,            // the most strokes a minute, for all the pumps
+  max_drill_rate: Rate?,           // the most metres that can be drilled in an hour
+  bottom_tolerance: Metres = 0.1,  // how many metres off bottom is still on bottom, up to 2
 }
 
 fn read_lag_table(path: Path) -> LagTable {
@@ -61,9 +62,12 @@ fn main() {
   options = cli.read<Options>("merger")
   settings = Settings { lags: read_lag_table(options.lag.path()), max_gap: options.max_gap }
   limits = Limits { pump_rate: options.max_pump_rate, drill_rate: options.max_drill_rate }
+  tolerance = Tolerance.of(options.bottom_tolerance.units)
+    else fail config.exit_error(2, "--bottom-tolerance has to be from 0 to 2")
   with saved_state.Store = database.open_in(options.data.path(), saved_state.Options {}) {
     database.upkeep().run(() => {
       if options.hole_depth is some(metres) { set_initial_depth(metres) }
+      database.change(rules.no_caller(), (history, _) => history.set_tolerance(tolerance))
       serve(options.listen, settings, limits)
     })
   }
