@@ -20,7 +20,8 @@ pub spec fn keeps_cut(a: History, b: History, settings: Settings, time: Time) ->
   true
 }
 
-// **Later frames never move a logged reading.** `History.rules` has every change keep the frames.
+// **Later frames and tolerances never move a logged reading.** `History.rules` has every change
+// keep the frames, and their tolerances.
 pub proof fn logged_reading_never_moves(
   before: History,
   after: History,
@@ -83,11 +84,13 @@ pub spec fn have_same_resets(a: History, b: History) -> Bool {
   }
 }
 
-// **It doesn't matter which sensor was slower.** The same frames and resets give the same log.
+// **It doesn't matter which sensor was slower.** The same frames, resets and tolerances give the
+// same log.
 pub proof fn order_is_ignored(a: History, b: History, settings: Settings, time: Time) {
   require a.is_valid() and b.is_valid() and a.initial_depth == b.initial_depth
   require every frame: Frame { a.has(frame) == b.has(frame) }
   require have_same_resets(a, b)
+  require every moment: Time { a.tolerance_at(moment) == b.tolerance_at(moment) }
 
   claim keeps_cut(a, b, settings, time)
 

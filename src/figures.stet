@@ -100,3 +100,21 @@ pub proof fn intervals_add_up(
         + Int(counts_in(history, settings, middle, bottom, key))
   }
 }
+
+// **The listings agree on when the bit was on bottom.** A logged reading was cut at a moment that a
+// rate takes as on bottom, and one that's `off_bottom` wasn't.
+pub proof fn listings_agree(history: History, settings: Settings, cut: Time, time: Time) {
+  require meaning.is_one_lag_before(history, settings.lags, cut, time)
+
+  claim if is_established(history, settings, cut, time) { is_on_bottom(history, cut) }
+  claim if meaning.is_reason(history, settings, :off_bottom, time) {
+    not is_on_bottom(history, cut)
+  }
+}
+
+// **No tolerance makes a trip count as drilling.**
+pub proof fn trip_is_off_bottom(history: History, time: Time) {
+  require hole_at(history, time) - bit_at(history, time) > 2_000
+
+  claim not is_on_bottom(history, time)
+}

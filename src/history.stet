@@ -114,6 +114,9 @@ pub fn History.record_all(
   claim if (old self).is_valid() { @is_valid() }
   claim if (old self).is_valid() { @keeps_limits_since(old self, limits) }
 
+  // No frame changes a tolerance.
+  claim identical(@past_tolerances, old @past_tolerances) and @tolerance == old @tolerance
+
   // Each receipt is true of the frame in the same place.
   claim result.size == frames.size
   claim every at in 0..frames.size { @bears_out(result, frames, at, old self, now, limits) }
@@ -423,7 +426,7 @@ pub fn History.set_tolerance(edit self, tolerance: Tolerance) {
   if tolerance == @tolerance { return }
 
   // If no frame has passed the last change, the outgoing tolerance covers nothing.
-  if @latest_time() is some(end) and not @past_tolerances.has(end) {
+  if @latest_time() is some(end) and first_row(@past_tolerances.all().from(end)) is none {
     @past_tolerances.insert(end, @tolerance)
   }
 

@@ -309,13 +309,13 @@ fn last_barren_moment(history: History, settings: Settings, start: Time) -> Time
   var last: Time? = none
   for frame in history.depths.all().from(depths.start).through(until).limit(frames_per_skip) {
     invariant if last is some(end) {
-      history.depths.row(end) is not none and every time: Time {
+      end <= until and history.depths.row(end) is not none and every time: Time {
         if time <= end { not _rest.rows_left().has(time) }
       }
     }
 
     invariant every time: Time {
-      if time >= depths.start and history.depths.row(time) is some(passed) {
+      if depths.start <= time <= until and history.depths.row(time) is some(passed) {
         _rest.rows_left().has(time) or passed.hole - passed.bit > tolerance
       }
     }
