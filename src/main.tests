@@ -671,6 +671,15 @@ test "a slow sensor's backlog keeps the tolerance that was set for its time" {
   })
 }
 
+test "a restart with the same tolerance needs no room on the disk" {
+  with_flags(tolerating("0.3"), () => {
+    send_heaving_rig()
+    set_disk_fault(:full)
+    start(usual_flags + tolerating("0.3"))
+    expect send("geologist", heave_queries) == tolerated_heave
+  })
+}
+
 test "whatever fails while the tolerance is being changed, the log stays" {
   with_flags(tolerating("0.3"), () => {
     send_heaving_rig()

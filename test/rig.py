@@ -19,6 +19,7 @@ PORT = int(os.environ["PORT"])
 SECONDS = int(os.environ.get("HOURS", "24")) * 3600
 START_MS = 1_700_000_000_000
 START_MM = 1_000_000
+TOP_RATES = ["--max-pump-rate", "120", "--max-drill-rate", "22"]  # of the simulated rig
 
 
 def lag(depth_mm):
@@ -121,10 +122,9 @@ def status():
         return connection.makefile().readline()
 
 
-def start_server(lag_file="lag.csv"):
+def start_server(lag_file="lag.csv", settings=TOP_RATES):
     flags = ["--listen", f"127.0.0.1:{PORT}", "--data", "well", "--lag", lag_file]
-    flags += ["--max-pump-rate", "120", "--max-drill-rate", "22"]  # the simulated rig's top rates
-    return subprocess.Popen([os.environ["PROGRAM"], *flags], stdout=subprocess.PIPE)
+    return subprocess.Popen([os.environ["PROGRAM"], *flags, *settings], stdout=subprocess.PIPE)
 
 
 def timed(name, work):
