@@ -13,10 +13,13 @@ A TCP server that merges a drilling rig's bit depth, pump strokes and cuttings r
 | `--lag FILE` | The strokes that lift cuttings from each depth, in at least two rows. Depths must rise, and strokes mustn't fall. The lag between rows is interpolated. |
 | `--hole-depth METRES` | How deep the hole already is. Give it if a new log begins with the bit off bottom. It's saved, and is fixed by the first depth frame. |
 | `--max-gap 60s` | The longest time between a sensor's frames that's interpolated over. The default is 60 seconds. |
+| `--bottom-tolerance METRES` | The bit is on bottom when it's no more than this far above the hole's depth. It's from 0 to 2, with up to three decimal places. The default is 0.1, whatever it was last time. |
 | `--max-pump-rate N` | The most strokes a minute, for all the pumps. From the last saved stroke frame, the count may rise by what this allows in the time between them, plus 10 strokes. A frame that rises more is saved and acknowledged, but counts as a reset. |
 | `--max-drill-rate N` | The most metres drilled in an hour. A depth frame may deepen the hole by what this allows in the time since the last saved depth frame, plus 0.1 m. One that goes deeper is refused. The first depth frame is believed, and the bit may move at any speed inside the hole. |
 
 **Give both `--max-pump-rate` and `--max-drill-rate`,** set a little above what the rig can really do. Without a flag there's no limit, and one false count or depth can put many readings at wrong depths. N is a whole number from 1 to 1,000,000. A frame is judged once, when it arrives, exactly and by the frames' own times. So restarting with other limits, or none, changes nothing about saved frames.
+
+**On a floating rig, set `--bottom-tolerance`** a little above the whole swing of the heave, and below how far the bit is picked up at a connection. For 0.15 m of heave each way, that might be 0.35. You can change it at any start, with any data folder. The new value applies after the time of the latest saved frame, from any sensor. Earlier moments keep the tolerance that they had, even if a slow sensor sends them later, so **a restart with another tolerance changes nothing in the log so far.** To judge a shift afresh, send its frames to a new folder. A folder from before this flag has 0.1 for its past, and once this build has used it, don't go back to an older one.
 
 In another shell, drill six metres in a minute, at a stroke a second, and ask for the log, and for two metres of it by the metre:
 
@@ -88,7 +91,7 @@ A query has no checksum. A range includes both ends, except in `INTERVALS`, and 
 | `counter_reset` | The count fell, or broke the pump limit, while the cuttings were rising. |
 | `stroke_gap` | The cut or the reading falls between stroke frames that are over `--max-gap` apart, and the pumps ran meanwhile. |
 | `depth_gap` | The cut falls between depth frames that are over `--max-gap` apart, or such a gap may hide drilling that would make it `ambiguous`. |
-| `off_bottom` | One lag earlier the bit was over 0.1 m off bottom, so nothing was being drilled. |
+| `off_bottom` | One lag earlier the bit was further off bottom than `--bottom-tolerance` allowed then, so nothing was being drilled. |
 | `outside_table` | The lag table doesn't cover the depth. |
 | `ambiguous` | Over 0.1 m was drilled with the pumps stopped, and it all surfaced at one count. |
 
@@ -104,7 +107,7 @@ Each begins with one `DRILLED` row.
 | Field | Meaning |
 |-|-|
 | `metres` | How much of it lies between the hole's depth at the first depth frame and at the last. |
-| `milliseconds` | How long the hole's depth was in it with the bit within 0.1 m of bottom, from the first depth frame until the last. It's `-` if the hole's depth was ever in it strictly between depth frames that are over `--max-gap` apart. |
+| `milliseconds` | How long the hole's depth was in it with the bit on bottom, by each moment's `--bottom-tolerance`, from the first depth frame until the last. It's `-` if the hole's depth was ever in it strictly between depth frames that are over `--max-gap` apart. |
 | `rate` | Those metres in that time, in metres an hour, with halves rounded up. It's `-` if either is 0 or `-`. |
 | `state` | `done` if any reading is logged at or below its bottom, even outside the range, and otherwise `open`. One that's `done` never changes, unless a reading arrives that's older than a saved one, or you change `--max-gap` or the lag table. |
 
@@ -120,6 +123,7 @@ A reading waits for a slow sensor for as long as it takes, and holds up nothing 
 - If the bit was off bottom one lag earlier, the reading stays unassigned.
 - A table's lag mustn't fall as the hole deepens. Where it would, as once casing is set, give each section its own data folder and table.
 - A frame that's never sent again is part of a silence. What a silence hides can't be seen, and can give a wrong depth: a counter that restarts and passes its old count, or a bit that drills and pulls back.
+- A new tolerance begins where the quickest sensor had got to. So a backlog that no sensor had reached gets the new one, and a clock that's ahead delays it, by up to five minutes.
 - A cut on the very edge of a gap is logged, although the backlog might have made it `ambiguous`.
 - A false frame with a good checksum is believed if it's within the limits, and can't be taken back. So is a time up to five minutes ahead, which makes the true frames before it late.
 - A listing searches afresh for each reading. At a reading a second, a whole well takes about 25 s for each week, which is quick enough.
@@ -140,6 +144,11 @@ The proofs rely on the store's tables working as documented. They're about calls
 - No depth frame but the first deepens the hole by more than the drilling limit that it arrived under.
 - A stroke frame after the first is saved as a reset just when its count fell or broke the pump limit that it arrived under. Strokes are never counted across such a rise, whatever frames or limits come later. That the flags become these limits is only tested.
 
+### The bottom tolerance
+- Setting a tolerance gives it to every moment after the latest saved frame. No change alters the tolerance of a moment that a saved frame has reached, and saving frames alters none at all. That the flag sets it at each start is only tested.
+- A logged reading was cut at a moment that `INTERVALS` takes as on bottom, and one that's `off_bottom` wasn't.
+- A bit that's over 2 m above the hole's depth is never on bottom.
+
 ### Replies
 - Sending a reply never leaves it waiting in the connection's buffer. That it's sent before the requests behind it are answered is only tested.
 
@@ -151,10 +160,10 @@ Rock is *due* at the count when it was cut, plus the table's lag at the hole's d
 - **A reading is logged if all of these hold, and not otherwise.** Its depth is then the hole's depth at its cut.
   - The frames cover the cut, with no reset between it and the reading. They show some rock that has surfaced, and they either show some that hasn't or reach the reading's time.
   - The cut isn't between depth frames that are over `--max-gap` apart. Nor is the cut or the reading between such stroke frames, unless the count stood still.
-  - The bit was within 0.1 m of bottom, at a depth that the lag table covers.
+  - The bit was within that moment's tolerance of bottom, at a depth that the lag table covers.
   - No rock from over 0.1 m deeper is due at the same count, as when the pumps stop during drilling, and none could be hidden in a depth gap while they're stopped.
 - An unassigned reading's reason is true of it. If several are true, which one it gets is only tested.
-- Later frames never move a logged reading, or make it unassigned, whatever limits they arrive under. Two histories with the same frames, resets and `--hole-depth` log the same readings at the same depths, whichever sensor was slower.
+- Later frames never move a logged reading, or make it unassigned, whatever limits they arrive under. Nor does a new tolerance. Two histories with the same frames, resets, tolerances and `--hole-depth` log the same readings at the same depths, whichever sensor was slower.
 - A later reading is never logged above an earlier one.
 - `LOG` makes a row for every reading that's logged in its range, although it searches only a range of times, and for no other. `UNASSIGNED` does the same for those with no depth. What a row says, and that each is sent once and in order, is only tested.
 
@@ -164,7 +173,7 @@ These are stated in the same way, in src/figures.stet.
 - The intervals fill the range, each beginning where the one before it ended.
 - An interval's metres and milliseconds are just as defined above, so time off bottom never counts. The milliseconds are withheld just when there's a gap, and the rate is rounded as described.
 - Each logged reading in the range, but for repeats, is added once to the tally of its own interval, and no other reading is. The readings that count, and the metres, add up the same whatever the step.
-- An interval is `done` just when a reading is logged at or below its bottom. After that, later frames change none of its state, metres, milliseconds or the readings that count in it, unless they include a reading that's older than a saved one.
+- An interval is `done` just when a reading is logged at or below its bottom. After that, later frames and tolerances change none of its state, metres, milliseconds or the readings that count in it, unless they include a reading that's older than a saved one.
 - A mean lies between the least and the greatest. The rest of what a tally makes of its readings is only tested: telling numbers from words, rounding, the counts and the order. So is the text of every row.
 
 ## What's checked as it runs
@@ -172,7 +181,7 @@ These are stated in the same way, in src/figures.stet.
 - The lag table's rows are checked to be in order when it's read.
 
 ## What's only tested
-- Against a slow model, on generated rigs: each reading's exact reason, and the text and order of every listing's rows. The rigs have trips, gaps, stopped pumps, resets to a count other than 0, a pump limit that may change, a hole that was already there, and a lag of zero.
+- Against a slow model, on generated rigs: each reading's exact reason, and the text and order of every listing's rows. The rigs have trips, gaps, stopped pumps, resets to a count other than 0, a pump limit and a bottom tolerance that may change, a hole that was already there, and a lag of zero.
 - That a sensor that resends gets a clean line's log, on generated streams with generated damage.
 - That a restart with other limits, or none, leaves the log as it was.
 - That a reason other than `awaiting_strokes` or `awaiting_depth` never changes.
@@ -180,5 +189,6 @@ These are stated in the same way, in src/figures.stet.
 - Splitting the stream into lines, a connection's limits, and damage other than one changed byte. A CRC-32 misses about one in four billion heavily damaged frames.
 - On a simulated disk and network: that acknowledged frames survive crashes and power cuts, that sensors can stream at once, and that a listing ignores frames that arrive while it's being sent.
 - test/busy.py checks that long listings don't hold up a sensor, that one stops when its connection is reset, and that a queue of them is dropped soon after a plain close. It also checks that a long trip doesn't slow `INTERVALS` for the depths above it.
+- test/heave.py drills two 12-hour shifts in a heaving sea, and widens the tolerance between them. Away from their ends, the second has every reading logged and the true rate, and the first is left as it was.
 - test/slow_reader.py checks that a sensor that reads slowly, and goes on sending, gets every reply up to `ERR resend`.
 - test/rig.py streams a simulated well through the built server, and checks its log and its intervals. A 30-day well at a frame a second from each sensor, or 7 million frames, took about 170 MB of memory, 160 MB of disk and 2 s to restart. Ten metres of its log took 0.1 to 0.2 s, and all of it 80 to 140 s, depending on the machine.
