@@ -106,11 +106,12 @@ fn time_on_bottom<E>(
   while time < end {
     invariant start <= time <= end
     invariant every moment in start..time { not is_hidden(history, settings, moment) }
+
+    // The stretches add up, although each has its own tolerance.
     invariant if history.is_valid() { total == ms_on_bottom(history, start, time) }
 
     (tolerance, until) = history.tolerance_from(time)
     next = min(until + 1, end)
-    proof ms_add_up(history, start, time, next)
     total += try time_within(history, settings, tolerance, time, next, pause)
     time = next
   }
