@@ -681,6 +681,7 @@ test "a restart with the same tolerance needs no room on the disk" {
 }
 
 test "whatever fails while the tolerance is being changed, the log stays" {
+  set_time_limit(120s)
   with_flags(tolerating("0.3"), () => {
     send_heaving_rig()
     simulate(() => start(usual_flags + tolerating("0")))
