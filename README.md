@@ -132,15 +132,16 @@ A reading waits for a slow sensor for as long as it takes, and holds up nothing 
 - Closing the sending side isn't leaving, so a client like `nc -N` gets its whole listing.
 
 ## What's proved
-The proofs rely on the store's tables working as documented. They're about calls that return, so they don't rule out a panic, which would end that connection.
+The proofs rely on the store's tables working as documented. They're about calls that return, so they don't rule out a panic, which would end that connection. Where they compare two logs, or say that one never changes, that's with the same lag table and `--max-gap`.
 
 ### Frames
 - A line of up to 256 bytes is parsed as a frame just when its checksum is right and its fields are valid, and the frame has the values that the line gave. A frame with any one byte changed before its `*` fails the checksum. No other frame is ever saved.
 - A line that has a `*` and lacks the right checksum is parsed as garbled, however it begins.
 - Once a connection has answered `ERR garbled`, it saves no depth or stroke frame. That each garbled line gets that answer, and that `ERR resend` and a close follow, is only tested.
-- A frame that's judged is saved unless it's a repeat, a conflict, late, from the future or unlikely, and then it changes nothing. In a batch, each frame's verdict is true of that frame, and nothing is added but the frames that are reported as saved. That an unlikely frame in a batch was measured from the very last one saved is only tested, as is turning the verdicts into replies.
+- A frame that's judged is saved unless it's a repeat, a conflict, late, from the future or unlikely. One that isn't saved changes nothing.
+- When frames arrive together, each one's verdict is true of it, and nothing is added but those that are reported as saved. That an unlikely one among them was measured from the very last one saved is only tested, as is turning verdicts into replies.
 - No change alters or removes a saved frame, puts a depth or stroke frame among older ones, or alters `--hole-depth` once there's a depth frame.
-- The hole is as deep as it began or as the bit has ever been, so a trip never changes it. Strokes are never counted across a fall in the count. Both are saved with each frame, and every change is proved to save the hole's depth and each fall correctly. The proofs about the log start from that, and it isn't checked again when a data folder is opened.
+- The hole is as deep as it began, or as the deepest bit in any saved frame, so a trip never changes it. Strokes are never counted across a fall in the count. The hole's depth and the latest reset are proved right as they're saved with each frame, and aren't checked again when a data folder is opened.
 - No depth frame but the first deepens the hole by more than the drilling limit that it arrived under.
 - A stroke frame after the first is saved as a reset just when its count fell or broke the pump limit that it arrived under. Strokes are never counted across such a rise, whatever frames or limits come later. That the flags become these limits is only tested.
 
@@ -153,28 +154,29 @@ The proofs rely on the store's tables working as documented. They're about calls
 - Sending a reply never leaves it waiting in the connection's buffer. That it's sent before the requests behind it are answered is only tested.
 
 ### The log
-These claims are stated over every millisecond of the sensors' own values, in src/meaning.stet and src/moments.stet, which share no code with the merge. Between two frames, they take the bit and the pumps to move steadily, and round down to a millimetre or a thousandth of a stroke. So they say nothing of what no frame shows, such as a reset, a pump stop or a deeper bottom during a sensor's silence.
+These claims are stated over every millisecond of the sensors' own values, in src/meaning.stet and src/moments.stet, which share no code with the merge. Between two frames, they take the bit and the pumps to move steadily, and round down to a millimetre or a thousandth of a stroke. So they say nothing of what no saved frame shows, such as a reset, a pump stop or a deeper bottom during a sensor's silence, or in a frame that was refused.
 
 Rock is *due* at the count when it was cut, plus the table's lag at the hole's depth then. A reading's *cut* is the first millisecond whose rock is due at or after the reading's count. So it's the first millisecond at or after the exact moment, and not the nearest.
 
 - **A reading is logged if all of these hold, and not otherwise.** Its depth is then the hole's depth at its cut.
-  - The frames cover the cut, with no reset between it and the reading. They show some rock that has surfaced, and they either show some that hasn't or reach the reading's time.
+  - The frames cover the cut, with no reset between it and the reading. They go back far enough to show rock that has already surfaced. They also go on far enough to show rock that's still rising, or to reach the reading's time.
   - The cut isn't between depth frames that are over `--max-gap` apart. Nor is the cut or the reading between such stroke frames, unless the count stood still.
   - The bit was within that moment's tolerance of bottom, at a depth that the lag table covers.
   - No rock from over 0.1 m deeper is due at the same count, as when the pumps stop during drilling, and none could be hidden in a depth gap while they're stopped.
 - An unassigned reading's reason is true of it. If several are true, which one it gets is only tested.
-- Later frames never move a logged reading, or make it unassigned, whatever limits they arrive under. Nor does a new tolerance. Two histories with the same frames, resets, tolerances and `--hole-depth` log the same readings at the same depths, whichever sensor was slower.
+- Later frames never move a logged reading, or make it unassigned, whatever limits they arrive under. Nor does a new tolerance.
+- Two folders with the same frames, resets and `--hole-depth`, and the same tolerance at each moment, log the same readings at the same depths, whichever sensor was slower. But the moment when a new tolerance begins does depend on how far the sensors had got at the restart.
 - A later reading is never logged above an earlier one.
 - `LOG` makes a row for every reading that's logged in its range, although it searches only a range of times, and for no other. `UNASSIGNED` does the same for those with no depth. What a row says, and that each is sent once and in order, is only tested.
 
 ### Intervals
-These are stated in the same way, in src/figures.stet.
+These are stated in the same way, in src/figures.stet. They're about how the figures are worked out. That the reply has every interval, each with its own figures, is only tested, as is the text of every row.
 
 - The intervals fill the range, each beginning where the one before it ended.
-- An interval's metres and milliseconds are just as defined above, so time off bottom never counts. The milliseconds are withheld just when there's a gap, and the rate is rounded as described.
-- Each logged reading in the range, but for repeats, is added once to the tally of its own interval, and no other reading is. The readings that count, and the metres, add up the same whatever the step.
+- An interval's metres and milliseconds are just as defined above, so time further off bottom than the tolerance never counts. The milliseconds are withheld just when there's a gap, and the rate is rounded as described.
+- Each logged reading in the range counts once, in its own interval, unless an earlier one of its channel has the same cut time. No other reading counts. The readings that count, and the metres, add up the same whatever the step.
 - An interval is `done` just when a reading is logged at or below its bottom. After that, later frames and tolerances change none of its state, metres, milliseconds or the readings that count in it, unless they include a reading that's older than a saved one.
-- A mean lies between the least and the greatest. The rest of what a tally makes of its readings is only tested: telling numbers from words, rounding, the counts and the order. So is the text of every row.
+- A mean lies between the least and the greatest that are given with it. The rest of `NUMBERS` and `WORD` is only tested: that the count, least, mean and greatest are the right ones, telling numbers from words, rounding and the order.
 
 ## What's checked as it runs
 - Every write is also checked not to change or remove a saved frame.
