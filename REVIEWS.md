@@ -32,3 +32,38 @@ README.md or NOTES.md names these:
 8. **A silence can hide a reset.** With `DEPTH 0 100`, `DEPTH 60000 106`, `STROKES 0 10` and `STROKES 60000 50`, a reading at 60000 is logged at 103.000. With the missing `STROKES 17000 30` and `STROKES 17001 0`, it's at 104.280.
 9. **A cut on the edge of a gap is logged.** With those depths, and `STROKES` of `0 0`, `10000 10` and `71000 30`, a reading at 71000 is logged at 101.000. With the missing `STROKES 30000 10`, it's `ambiguous`.
 10. **A frame that runs into a query, with its `*` damaged too, is lost.** It got `ERR invalid`, the next frame was saved, and the resend got `ERR late`.
+
+## 2027-01-07, at 39fad54
+**One bug was found, in a narrow case.** This review looked where the one above didn't. Frames are given without checksums, the lag is a flat 20 strokes unless another is named, and "the steady rig" is `DEPTH 0 100`, `DEPTH 60000 106`, `STROKES 0 0` and `STROKES 60000 60`.
+
+### The bug
+**A garbled reading changes the log for good, if the sensor has another value for that channel and time.** A logger that reports two rocks in one sample would send that.
+
+- **Input.** In a new folder, send the steady rig, and then these two lines on the same connection. The first is `rock shale` with one byte damaged. Then reconnect, and resend the one frame that wasn't acknowledged, `CUTTINGS 30000 rock shale*ae84a5e6`.
+
+        CUTTINGS 30000 rock shalf*ae84a5e6
+        CUTTINGS 30000 rock sand*dc3773d9
+
+- **The right answer.** `LOG 100 106` gives `101.000 rock shale 10000 30000`. That's what it gives on a clean line, where `sand` gets `ERR conflict`. Rule 4 in NOTES.md, and README.md under "Frames", say that a sensor that resends gets a clean line's log, and make no exception.
+- **What it did.** The two lines got `ERR garbled` and `OK CUTTINGS 30000 rock`, and the resend got `ERR conflict`. `LOG` gave `101.000 rock sand 10000 30000`, and `INTERVALS` counted `sand`.
+
+The ticket that set rule 4 (d4a8b66) also asked that readings still be served after a garbled line, so two of the owner's wishes meet here. The generated test of resending gives each frame its own time, so it never has this case.
+
+### What else was tried
+All of it was on the built server, and none of it showed a bug.
+
+- About 8,700 random wells, against a separate model written from README.md. It checked every row of `LOG` and `INTERVALS`, and which readings are unassigned, but not their reasons. They had sloping tables, odd numbers and words, and for half of them a kill and another table and `--max-gap`.
+- A sync that takes 3 s, during which a repeat got no `DUP` and `STATUS` didn't show the frame. A sync that fails, and then a resend and a kill.
+- Filling a 64 MB memory limit, and then listing, and restarting with new tolerances. Using up every connection, and ending the server by each common signal.
+- Three million readings in random order, with a slow listing open throughout, which didn't change. No acknowledgement to another sensor took over 0.7 s. A restart after 940,000 frames that were saved one at a time took 0.6 s.
+- 200,000 frames queued behind a listing, values that look like HTTP or `END`, replies sent back as requests, and a data folder with other files in it.
+- Lag tables as spreadsheets write them, and one of a million rows.
+
+### For the owner to decide
+Each of these was seen, and could hurt a user, but follows the rules as they're written. The ten above still stand, since the code hasn't changed.
+
+1. **`INTERVALS` can miss a gas peak while the pumps are running.** If stroke frames come faster than strokes, the count stands still between some of them, and those readings share a cut. Send `DEPTH` frames of `0 100`, `60000 100.5` and `120000 101`, a stroke frame each second at 30 strokes a minute, and `gas 1` each second from 40 s to 119 s, but `gas 90` at 61 s. `LOG` has all 80 readings, and `INTERVALS 100 101 1` gives `NUMBERS gas 40 1 1 1`. README.md's only example of a shared cut is stopped pumps.
+2. **A stuck stroke counter gives wrong depths with no warning,** even with both limits. Send the steady rig's depths, and `STROKES` of `0 0`, `25000 25` and `60000 25`. Readings at 40000 and 60000 are both logged at 100.500, and with the true count they're at 102 and 104. It looks just like stopped pumps, except that 3.5 m was drilled meanwhile. Should that leave them unassigned?
+3. **`--max-drill-rate` only delays a false depth that persists.** With a limit of 22, send `DEPTH 0 100`, and then 105 each second. It's believed at 802 s. Also, every frame gets the spare 0.1 m, so steps of 0.1 m at ten frames a second deepened the hole by 60 m in a minute, with none refused.
+4. **A frame that got `ERR future` can be lost.** The connection goes on saving, so once the server's clock has caught up, the next frame makes it late. A `STROKES` reset that was 301 s ahead got `ERR future`, the frame after it got `OK` 2.5 s later, and the resend got `ERR late`. A server whose clock is slow, and is then corrected, would do the same to all that it had refused.
+5. **A whole `LOG` takes minutes when there are many channels.** A week of ten channels, each read every 2 s, with a lag of 2 strokes a metre, took 248 s. `INTERVALS` by the metre covered the same readings in 17 s, and ten metres of `LOG` took 1.3 s. README.md's "quick enough" is for one reading a second.
