@@ -438,6 +438,37 @@ test "while the pumps are stopped, only each channel's earliest reading counts" 
   })
 }
 
+test "a gas peak counts although stroke frames come faster than strokes" {
+  with_server(() => {
+    save_all("DEPTH", "0 100, 60000 100.5, 120000 101")
+    save_all("STROKES", List.filled_by(121, second => "{1_000 * second} {second / 2}").join(","))
+    readings = List.filled_by(80, i => "{40_000 + 1_000 * i} gas {if i == 21 { 90 } else { 1 }}")
+    save_all("CUTTINGS", readings.join(","))
+    expect send("geologist", "LOG 100 101\n").ends_with("END 80")
+    expect intervals_of("100 101 1") == [
+      "100.000 101.000 DRILLED 1.000 120000 30.000 open",
+      "100.000 101.000 NUMBERS gas 80 1 2.1125 90",
+      "END 2",
+    ]
+  })
+}
+
+test "readings that share a cut count for 10 s from their channel's earliest" {
+  with_server(() => {
+    save_all("DEPTH", "0 100, 20000 102")
+    save_all("STROKES", "0 0, 25000 25, 55000 25, 60000 30")
+    save_all("CUTTINGS", "35001 gas 100, 35000 gas 4, 30000 gas 2, 25000 gas 6, 57000 gas 8")
+    save_all("CUTTINGS", "40000 rock sand, 50000 rock sand, 50001 rock shale")
+    expect send("geologist", "LOG 100 101\n").ends_with("END 8")
+    expect intervals_of("100 101 1") == [
+      "100.000 101.000 DRILLED 1.000 10000 360.000 open",
+      "100.000 101.000 NUMBERS gas 4 2 5 8",
+      "100.000 101.000 WORD rock 2 sand",
+      "END 3",
+    ]
+  })
+}
+
 test "a rate isn't guessed across a gap" {
   with_server(() => {
     save_all("DEPTH", "0 100, 10000 101, 80000 102.5, 95000 104")
