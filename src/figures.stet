@@ -52,7 +52,8 @@ pub spec fn is_logged(history: History, settings: Settings, key: (Time, Word), c
   history.readings.row(key) is not none and is_established(history, settings, cut, key.0)
 }
 
-// Whether the reading is logged in the interval, and is its channel's earliest with that cut time.
+// Whether the reading is logged in the interval, and none of its channel with the same cut time
+// surfaced over 10 s before it.
 pub spec fn counts_in(
   history: History,
   settings: Settings,
@@ -64,7 +65,7 @@ pub spec fn counts_in(
     is_logged(history, settings, key, cut)
       and top <= hole_at(history, cut) < bottom
       and every earlier: (Time, Word) {
-        if earlier.0 < key.0 and earlier.1 == key.1 {
+        if earlier.0 < key.0 - 10_000 and earlier.1 == key.1 {
           not is_logged(history, settings, earlier, cut)
         }
       }

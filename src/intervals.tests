@@ -1,9 +1,9 @@
 import ./model { Reading, Rig, Step, Value, Well }
-import ./rig { add, catch_up, model_settings }
+import ./rig { add, catch_up, history_of, model_settings, settings_of }
 
-fn rows_of(history: History, well: Well, grid: Grid) -> List<Text> {
+fn rows_of(history: History, settings: Settings, grid: Grid) -> List<Text> {
   var rows = List<Text>()
-  scan(history, model_settings(well), grid, row => {
+  scan(history, settings, grid, row => {
     if row is some(text) { rows.push(text.trim_end()) }
   })
 
@@ -29,19 +29,57 @@ const grids: List<Grid> = [
   Grid { top: 1_108, bottom: 1_112, step: 1 },
 ]
 
-test "every row agrees with the model" (well: Well, steps: List<Step>, pattern: List<Sample>) {
-  var rig = Rig { well }, history = History(), readings = List<Reading>()
-  for step in steps.first_items(20) { rig.apply(step) }
+fn expect_model_rows(rig: Rig, times: [Int], pattern: [Sample]) {
+  var history = History()
   catch_up(edit history, rig)
-  for time in 0..=rig.end() + 1 { readings += readings_at(time, pattern) }
+  readings = times.flat_map(time => readings_at(time, pattern))
   for reading in readings {
     add(edit history, reading.time, :cuttings(reading.channel, reading.value.sent))
   }
 
   log = rig.log_of(readings)
   for grid in grids {
-    expect rows_of(history, well, grid) == rig.interval_rows(log, grid.top, grid.bottom, grid.step)
+    expect rows_of(history, model_settings(rig.well), grid)
+      == rig.interval_rows(log, grid.top, grid.bottom, grid.step)
   }
+}
+
+test "every row agrees with the model" (well: Well, steps: List<Step>, pattern: List<Sample>) {
+  var rig = Rig { well }
+  for step in steps.first_items(20) { rig.apply(step) }
+  expect_model_rows(rig, List.filled_by(rig.end() + 2, time => time), pattern)
+}
+
+test "every row agrees with the model through a long pump stop" (
+  well: Well,
+  steps: List<Step>,
+  pattern: List<Sample>,
+) {
+  var rig = Rig { well }
+  for step in [Step.steady(4), :steady(4)] + steps.first_items(10) { rig.apply(step) }
+  stopped = rig.stop_pumps(30_000)
+  delays = [-1, 0, 1, 6_000, 9_999, 10_000, 10_001, 10_002, 16_000, 16_001, 20_001, 30_000]
+  expect_model_rows(rig, delays.map(delay => stopped + delay), pattern)
+}
+
+type StrokesAMinute = Int where 7 <= it <= 240
+type FramePeriod = Int where 200 <= it <= 5_000
+type Second = Int where 40 <= it < 100
+
+test "no peak is missed while the pumps run, however often the counter reports" (
+  rate: StrokesAMinute,
+  period: FramePeriod,
+  peak: Second,
+) {
+  var history = history_of([(0, 100), (200, 101)], [])
+  for time in 0..110_000 by period { add(edit history, time, :strokes(time * rate / 60_000)) }
+  for second in 40..100 {
+    add(edit history, 1_000 * second, :cuttings("gas", if second == peak { "61" } else { "1" }))
+  }
+
+  metre = Grid { top: 100_000, bottom: 101_000, step: 1_000 }
+  expect rows_of(history, settings_of("0,2\n200,2"), metre)[1..]
+    == ["100.000 101.000 NUMBERS gas 60 1 2 61"]
 }
 
 test "an interval that's done never changes, whichever sensor is slow or tolerance is set" (
@@ -59,7 +97,7 @@ test "an interval that's done never changes, whichever sensor is slow or toleran
       }
     }
 
-    rows = rows_of(history, well, Grid { top: 800, bottom: 2_500, step: 100 })
+    rows = rows_of(history, model_settings(well), Grid { top: 800, bottom: 2_500, step: 100 })
     expect rows.first_items(settled.size) == settled
     expect settled.size == rows.size or rows[settled.size].contains("DRILLED")
     settled = copy rows[..rows.find_where(row => row.ends_with("open")) else rows.size]

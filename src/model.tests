@@ -124,6 +124,13 @@ fn Rig.pump(edit self, pause: Int, pump: Pump) {
   })
 }
 
+// Keeps the count as it is for `ms` after the last stroke frame, and returns that frame's time.
+pub fn Rig.stop_pumps(edit self, ms: Int) -> Int {
+  (time, count) = @counts.last() else (0, 5)
+  @counts.push((time + ms, count))
+  time
+}
+
 pub fn Rig.end(self) -> Int { (@bits + @counts).map(frame => frame.0).max() else 0 }
 
 fn neighbours(frames: [(Int, Int)], time: Int) -> ((Int, Int), (Int, Int))? {
@@ -190,7 +197,7 @@ pub fn Rig.outcome(self, now: Int) -> Outcome {
   if @bits.first() is some((began, _)) and began > now { return :unassigned("before_history") }
 
   var known = List<(Int, Int)>()
-  for cut in 0..=now {
+  for cut in 0..=min(now, @bits.last()?.0 else -1) {
     if @still_to_rise(cut, now) is some(left) { known.push((cut, left)) }
   }
 
@@ -308,7 +315,7 @@ fn is_repeat(entry: Entry, log: [Entry]) -> Bool {
   log.any(
     it => it.cut == entry.cut
       and it.reading.channel == entry.reading.channel
-      and it.reading.time < entry.reading.time
+      and entry.reading.time - it.reading.time > 10_000
   )
 }
 

@@ -141,13 +141,14 @@ def check_intervals(log, hole, step):
     """
     query = f"INTERVALS 0 {hole // 1000 + 1} {step}"
     rows = timed(query, lambda: listing(query))
-    origins = collections.defaultdict(dict)
-    for depth, _, origin, cut, _ in log:
-        origins[int(float(depth)) // step * step].setdefault(cut, int(origin))
+    origins, first_surfaced = collections.defaultdict(list), {}
+    for depth, _, origin, cut, surfaced in log:
+        if int(surfaced) - first_surfaced.setdefault(cut, int(surfaced)) <= 10_000:
+            origins[int(float(depth)) // step * step].append(int(origin))
 
     numbers = [row for row in rows if row[2] == "NUMBERS"]
     assert [(float(row[0]), int(row[4]), int(row[5]), int(row[7])) for row in numbers] == [
-        (top, len(cuts), min(cuts.values()), max(cuts.values())) for top, cuts in origins.items()
+        (top, len(values), min(values), max(values)) for top, values in origins.items()
     ]
 
     drilled = [row for row in rows if row[2] == "DRILLED"]
