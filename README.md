@@ -111,7 +111,7 @@ Each begins with one `DRILLED` row.
 | `rate` | Those metres in that time, in metres an hour, with halves rounded up. It's `-` if either is 0 or `-`. |
 | `state` | `done` if any reading is logged at or below its bottom, even outside the range, and otherwise `open`. One that's `done` never changes, unless a reading arrives that's older than a saved one, or you change `--max-gap` or the lag table. |
 
-Its logged readings follow, by channel in byte order. Where a channel's readings share a cut time, as while the pumps are stopped, only the earliest counts. A channel has one `NUMBERS` row if it has numbers there, and then a `WORD` row for each different word, commonest first, with ties in byte order.
+Its logged readings follow, by channel in byte order. A channel's readings share a cut time whenever the count stands still. Those that surfaced at most 10 s after the earliest of them all count, as between slow strokes. Later ones are left out, as in a long pump stop. A channel has one `NUMBERS` row if it has numbers there, and then a `WORD` row for each different word, commonest first, with ties in byte order.
 
 A number is an optional `-`, one to twelve digits, and optionally a point with digits after it. Any other value, such as `.5` or `1e3`, is a word. Each number is rounded to six places, and so is the exact mean of those, with halves away from zero.
 
@@ -174,7 +174,7 @@ These are stated in the same way, in src/figures.stet. They're about how the fig
 
 - The intervals fill the range, each beginning where the one before it ended.
 - An interval's metres and milliseconds are just as defined above, so time further off bottom than the tolerance never counts. The milliseconds are withheld just when there's a gap, and the rate is rounded as described.
-- Each logged reading in the range counts once, in its own interval, unless an earlier one of its channel has the same cut time. No other reading counts. The readings that count, and the metres, add up the same whatever the step.
+- Each logged reading in the range counts once, in its own interval, unless one of its channel with the same cut time surfaced over 10 s before it. No other reading counts. The readings that count, and the metres, add up the same whatever the step.
 - An interval is `done` just when a reading is logged at or below its bottom. After that, later frames and tolerances change none of its state, metres, milliseconds or the readings that count in it, unless they include a reading that's older than a saved one.
 - A mean lies between the least and the greatest that are given with it. The rest of `NUMBERS` and `WORD` is only tested: that the count, least, mean and greatest are the right ones, telling numbers from words, rounding and the order.
 

@@ -13,6 +13,10 @@ import ./moments { hole_at }
 import ./tally { Tally }
 import ./units { Time, Word, metres }
 
+// While the pumps are stopped, a sensor measures the same mud over and over. But the count also
+// stands still between slow strokes, so readings that share a cut count for this many milliseconds.
+const max_stroke_wait = 10_000
+
 // Calls `visit` with each row, and with none for each step that makes no row.
 pub fn scan<E>(history: History, settings: Settings, grid: Grid, visit: fn(Text?) fails E) {
   // **The same readings count, whatever the step.**
@@ -88,7 +92,7 @@ fn count_readings<E>(
       and (next is not none) == figures.is_done(history, settings, interval.bottom)
   }
 
-  var readings = Tally(), latest_cuts = Map<Word, Time>()
+  var readings = Tally(), earliest = Map<Word, Logged>()
   while next is some(found) and found.cut.depth < interval.bottom {
     invariant every key: (Time, Word) {
       if is_valid {
@@ -99,16 +103,16 @@ fn count_readings<E>(
     }
 
     invariant if is_valid {
-      are_latest(history, settings, latest_cuts, next, interval.top)
+      are_earliest(history, settings, earliest, next, interval.top)
     }
 
     proof if is_valid { cuts_are_sorted(history, settings, found) }
     proof if is_valid {
-      repeats_are_known(history, settings, latest_cuts, found, interval)
+      repeats_are_known(history, settings, earliest, found, interval)
     }
 
     if found.cut.depth >= interval.top {
-      count_unless_repeated(history, found, edit latest_cuts, edit readings, pause)
+      count_unless_repeated(history, found, edit earliest, edit readings, pause)
     }
 
     pause()
@@ -119,34 +123,34 @@ fn count_readings<E>(
   readings
 }
 
-// Counts the readings that were taken at one time, but for those with their channel's latest cut.
-// While the pumps are stopped, a sensor measures the same mud over and over.
+// Counts the readings that were taken at one time, but for the repeats of a pump stop.
+// `earliest` has each channel's first reading with its latest cut.
 fn count_unless_repeated<E>(
   history: History,
   found: Logged,
-  edit latest_cuts: Map<Word, Time>,
+  edit earliest: Map<Word, Logged>,
   edit readings: Tally,
   pause: fn() fails E,
 ) {
   claim every key: (Time, Word) {
     if succeeds {
-      (count(key: key) called) == is_fresh(history, found, old latest_cuts, key)
+      (count(key: key) called) == is_fresh(history, found, old earliest, key)
     }
   }
 
   claim before count(_, key, value) {
-    is_fresh(history, found, old latest_cuts, key)
+    is_fresh(history, found, old earliest, key)
       and history.readings.row(key) == some(value)
       and count(key: key) never called
   }
 
   claim every name: Word {
     if succeeds {
-      latest_cuts.get(name)
+      earliest.get(name)
         == if history.readings.row((found.time, name)) is none {
-          (old latest_cuts).get(name)
+          (old earliest).get(name)
         } else {
-          some(found.cut.time)
+          some(first_with_cut(old earliest, name, found))
         }
     }
   }
@@ -154,20 +158,22 @@ fn count_unless_repeated<E>(
   for reading in history.readings.all().from(found.time).through(found.time) {
     invariant every key: (Time, Word) {
       (count(key: key) called)
-        == (is_fresh(history, found, old latest_cuts, key) and not _rest.rows_left().has(key))
+        == (is_fresh(history, found, old earliest, key) and not _rest.rows_left().has(key))
     }
 
     invariant every name: Word {
-      latest_cuts.get(name)
+      earliest.get(name)
         == if history.readings.row((found.time, name)) is none
             or _rest.rows_left().has((found.time, name)) {
-              (old latest_cuts).get(name)
+              (old earliest).get(name)
             } else {
-              some(found.cut.time)
+              some(first_with_cut(old earliest, name, found))
             }
     }
 
-    if latest_cuts.put(reading.key().1, found.cut.time) != found.cut.time {
+    edit first = earliest.get_or_insert(reading.key().1, found)
+    if first.cut.time != found.cut.time { first = found }
+    if found.time - first.time <= max_stroke_wait {
       count(edit readings, reading.key(), reading.value())
     }
 

@@ -423,7 +423,7 @@ test "a trip doesn't count as drilling time" {
   })
 }
 
-test "while the pumps are stopped, only each channel's earliest reading counts" {
+test "late in a pump stop, only a channel's first reading counts" {
   with_server(() => {
     save_all("DEPTH", "0 100, 20000 102")
     save_all("STROKES", "0 0, 25000 25, 55000 25, 60000 30")

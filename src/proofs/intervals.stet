@@ -41,19 +41,19 @@ proof fn cuts_are_sorted(history: History, settings: Settings, found: Logged) {
   }
 }
 
-// Whether `cuts` has each channel's latest cut time, of the readings from `top` until `next`.
-spec fn are_latest(
+// Whether `earliest` has each channel's first reading with its latest cut, of the readings from
+// `top` until `next`.
+spec fn are_earliest(
   history: History,
   settings: Settings,
-  cuts: Map<Word, Time>,
+  earliest: Map<Word, Logged>,
   next: Logged?,
   top: Int,
 ) -> Bool {
   are_real = every name: Word {
-    if cuts.get(name) is some(latest) {
-      any key: (Time, Word) {
-        key.1 == name and is_behind(key, next) and is_logged(history, settings, key, latest)
-      }
+    if earliest.get(name) is some(first) {
+      is_behind((first.time, name), next)
+        and is_logged(history, settings, (first.time, name), first.cut.time)
     }
   }
 
@@ -62,39 +62,45 @@ spec fn are_latest(
       if is_behind(key, next)
           and is_logged(history, settings, key, cut)
           and hole_at(history, cut) >= top {
-        cuts.get(key.1) is some(latest) and latest >= cut
+        earliest.get(key.1) is some(first)
+          and (first.cut.time > cut or (first.cut.time == cut and first.time <= key.0))
       }
     }
   }
 }
 
-// Whether `key` is one of the readings that were found, and its channel's latest cut is another.
+// The channel's first reading that has the cut of `found`.
+spec fn first_with_cut(earliest: Map<Word, Logged>, name: Word, found: Logged) -> Logged {
+  if earliest.get(name) is some(first) and first.cut.time == found.cut.time { first } else { found }
+}
+
+// Whether `key` is one of the readings that were found, and soon enough after its channel's first.
 spec fn is_fresh(
   history: History,
   found: Logged,
-  cuts: Map<Word, Time>,
+  earliest: Map<Word, Logged>,
   key: (Time, Word),
 ) -> Bool {
   key.0 == found.time
     and history.readings.row(key) is not none
-    and cuts.get(key.1) != some(found.cut.time)
+    and found.time - first_with_cut(earliest, key.1, found).time <= max_stroke_wait
 }
 
 // Cuts come in order, so a repeat can only be of its channel's latest.
 proof fn repeats_are_known(
   history: History,
   settings: Settings,
-  cuts: Map<Word, Time>,
+  earliest: Map<Word, Logged>,
   found: Logged,
   interval: Interval,
 ) {
   require found.is_true(history, settings) and found.cut.depth < interval.bottom
-  require are_latest(history, settings, cuts, found, interval.top)
+  require are_earliest(history, settings, earliest, found, interval.top)
 
   claim every key: (Time, Word) {
     if key.0 == found.time {
       counts_in(history, settings, interval.top, interval.bottom, key)
-        == (found.cut.depth >= interval.top and is_fresh(history, found, cuts, key))
+        == (found.cut.depth >= interval.top and is_fresh(history, found, earliest, key))
     }
   }
 
