@@ -751,6 +751,32 @@ test "a garbled frame can be replaced, although later ones were sent behind it" 
   })
 }
 
+test "a garbled reading can be replaced, although another value was sent behind it" {
+  with_server(() => {
+    _ = send_frames("rig", depth_frames + stroke_frames)
+    (shale, sand) = ("CUTTINGS 30000 rock shale", "CUTTINGS 30000 rock sand")
+    expect last_replies("rig", garbled(shale) + framed(sand) + "STATUS\n")
+      == "ERR garbled\nERR resend CUTTINGS 30000 rock"
+
+    expect send("again", "STATUS\n").contains(" readings=0 ")
+    expect send_frame("again", shale) == "OK CUTTINGS 30000 rock"
+    expect send_frame("again", sand) == "ERR conflict CUTTINGS 30000 rock"
+    expect send("again", "LOG 100 106\n") == "101.000 rock shale 10000 30000\nEND 1"
+  })
+}
+
+test "after a garbled line, queries are served until a reading gets ERR resend" {
+  with_server(() => {
+    expect send("other", "LOG 1 2\n") == "END 0"
+    expect send_frame("typist", "CUTTINGS 5 gas 1") == "OK CUTTINGS 5 gas"
+    expect send("typist", "log 1 2\n") == "ERR garbled"
+    expect send_frame("typist", "CUTTINGS 6 gas") == "ERR invalid"
+    expect send("typist", "LOG 1 2\n") == "END 0"
+    expect last_replies("typist", framed("CUTTINGS 5 gas 1")) == "ERR resend CUTTINGS 5 gas"
+    expect send_frame("other", "CUTTINGS 5 gas 1") == "DUP CUTTINGS 5 gas"
+  })
+}
+
 test "a query that swallows a frame is garbled" {
   with_server(() => {
     line = each("LOG 1 2", "UNASSIGNED 1 2", "INTERVALS 1 2 1", "STATUS")
