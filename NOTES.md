@@ -7,7 +7,7 @@
 1. The hole gets deeper only when the bit passes the old bottom, and then it's exactly as deep as the bit. A trip never changes it.
 2. A reading is logged at the depth that was being drilled one lag earlier, counted in pump strokes and never in time.
 3. A depth is never guessed. If the history can't establish it, the reading stays unassigned, and I can see why.
-4. A split, repeated or garbled frame never adds, changes or removes anything in my log. If my sensor resends, in order, whatever wasn't acknowledged, my log is the one that a clean line would have given.
+4. A split, repeated or garbled frame never adds, changes or removes anything in my log. If my sensor resends, in order, whatever wasn't acknowledged, my log is the one that a clean line would have given, even if it sent two values for one channel and time.
 5. A frame that was acknowledged is never lost or changed, even by a power cut.
 6. My log doesn't depend on which sensor was slower, and a logged reading never moves unless I change `--max-gap` or the lag table. Changing a rate limit never moves one.
 7. Strokes are never counted across a rise that broke my pump limit, and no frame deepens the hole beyond my drilling limit.

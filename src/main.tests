@@ -829,7 +829,7 @@ test "a sensor that streams without waiting gets every reply up to ERR resend" {
 
 type Place = Int where 0 <= it <= 40  // how far from the end of a line, so 0 is the line ending
 type Damage = intact | changed(Place, u8) | dropped(Place) | split(Place) | buried
-type Sensor = bit | pump | trap
+type Sensor = bit | pump | trap | shaker  // The shaker sends many values for one sample.
 type Amount = Int where 0 <= it <= 9
 
 // A frame, and what happens to it the first two times that it's sent.
@@ -849,6 +849,10 @@ fn damaged(body: Str, damage: Damage) -> List<u8> {
   concat([line[..at], replacement, line[at + 1..]])
 }
 
+fn is_settled_by(reply: Str, body: Str) -> Bool {
+  ["OK", "DUP", "ERR conflict"].any(verdict => reply == "{verdict} {body.cut_last(' ').0}")
+}
+
 // Streams the frames, and keeps reconnecting to send those that weren't acknowledged. Returns all
 // that a geologist can then see.
 fn log_after_resending(sendings: [Sending], is_noisy: Bool, write_size: Int) -> Text {
@@ -859,6 +863,7 @@ fn log_after_resending(sendings: [Sending], is_noisy: Bool, write_size: Int) -> 
       :bit => "DEPTH {time} {100 + sending.amount}"
       :pump => "STROKES {time} {10 * at + sending.amount}"
       :trap => "CUTTINGS {time} gas {sending.amount}"
+      :shaker => "CUTTINGS 30000 rock {sending.amount}"
     }
 
     waiting.push((body, if is_noisy { sending.damage } else { [:intact, :intact] }))
@@ -875,11 +880,11 @@ fn log_after_resending(sendings: [Sending], is_noisy: Bool, write_size: Int) -> 
         if reply.is_closed() { break }
       }
 
-      waiting.retain(
-        it => ["OK", "DUP"].all(
-          verdict => not replies.lines().has("{verdict} {it.0.cut_last(' ').0}")
-        )
-      )
+      // Frames with the same label are answered in the order that they were sent.
+      for reply in replies.lines() {
+        answered = waiting.find_where(it => is_settled_by(reply, it.0)) else continue
+        waiting.remove(answered)
+      }
     }
 
     log = send("geologist", "STATUS\nLOG 0 200\nUNASSIGNED\n")

@@ -33,12 +33,9 @@ pub fn handle_connection(edit connection: listener.Connection, settings: Setting
     every frame in frames { protocol.parse returned :frame(frame) }
   }
 
-  // **A garbled frame can be replaced,** since nothing that would make it late is saved after it.
-  claim before save(frames, _) {
-    if report_garbled called {
-      every frame in frames { frame.measurement is :cuttings(_, _) }
-    }
-  }
+  // **A garbled frame can be replaced,** since nothing is saved after it that could take its place
+  // or make it late.
+  claim before save(_, _) { report_garbled never called }
 
   var requests = read_requests(edit connection)
 
