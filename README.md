@@ -59,7 +59,7 @@ A frame ends with `*` and eight hex digits, which are the CRC-32 (as in zlib) of
 | `STROKES time count` | The running total for all the pumps. A count that falls or breaks `--max-pump-rate` is a reset, so a counter that restarts has to send its 0. |
 | `CUTTINGS time channel value` | A reading at the surface, such as `gas 2.5` or `rock shale`. Each is one word. |
 
-Depth frames have to come in order of time, and so do stroke frames. Readings may come in any order. A sensor may send many frames without waiting, but it has to read the replies. After a reconnection, it should send again, in order, whatever wasn't acknowledged. The log is then the one that a clean line would have given.
+Depth frames have to come in order of time, and so do stroke frames. Readings may come in any order. A sensor may send many frames without waiting, but it has to read the replies. After a reconnection, it should send again, in order, whatever wasn't acknowledged. The log is then the one that a clean line would have given, even if it sent two values for one channel and time.
 
 | Reply | Meaning |
 |-|-|
@@ -69,9 +69,9 @@ Depth frames have to come in order of time, and so do stroke frames. Readings ma
 | `ERR late …` | A later frame of that kind has been saved. |
 | `ERR future …` | It's over five minutes ahead of the server's clock. |
 | `ERR unlikely …` | It would deepen the hole by more than `--max-drill-rate` allows. It changes nothing, and the connection stays open. `DUP` and the other refusals come first. |
-| `ERR resend …` | It's the first valid depth or stroke frame since `ERR garbled`. It isn't saved, nothing behind it is saved or answered, and the connection is closed. |
+| `ERR resend …` | It's the first valid frame of any kind since `ERR garbled`. It isn't saved, nothing behind it is saved or answered, and the connection is closed. |
 | `ERR invalid` | A field is missing, malformed or out of range. |
-| `ERR garbled` | It's neither a query nor a frame with the right checksum. A line with a `*` is never a query, since a frame may have run into it. If that's a connection's first line, the connection is closed. Otherwise it still serves queries and readings, but saves no more depth or stroke frames. |
+| `ERR garbled` | It's neither a query nor a frame with the right checksum. A line with a `*` is never a query, since a frame may have run into it. If that's a connection's first line, the connection is closed. Otherwise it still serves queries, but saves no more frames. |
 | `ERR down` | Saving failed, as when the disk or memory is full. The connection is closed. |
 
 ### Queries
@@ -137,7 +137,7 @@ The proofs rely on the store's tables working as documented. They're about calls
 ### Frames
 - A line of up to 256 bytes is parsed as a frame just when its checksum is right and its fields are valid, and the frame has the values that the line gave. A frame with any one byte changed before its `*` fails the checksum. No other frame is ever saved.
 - A line that has a `*` and lacks the right checksum is parsed as garbled, however it begins.
-- Once a connection has answered `ERR garbled`, it saves no depth or stroke frame. That each garbled line gets that answer, and that `ERR resend` and a close follow, is only tested.
+- Once a connection has answered `ERR garbled`, it saves no frame of any kind. That each garbled line gets that answer, and that `ERR resend` and a close follow, is only tested.
 - A frame that's judged is saved unless it's a repeat, a conflict, late, from the future or unlikely. One that isn't saved changes nothing.
 - When frames arrive together, each one's verdict is true of it, and nothing is added but those that are reported as saved. That an unlikely one among them was measured from the very last one saved is only tested, as is turning verdicts into replies.
 - No change alters or removes a saved frame, puts a depth or stroke frame among older ones, or alters `--hole-depth` once there's a depth frame.
@@ -184,7 +184,7 @@ These are stated in the same way, in src/figures.stet. They're about how the fig
 
 ## What's only tested
 - Against a slow model, on generated rigs: each reading's exact reason, and the text and order of every listing's rows. The rigs have trips, gaps, stopped pumps, resets to a count other than 0, a pump limit and a bottom tolerance that may change, a hole that was already there, and a lag of zero.
-- That a sensor that resends gets a clean line's log, on generated streams with generated damage.
+- That a sensor that resends gets a clean line's log, on generated streams with generated damage, including several values for one channel and time.
 - That a restart with other limits, or none, leaves the log as it was.
 - That a reason other than `awaiting_strokes` or `awaiting_depth` never changes.
 - Reading queries, flags and the lag table's file, and `STATUS`. That the default gap is exactly 60 seconds, that a bad flag or table or another `--hole-depth` exits with 2, and that a corrected table corrects the log.

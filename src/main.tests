@@ -115,7 +115,7 @@ test "lines that arrive together are answered in order, and a query sees just th
       "STATUS hole=10.000 readings=0 bit=10.000 depth_time=1",
       "OK DEPTH 2",
       "ERR garbled",
-      "OK CUTTINGS 2 gas",
+      "ERR resend CUTTINGS 2 gas",
     ]
   })
 }
@@ -170,8 +170,8 @@ test "a reply doesn't wait for the disk to save a later frame" {
     )
     expect send_frame("rig", "DEPTH 1 10") == "OK DEPTH 1"
     set_disk_fault(:slow(2s))
-    expect send("rig", request + "noise\nLOG\n" + framed("CUTTINGS 2 gas 1") + "DEPTH 3").lines()
-      == [reply, "ERR garbled", "ERR invalid"]
+    expect send("rig", request + "LOG\n" + framed("CUTTINGS 2 gas 1") + "DEPTH 3").lines()
+      == [reply, "ERR invalid"]
     expect send("rig", "") == "OK CUTTINGS 2 gas"
   })
 }
@@ -789,14 +789,13 @@ test "a query that swallows a frame is garbled" {
   })
 }
 
-test "a typo holds up no query or reading, and no other connection" {
+test "a typo holds up no query, and no other connection" {
   with_server(() => {
     for name in ["other", "typist"] {
       expect send(name, "STATUS\n") == "STATUS hole=0.000 readings=0"
     }
 
     expect send("typist", "log 1 2\n") == "ERR garbled"
-    expect send_frame("typist", "CUTTINGS 5 gas 1") == "OK CUTTINGS 5 gas"
     expect send_frame("typist", "DEPTH 5 -1") == "ERR invalid"
     expect send("typist", "LOG 1 2\n") == "END 0"
     expect last_replies("typist", framed("STROKES 0 0")) == "ERR resend STROKES 0"
@@ -806,12 +805,21 @@ test "a typo holds up no query or reading, and no other connection" {
   })
 }
 
-test "ERR resend comes before any other verdict, and only the readings ahead of it are saved" {
+test "ERR resend comes before any other verdict, and nothing behind it is saved" {
   with_server(() => {
-    body = each("DEPTH 5 10", "DEPTH 5 11", "DEPTH 4 10", "DEPTH 99999999999999 10")
-    expect send("rig", framed("DEPTH 5 10") + "noise\n") == "OK DEPTH 5\nERR garbled"
-    lines = framed("CUTTINGS 1 gas 1") + framed(body) + framed("CUTTINGS 2 gas 2") + "STATUS\n"
-    expect last_replies("rig", lines) == "OK CUTTINGS 1 gas\nERR resend {body.cut_last(' ').0}"
+    body = each(
+      "DEPTH 5 10",
+      "DEPTH 5 11",
+      "DEPTH 4 10",
+      "DEPTH 99999999999999 10",
+      "CUTTINGS 1 gas 1",
+      "CUTTINGS 1 gas 2",
+      "CUTTINGS 99999999999999 gas 1",
+    )
+    expect send("rig", framed("DEPTH 5 10") + framed("CUTTINGS 1 gas 1") + "noise\n")
+      == "OK DEPTH 5\nOK CUTTINGS 1 gas\nERR garbled"
+    lines = framed(body) + framed("CUTTINGS 2 gas 2") + "STATUS\n"
+    expect last_replies("rig", lines) == "ERR resend {body.cut_last(' ').0}"
     expect send("again", "STATUS\n") == "STATUS hole=10.000 readings=1 bit=10.000 depth_time=5"
   })
 }

@@ -51,31 +51,21 @@ pub fn handle_connection(edit connection: listener.Connection, settings: Setting
     for group in requests.chunks_by(request => request is :frame(_)) {
       if group.has(:garbled) { has_garbled = true }
 
-      // The garbled line may have been a depth or stroke frame, which the next would make late.
-      refused = if has_garbled { group.find_where(needs_order) } else { none }
-      answer(
-        edit connection,
-        settings,
-        limits,
-        group[..refused else group.size],
-      ) catch error.Error(e) {
+      // The garbled line may have been a frame, which has to be saved before this one.
+      if has_garbled and group[0] is :frame(frame) {
+        reply(edit connection, "ERR resend {frame.label()}\n")
+        return finish_sending(edit connection)
+      }
+
+      answer(edit connection, settings, limits, group) catch error.Error(e) {
         // Closing keeps later frames from being saved first, which would make these ones late.
         Log.line("can't save frames: {e}")
         return reply(edit connection, "ERR down\n")
-      }
-
-      if refused is some(at) and group[at] is :frame(frame) {
-        reply(edit connection, "ERR resend {frame.label()}\n")
-        return finish_sending(edit connection)
       }
     }
 
     requests = read_requests(edit connection)
   }
-}
-
-fn needs_order(request: Request) -> Bool {
-  request is :frame(frame) and frame.measurement is :depth(_) | :strokes(_)
 }
 
 spec fn were_parsed(requests: [Request]) -> Bool {
@@ -114,7 +104,7 @@ fn answer(
   requests: [Request],
 ) {
   claim before save(given, _) {
-    every frame in given { requests.has(:frame(frame)) }
+    not given.is_empty() and every frame in given { requests.has(:frame(frame)) }
   }
 
   claim before save(_, _) { requests.has(:garbled) or report_garbled never called }

@@ -81,9 +81,9 @@ def plan_connection(bodies, start, rng):
             wire += damaged
             expected.append("ERR garbled\n")
             behind = bodies[at + 1:at + 200]
-            if behind and not label.startswith("CUTTINGS"):
+            if behind:
                 expected.append(f"ERR resend {behind[0].rsplit(' ', 1)[0]}\n")
-                return wire + b"".join(map(framed, behind)), expected, at
+            return wire + b"".join(map(framed, behind)), expected, at
         wire += frame
         expected.append(f"OK {label}\n")
         if rng.random() < 0.01:
