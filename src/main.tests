@@ -1031,6 +1031,31 @@ test "the first depth frame is believed, and a hole that was already there isn't
   })
 }
 
+test "the drilling limit's spare is the bottom tolerance, but at least 0.1 m" {
+  (tolerance, rate, exchange): (Str, Str, List<(Str, Str)>) = match each(0..3) {
+    0 => ("0.35", "22", [("100.167", "OK")])
+    1 => ("0.35", "36", [("100.381", "ERR unlikely"), ("100.38", "OK")])
+    else => ("0", "36", [("100.131", "ERR unlikely"), ("100.13", "OK")])
+  }
+
+  with_flags(tolerating(tolerance) + ["--max-drill-rate", rate], () => {
+    save_all("DEPTH", "0 100")
+    for (bit, verdict) in exchange {
+      expect send_frame("rig", "DEPTH 3000 {bit}") == "{verdict} DEPTH 3000"
+    }
+  })
+}
+
+test "a backlog's spare is the tolerance for each frame's own time" {
+  with_flags(tolerating("0.35") + ["--max-drill-rate", "36"], () => {
+    save_all("DEPTH", "0 100")
+    save_all("STROKES", "10000 0")
+    start(usual_flags + ["--max-drill-rate", "36"])
+    expect send_frames("again", ["DEPTH 10000 100.45", "DEPTH 11000 100.561", "DEPTH 11000 100.56"])
+      == "OK DEPTH 10000\nERR unlikely DEPTH 11000\nOK DEPTH 11000"
+  })
+}
+
 // ## Failures
 
 test "a bad flag stops the server from starting" {
