@@ -10,7 +10,7 @@
 4. A split, repeated or garbled frame never adds, changes or removes anything in my log. If my sensor resends, in order, whatever wasn't acknowledged, my log is the one that a clean line would have given, even if it sent two values for one channel and time.
 5. A frame that was acknowledged is never lost or changed, even by a power cut.
 6. My log doesn't depend on which sensor was slower, and a logged reading never moves unless I change `--max-gap` or the lag table. Changing a rate limit never moves one.
-7. Strokes are never counted across a rise that broke my pump limit, and no frame deepens the hole beyond my drilling limit.
+7. Strokes are never counted across a rise that broke my pump limit, and my drilling limit refuses a frame just when it deepens the hole by more than the rate and the spare allow. The spare is the bottom tolerance for that frame's time, or 0.1 m if that's more.
 8. In `INTERVALS`, each logged reading in my range counts in exactly one interval, unless one of its channel with the same cut time surfaced over 10 s before it. No other reading counts. Counts and metres add up the same, whatever my step.
 9. Time off bottom never lowers a rate, and a rate is never guessed across a gap.
 10. An interval that's `done` never changes, unless a reading arrives that's older than a saved one, or I change `--max-gap` or the lag table.

@@ -241,7 +241,7 @@ spec fn History.plunges_from(self, start: Int, frame: Frame, limits: Limits) -> 
   frame.measurement is :depth(bit)
     and start < frame.time
     and frame_at(@depths, start) is some(position)
-    and limits.is_plunge(bit - position.hole, frame.time - start)
+    and limits.is_plunge(bit - position.hole, frame.time - start, @tolerance_at(frame.time))
 }
 
 pub spec fn History.has(self, frame: Frame) -> Bool {
@@ -270,7 +270,7 @@ spec fn History.keeps_drill_limit(self, time: Time, limits: Limits) -> Bool {
   start = frame_before(@depths, time - 1)
   position = @depths.row(time) else return true
   previous = frame_at(@depths, start) else return true
-  not limits.is_plunge(position.hole - previous.hole, time - start)
+  not limits.is_plunge(position.hole - previous.hole, time - start, @tolerance_at(time))
 }
 
 // Whether any stroke frame at `time` was saved as a reset just if the count fell or jumped.

@@ -10,6 +10,24 @@ test "the hole is as deep as the bit has ever been" (initial: Depth, bits: List<
   }
 }
 
+type MetresAnHour = Int where 1 <= it <= 400
+type Silence = Int where 1 <= it <= 60_000
+
+test "no true depth is refused, in any heave that's within the tolerance" (
+  tolerance: Tolerance,
+  rate: MetresAnHour,
+  moves: List<(Silence, Tolerance)>,
+) {
+  var history = History {}, time = 0, level = 100_000
+  history.set_tolerance(tolerance)
+  for (ms, swell) in moves {
+    time += ms
+    level += rate * ms / 3_600
+    frame = Frame { time, measurement: :depth(level + min(swell, tolerance)) }
+    expect history.record(frame, Moment.from_ms(time), Limits { drill_rate: rate }) == :saved
+  }
+}
+
 test "the initial depth is fixed by the first depth frame" {
   var history = History {}
   expect history.set_initial_depth(9) and history.set_initial_depth(5)

@@ -18,9 +18,10 @@ pub spec fn Limits.is_jump(self, rise: Int, ms: Int) -> Bool {
   @pump_rate is some(rate) and 60_000 * (rise - 10) > rate * ms
 }
 
-// Whether the hole grew by over 0.1 m more than can be drilled in `ms`.
-pub spec fn Limits.is_plunge(self, millimetres: Int, ms: Int) -> Bool {
-  @drill_rate is some(rate) and 3_600_000 * (millimetres - 100) > 1_000 * rate * ms
+// Whether the hole grew by more than can be drilled in `ms`, plus the greater of 0.1 m and the
+// bottom tolerance.
+pub spec fn Limits.is_plunge(self, millimetres: Int, ms: Int, tolerance: Int) -> Bool {
+  @drill_rate is some(rate) and 3_600_000 * (millimetres - max(100, tolerance)) > 1_000 * rate * ms
 }
 
 pub fn Limits.allows_pumping(self, rise: Strokes, ms: Time) -> Bool {
@@ -31,7 +32,7 @@ pub fn Limits.allows_pumping(self, rise: Strokes, ms: Time) -> Bool {
 
 // `millimetres` is how far the bit is below the old bottom, so it's negative inside the hole.
 pub fn Limits.allows_drilling(self, millimetres: Int, ms: Time) -> Bool {
-  claim result == not @is_plunge(millimetres, ms)
+  claim result == not @is_plunge(millimetres, ms, 0)
 
   is_within(@drill_rate, millimetres - spare_millimetres, ms, ms_each: 3_600)
 }
