@@ -15,11 +15,11 @@ A TCP server that merges a drilling rig's bit depth, pump strokes and cuttings r
 | `--max-gap 60s` | The longest time between a sensor's frames that's interpolated over. The default is 60 seconds. |
 | `--bottom-tolerance METRES` | The bit is on bottom when it's no more than this far above the hole's depth. It's from 0 to 2, with up to three decimal places. The default is 0.1, whatever it was last time. |
 | `--max-pump-rate N` | The most strokes a minute, for all the pumps. From the last saved stroke frame, the count may rise by what this allows in the time between them, plus 10 strokes. A frame that rises more is saved and acknowledged, but counts as a reset. |
-| `--max-drill-rate N` | The most metres drilled in an hour. A depth frame may deepen the hole by what this allows in the time since the last saved depth frame, plus 0.1 m. One that goes deeper is refused. The first depth frame is believed, and the bit may move at any speed inside the hole. |
+| `--max-drill-rate N` | The most metres drilled in an hour. A depth frame may deepen the hole by what this allows in the time since the last saved depth frame, plus a spare. That's the bottom tolerance for the frame's own time, or 0.1 m if that's more. One that goes deeper is refused. The first depth frame is believed, and the bit may move at any speed inside the hole. |
 
 **Give both `--max-pump-rate` and `--max-drill-rate`,** set a little above what the rig can really do. Without a flag there's no limit, and one false count or depth can put many readings at wrong depths. N is a whole number from 1 to 1,000,000. A frame is judged once, when it arrives, exactly and by the frames' own times. So restarting with other limits, or none, changes nothing about saved frames.
 
-**On a floating rig, set `--bottom-tolerance`** a little above the whole swing of the heave, and below how far the bit is picked up at a connection. For 0.15 m of heave each way, that might be 0.35. You can change it at any start, with any data folder. The new value applies after the time of the latest saved frame, from any sensor. Earlier moments keep the tolerance that they had, even if a slow sensor sends them later, so **a restart with another tolerance changes nothing in the log so far.** To judge a shift afresh, send its frames to a new folder. A folder from before this flag has 0.1 for its past, and once this build has used it, don't go back to an older one.
+**On a floating rig, set `--bottom-tolerance`** a little above the whole swing of the heave, and below how far the bit is picked up at a connection. For 0.15 m of heave each way, that might be 0.35. `--max-drill-rate` then allows for the heave too. You can change it at any start, with any data folder. The new value applies after the time of the latest saved frame, from any sensor. Earlier moments keep the tolerance that they had, even if a slow sensor sends them later, so **a restart with another tolerance changes nothing in the log so far.** To judge a shift afresh, send its frames to a new folder. A folder from before this flag has 0.1 for its past, and once this build has used it, don't go back to an older one.
 
 In another shell, drill six metres in a minute, at a stroke a second, and ask for the log, and for two metres of it by the metre:
 
@@ -142,7 +142,7 @@ The proofs rely on the store's tables working as documented. They're about calls
 - When frames arrive together, each one's verdict is true of it, and nothing is added but those that are reported as saved. That an unlikely one among them was measured from the very last one saved is only tested, as is turning verdicts into replies.
 - No change alters or removes a saved frame, puts a depth or stroke frame among older ones, or alters `--hole-depth` once there's a depth frame.
 - The hole is as deep as it began, or as the deepest bit in any saved frame, so a trip never changes it. Strokes are never counted across a fall in the count. The hole's depth and the latest reset are proved right as they're saved with each frame, and aren't checked again when a data folder is opened.
-- No depth frame but the first deepens the hole by more than the drilling limit that it arrived under.
+- No depth frame but the first deepens the hole by more than the drilling limit that it arrived under, with the spare for its own time. A frame that's `unlikely` would have.
 - A stroke frame after the first is saved as a reset just when its count fell or broke the pump limit that it arrived under. Strokes are never counted across such a rise, whatever frames or limits come later. That the flags become these limits is only tested.
 
 ### The bottom tolerance

@@ -333,7 +333,10 @@ fn History.record_depth(edit self, time: Time, bit: Depth, limits: Limits) -> Re
 
   if @latest_position() is some((latest, position)) {
     if latest > time { return :late }
-    if not limits.allows_drilling(bit - position.hole, time - latest) { return :unlikely }
+    (tolerance, _) = @tolerance_from(time)
+    if not limits.allows_drilling(bit - position.hole, time - latest, tolerance) {
+      return :unlikely
+    }
   }
 
   @depths.insert(time, hole.move_bit(@hole_depth(), bit))

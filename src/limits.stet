@@ -1,9 +1,9 @@
 // How fast the rig can really work. A frame is judged by these once, as it arrives, so they're kept
 // apart from the merge's settings, and changing them can't change the log.
-import ./units { Strokes, Time }
+import ./units { Strokes, Time, Tolerance }
 
 const spare_strokes = 10
-const spare_millimetres = 100
+const least_spare_millimetres = 100
 
 pub type Rate = Int where 1 <= it <= 1_000_000
 
@@ -31,10 +31,12 @@ pub fn Limits.allows_pumping(self, rise: Strokes, ms: Time) -> Bool {
 }
 
 // `millimetres` is how far the bit is below the old bottom, so it's negative inside the hole.
-pub fn Limits.allows_drilling(self, millimetres: Int, ms: Time) -> Bool {
-  claim result == not @is_plunge(millimetres, ms, 0)
+pub fn Limits.allows_drilling(self, millimetres: Int, ms: Time, tolerance: Tolerance) -> Bool {
+  claim result == not @is_plunge(millimetres, ms, tolerance)
 
-  is_within(@drill_rate, millimetres - spare_millimetres, ms, ms_each: 3_600)
+  // Heave can carry the bit down by as much as the tolerance, on top of what's drilled.
+  spare = max(tolerance, least_spare_millimetres)
+  is_within(@drill_rate, millimetres - spare, ms, ms_each: 3_600)
 }
 
 // Whether there's time for `amount` at `rate`, if a rate of 1 takes `ms_each` for each unit.
@@ -45,6 +47,8 @@ fn is_within(rate: Rate?, amount: Int, ms: Time, ms_each: Int) -> Bool {
 expect Limits { pump_rate: 1 }.allows_pumping(11, 60_000)
 expect not Limits { pump_rate: 1 }.allows_pumping(11, 59_999)
 expect Limits { pump_rate: 1_000_000 }.allows_pumping(1_000_000_000_000, units.max_time)
-expect Limits { drill_rate: 1 }.allows_drilling(101, 3_600)
-expect not Limits { drill_rate: 1 }.allows_drilling(101, 3_599)
-expect Limits { drill_rate: 1_000_000 }.allows_drilling(100_000_000, units.max_time)
+expect Limits { drill_rate: 1 }.allows_drilling(101, 3_600, each(0, 100))
+expect not Limits { drill_rate: 1 }.allows_drilling(101, 3_599, each(0, 100))
+expect Limits { drill_rate: 1 }.allows_drilling(2_001, 3_600, 2_000)
+expect not Limits { drill_rate: 1 }.allows_drilling(2_001, 3_599, 2_000)
+expect Limits { drill_rate: 1_000_000 }.allows_drilling(100_000_000, units.max_time, 0)
