@@ -1,8 +1,5 @@
 # Notes
 
-## Open questions
-- **Should a new `--bottom-tolerance` also judge the shifts that are already saved?** It doesn't, because that would take readings out of the log and change intervals that are `done`, against rules 6 and 10, which the ticket leaves standing. So "my tolerance" is the one that was set for that moment, and readings that are already `off_bottom` stay so. To judge a shift afresh, send its frames to a new folder.
-
 ## Rules that must always hold
 1. The hole gets deeper only when the bit passes the old bottom, and then it's exactly as deep as the bit. A trip never changes it.
 2. A reading is logged at the depth that was being drilled one lag earlier, counted in pump strokes and never in time.
@@ -18,10 +15,10 @@
 12. `LOG`, `UNASSIGNED` and `INTERVALS` always agree on when the bit was on bottom.
 
 ## Other rules
-- A new `--bottom-tolerance` begins just after the time of the latest saved frame, from any sensor, so a slow sensor's backlog up to then keeps the earlier one. A reading goes by the tolerance at its cut.
+- A new `--bottom-tolerance` begins just after the time of the latest saved frame, from any sensor, so a slow sensor's backlog up to then keeps the earlier one. It never judges a shift that's already saved. A reading goes by the tolerance at its cut.
 - Without `--hole-depth`, the hole begins as deep as the first depth frame's bit.
 - A bit that rests on bottom counts as drilling that depth, so that time lowers its interval's rate.
-- Readings taken while the pumps are stopped all get the depth that had surfaced when they stopped.
+- A count that stands still is taken as stopped pumps, even if the hole deepens meanwhile. Readings taken while the pumps are stopped all get the depth that had surfaced when they stopped.
 - If several reasons are true of a reading, a fault in the count at the reading's time comes first, and then a history that doesn't reach the cut. After those the order is `stroke_gap`, `depth_gap`, `off_bottom`, `outside_table`, `ambiguous`, and last a `depth_gap` that may hide drilling.
 - A line with a `*` and no right checksum is garbled, even if it begins like a query. A query with the right checksum is invalid.
 - A gap in the depths withholds an interval's rate even if the bit was off bottom at both ends of it.
