@@ -12,17 +12,12 @@ import time
 import rig
 
 
-def cpu_seconds(server):
-    with open(f"/proc/{server.pid}/stat") as stat:
-        return sum(map(int, stat.read().split()[13:15])) / 100
-
-
 def work_until_idle(server):
     """Waits until the server has nothing to do, and returns the CPU time that it used meanwhile."""
-    began = latest = cpu_seconds(server)
+    began = latest = rig.cpu_seconds(server)
     for _ in range(200):
         time.sleep(0.2)
-        earlier, latest = latest, cpu_seconds(server)
+        earlier, latest = latest, rig.cpu_seconds(server)
         if latest == earlier:
             return latest - began
     raise AssertionError("the server is still busy")
@@ -35,9 +30,9 @@ def reset(client):
 
 def cost_of_a_listing(server):
     work_until_idle(server)
-    began = cpu_seconds(server)
+    began = rig.cpu_seconds(server)
     assert rig.listing("UNASSIGNED") == []
-    return cpu_seconds(server) - began
+    return rig.cpu_seconds(server) - began
 
 
 def work_stops_when_the_client_has_gone(server):
@@ -97,9 +92,9 @@ def a_trip_does_not_slow_the_intervals_above_it(server, whole):
     rig.stream([f"CUTTINGS {start + 1000 * second} gas 1" for second in seconds[3000:]])
 
     work_until_idle(server)
-    began = cpu_seconds(server)
+    began = rig.cpu_seconds(server)
     rows = rig.listing(f"INTERVALS {hole - 0.95:.3f} {hole + 0.05:.3f} 1")
-    cost = (cpu_seconds(server) - began) / whole
+    cost = (rig.cpu_seconds(server) - began) / whole
     assert rows[0][-1] == "open"
     assert cost < 0.5, f"one metre cost {cost:.1f} listings"
 

@@ -127,6 +127,18 @@ def start_server(lag_file="lag.csv", settings=TOP_RATES):
     return subprocess.Popen([os.environ["PROGRAM"], *flags, *settings], stdout=subprocess.PIPE)
 
 
+def cpu_seconds(server):
+    with open(f"/proc/{server.pid}/stat") as stat:
+        return sum(map(int, stat.read().split()[13:15])) / 100
+
+
+def costed_listing(server, query):
+    """Returns a listing's rows, and the CPU time that the server spent on it."""
+    began = cpu_seconds(server)
+    rows = timed(query, lambda: listing(query))
+    return rows, cpu_seconds(server) - began
+
+
 def timed(name, work):
     began = time.monotonic()
     result = work()
