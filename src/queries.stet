@@ -37,6 +37,11 @@ pub fn scan<E>(history: History, settings: Settings, listing: Listing, visit: fn
     history.readings.row(key) == some(value) and is_in_range(listing, key.0)
   }
 
+  // **Channels that are read together share one search,** which is most of a row's cost.
+  claim before merge.find_cut(_, _, time) {
+    listing is :intervals(_) or merge.find_cut(time: time) never called
+  }
+
   (start, end) = match listing {
     :log(top, bottom) => merge.surfacing_times(history, settings.lags, top, bottom)
     :unassigned(start, end) => (start, end)

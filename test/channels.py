@@ -3,7 +3,7 @@
 import rig
 
 SECONDS = range(86_401)
-QUERIES = ["LOG 0 6000"]
+QUERIES = ["LOG 0 6000", "UNASSIGNED", "INTERVALS 0 6000 6000"]
 
 
 def read(channels):
