@@ -2,10 +2,13 @@
 import ./history { History }
 import ./intervals
 import ./meaning { is_established }
-import ./merge { Settings }
+import ./merge { Cut, Settings, Unassigned }
 import ./moments { hole_at }
 import ./protocol { Listing }
 import ./units { Time, Word, metres }
+
+// What becomes of all the readings that are taken at one time.
+type Fate = logged(Cut) | unassigned(Unassigned)
 
 pub fn status(history: History) -> Text {
   var reply = "STATUS hole={metres(history.hole_depth())} readings={history.readings.size()}"
@@ -33,8 +36,12 @@ pub fn scan<E>(history: History, settings: Settings, listing: Listing, visit: fn
     }
   }
 
-  claim before row(_, _, _, key, value) {
-    history.readings.row(key) == some(value) and is_in_range(listing, key.0)
+  claim before row(listed, key, value, fate) {
+    history.readings.row(key) == some(value)
+      and is_in_range(listing, key.0)
+      and (not history.is_valid()
+        or (is_fate(history, settings, key.0, fate)
+          and is_listed(listed, fate) == is_of_kind(history, settings, listing, key.0)))
   }
 
   // **Channels that are read together share one search,** which is most of a row's cost.
@@ -52,6 +59,7 @@ pub fn scan<E>(history: History, settings: Settings, listing: Listing, visit: fn
     if history.is_valid() and belongs(history, settings, listing, time) { start <= time <= end }
   }
 
+  var latest: (Time, Fate)? = none
   for reading in history.readings.all().from(start).through(end) {
     invariant every key: (Time, Word) {
       if history.is_valid()
@@ -61,34 +69,60 @@ pub fn scan<E>(history: History, settings: Settings, listing: Listing, visit: fn
       }
     }
 
-    visit(row(history, settings, listing, reading.key(), reading.value()))
+    invariant if history.is_valid() and latest is some((time, fate)) {
+      is_fate(history, settings, time, fate)
+    }
+
+    invariant every time: Time {
+      if merge.find_cut(time: time) called { latest is some((searched, _)) and time <= searched }
+    }
+
+    invariant every key: (Time, Word) {
+      if _rest.rows_left().has(key) and latest is some((searched, _)) { searched <= key.0 }
+    }
+
+    time = reading.key().0
+    fate = match latest {
+      some((searched, known)) if searched == time => known
+      else => find_fate(history, settings, time)
+    }
+
+    latest = (time, fate)
+    visit(row(listing, reading.key(), reading.value(), fate))
   }
 }
 
-fn row(
-  history: History,
-  settings: Settings,
-  listing: Listing,
-  key: (Time, Word),
-  value: Word,
-) -> Text? {
-  claim if history.is_valid() {
-    (result is not none) == is_of_kind(history, settings, listing, key.0)
-  }
+fn find_fate(history: History, settings: Settings, time: Time) -> Fate {
+  cut = merge.find_cut(history, settings, time) catch reason { return :unassigned(reason) }
+  :logged(cut)
+}
+
+fn row(listing: Listing, key: (Time, Word), value: Word, fate: Fate) -> Text? {
+  claim (result is not none) == is_listed(listing, fate)
 
   (time, channel) = key
-  cut = merge.find_cut(history, settings, time) catch reason {
-    return if listing is :unassigned(_, _) {
-      "{time} {channel} {value} {reason.name}\n"
-    } else {
-      none
-    }
+  match (listing, fate) {
+    (:log(top, bottom), :logged(cut)) if top <= cut.depth <= bottom =>
+      "{metres(cut.depth)} {channel} {value} {cut.time} {time}\n"
+    (:unassigned(_, _), :unassigned(reason)) => "{time} {channel} {value} {reason.name}\n"
+    else => none
   }
+}
 
-  if listing is :log(top, bottom) and top <= cut.depth <= bottom {
-    "{metres(cut.depth)} {channel} {value} {cut.time} {time}\n"
-  } else {
-    none
+spec fn is_listed(listing: Listing, fate: Fate) -> Bool {
+  match fate {
+    :logged(cut) => listing is :log(top, bottom) and top <= cut.depth <= bottom
+    :unassigned(_) => listing is :unassigned(_, _)
+  }
+}
+
+// Whether that's true of a reading that's taken at `time`.
+spec fn is_fate(history: History, settings: Settings, time: Time, fate: Fate) -> Bool {
+  match fate {
+    :logged(cut) =>
+      is_established(history, settings, cut.time, time) and cut.depth == hole_at(history, cut.time)
+    :unassigned(reason) => meaning.is_reason(history, settings, reason, time)
+      and every cut: Time { not is_established(history, settings, cut, time) }
   }
 }
 
