@@ -1,0 +1,35 @@
+#!/usr/bin/env python3
+"""Checks that two days of ambiguous readings, with the pumps stopped, don't slow one metre above."""
+import rig
+
+SECONDS = range(172_801)
+
+
+def count(second):
+    """The pumps stop for ten seconds of drilling, and again just as that rock surfaces."""
+    return min(second, 30) if second <= 40 else min(second - 10, 50)
+
+
+def main():
+    with open("lag.csv", "w") as table:
+        table.write("depth,strokes\n0,20\n2000,20\n")
+
+    server = rig.start_server(settings=[])
+    try:
+        assert server.stdout.readline()
+        rig.stream([f"DEPTH {1000 * second} {100 + min(second, 100) / 10:.1f}" for second in SECONDS])
+        rig.stream([f"STROKES {1000 * second} {count(second)}" for second in SECONDS])
+        rig.stream([f"CUTTINGS {1000 * second} gas 1" for second in [25, *SECONDS[60:]]])
+        assert rig.listing("UNASSIGNED 172800000 172800000")[0][-1] == "ambiguous"
+
+        rows, cost = rig.costed_listing(server, "INTERVALS 100 101 1")
+        assert [" ".join(row) for row in rows] == [
+            "100.000 101.000 DRILLED 1.000 10000 360.000 open",
+            "100.000 101.000 NUMBERS gas 1 1 1 1",
+        ]
+        assert cost < 1, f"one metre took {cost:.2f} s"
+    finally:
+        server.kill()
+
+
+main()
