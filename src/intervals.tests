@@ -62,6 +62,37 @@ test "every row agrees with the model through a long pump stop" (
   expect_model_rows(rig, delays.map(delay => stopped + delay), pattern)
 }
 
+// There's a step for each row, and for each reading or frame that's looked at.
+fn steps_taken(history: History, settings: Settings, grid: Grid) -> Int {
+  var steps = 0
+  scan(history, settings, grid, _ => { steps += 1 })
+  steps
+}
+
+test "a pump stop's unassigned readings are passed over, whatever their reason" (
+  well: Well,
+  steps: List<Step>,
+  does_bit_report_later: Bool,
+) {
+  settings = model_settings(well)
+  var rig = Rig { well }, history = History()
+  for step in steps.first_items(20) { rig.apply(step) }
+  stopped = rig.stop_pumps(200_000)
+  if does_bit_report_later { rig.bits.push((stopped + 100_000, 1_500)) }
+  catch_up(edit history, rig)
+
+  usual = grids.map(grid => steps_taken(history, settings, grid))
+  for time in stopped..=stopped + 200_000 by 1_000 {
+    _ = merge.find_cut(history, settings, time) catch _ {
+      add(edit history, time, :cuttings("gas", "1"))
+    }
+  }
+
+  for at, grid in grids {
+    expect steps_taken(history, settings, grid) <= usual[at] + 20
+  }
+}
+
 type StrokesAMinute = Int where 7 <= it <= 240
 type FramePeriod = Int where 200 <= it <= 5_000
 type Second = Int where 40 <= it < 100
