@@ -127,7 +127,7 @@ A reading waits for a slow sensor for as long as it takes, and holds up nothing 
 - A cut on the very edge of a gap is logged, although the backlog might have made it `ambiguous`.
 - A false frame with a good checksum is believed if it's within the limits, and can't be taken back. So is a time up to five minutes ahead, which makes the true frames before it late.
 - A listing searches afresh for each time that has readings. At a reading a second, a whole well takes about 25 s for each week, which is quick enough. More channels at the same times add only their rows, at about 3 s a million.
-- `INTERVALS` takes about as long as `LOG`, and up to a second more for each 10,000 intervals. It holds one interval's different words in memory, at about 110 MB a million.
+- `INTERVALS` takes about as long as `LOG`, and up to a second more for each 10,000 intervals. It passes over a pump stop's unassigned readings at once, however long the stop, but `LOG` looks at each of them if their rock is in its range. It holds one interval's different words in memory, at about 110 MB a million.
 - A frame that runs into a query gets just `ERR invalid` if its `*` was damaged as well as the line ending, and no resend is asked for.
 - Closing the sending side isn't leaving, so a client like `nc -N` gets its whole listing.
 
@@ -193,6 +193,7 @@ These are stated in the same way, in src/figures.stet. They're about how the fig
 - On a simulated disk and network: that acknowledged frames survive crashes and power cuts, that sensors can stream at once, and that a listing ignores frames that arrive while it's being sent.
 - test/busy.py checks that long listings don't hold up a sensor, that one stops when its connection is reset, and that a queue of them is dropped soon after a plain close. It also checks that a long trip doesn't slow `INTERVALS` for the depths above it.
 - test/channels.py checks that ten channels cost each listing less than five times what one does. A day's `LOG` took 4 s, against 3 s for one.
+- That a pump stop's unassigned readings add at most 20 steps to `INTERVALS`, on generated rigs. test/pump_stop.py checks that one metre takes under a second after a stop of two days.
 - test/heave.py drills two 12-hour shifts in a heaving sea, and widens the tolerance between them. Away from their ends, the second has every reading logged and the true rate, and the first is left as it was.
 - test/slow_reader.py checks that a sensor that reads slowly, and goes on sending, gets every reply up to `ERR resend`.
 - test/rig.py streams a simulated well through the built server, and checks its log and its intervals. A 30-day well at a frame a second from each sensor, or 7 million frames, took about 170 MB of memory, 160 MB of disk and 2 s to restart. Ten metres of its log took 0.1 to 0.2 s, and all of it 80 to 140 s, depending on the machine.

@@ -6,8 +6,8 @@ import ./merge { Cut, Settings, find_cut }
 import ./moments { hole_at }
 import ./units { Time, Word }
 
-// A trip or a gap can leave days of readings unassigned. Looking for its end costs about as much as
-// two readings, so it isn't worth it for a short run.
+// A trip, a gap or a pump stop can leave days of readings unassigned. Looking for its end costs
+// about as much as two readings, so it isn't worth it for a short run.
 const misses_per_skip = 8
 
 // A time at which readings were taken, and where they're logged.
@@ -66,6 +66,7 @@ pub fn first_from<E>(
       misses += 1
       if misses % misses_per_skip == 0 {
         from = max(from, try merge.next_chance(history, settings, time))
+        from = max(from, merge.end_of_stop(history, settings, time))
       }
 
       pause()

@@ -31,6 +31,9 @@ const max_mixing = 100
 // A trip is passed over this many depth frames at a time, so that it holds up no sensor.
 const frames_per_skip = 10_000
 
+// The count also stands still between strokes, and that isn't worth a search for where it ends.
+const least_stop_ms = 10_000
+
 pub data Settings {
   lags: LagTable,
   max_gap: Duration,  // the longest time between two frames that may be interpolated over
@@ -246,13 +249,15 @@ fn time_gone(history: History, lags: LagTable, last_cut: Time) -> Time {
 
   (strokes_end, _) = history.latest_counter() else panic("there are frames around the cut")
   count = due(history, lags, last_cut)
-  cleared = first_time(last_cut, strokes_end, time => {
-    strokes = strokes_around(history, time)
-    strokes.last.since != at_cut.first.since or span.pumped(strokes) > count
-  })
-
+  cleared = first_time(last_cut, strokes_end, time => has_passed(history, at_cut, count, time))
   proof if history.is_valid() { cleared_once_gone(history, lags, last_cut, cleared) }
   cleared
+}
+
+// Whether the counter has gone beyond `count` at `time`, or has been reset since `start`.
+fn has_passed(history: History, start: Span<Counter>, count: Int, time: Time) -> Bool {
+  strokes = strokes_around(history, time)
+  strokes.last.since != start.first.since or span.pumped(strokes) > count
 }
 
 // ## Passing over unassigned readings
@@ -272,11 +277,11 @@ pub fn next_chance(history: History, settings: Settings, time: Time) -> Time? {
   proof reset_in_span(history, time)
   (strokes_end, _) = try history.latest_counter()
   if strokes_end < time { return none }
-  surface = history.strokes_around(time) else return time
+  surface = history.strokes_around(time) else return history.first_stroke_time()
   check_strokes(surface, settings) catch _ { return surface.end }
 
   (cut, _) = times_due(history, settings.lags, surface) catch reason {
-    return if reason is :awaiting_depth { none } else { time }
+    return if reason is :awaiting_depth { none } else { max(time, try history.first_depth_time()) }
   }
 
   depth = position_at(history, cut).hole
@@ -287,6 +292,32 @@ pub fn next_chance(history: History, settings: Settings, time: Time) -> Time? {
   if not settings.lags.covers(depth) { return none }
   last = last_barren_moment(history, settings, cut) else return time
   max(time, time_gone(history, settings.lags, last))
+}
+
+// While the pumps are stopped, the same mud stays at the surface. So if a reading at `time` is
+// unassigned, so are all the later ones before this.
+pub fn end_of_stop(history: History, settings: Settings, time: Time) -> Time {
+  claim every later: Time {
+    every cut: Time {
+      if history.is_valid()
+          and time <= later < result
+          and is_established(history, settings, cut, later) {
+        is_established(history, settings, cut, time)
+      }
+    }
+  } by {
+    stop_surfaces_one_cut(history, settings, cut, time, later, result - 1)
+  }
+
+  if (history.first_depth_time() else return time) > time { return time }
+  surface = history.strokes_around(time) else return time
+  proof reset_in_span(history, time)
+  check_strokes(surface, settings) catch _ { return time }
+
+  (strokes_end, _) = history.latest_counter() else panic("there are frames around the reading")
+  count = span.pumped(surface)
+  if has_passed(history, surface, count, min(time + least_stop_ms, strokes_end)) { return time }
+  first_time(time, strokes_end, later => has_passed(history, surface, count, later))
 }
 
 // A moment until which the bit stayed off bottom, or in a gap, from `start`.

@@ -160,6 +160,22 @@ test "a trip, a gap, a slow sensor or a depth outside the table is passed over i
   expect next_chance(history_of(bits, counts), settings_of(rows, 1000s), 400_000) == expected
 }
 
+test "readings from before either sensor began are passed over in one step" {
+  history = match each(0..2) {
+    0 => history_of([(300, 1000), (900, 1060)], pumping)
+    else => history_of(drilling, [(300, 7000), (900, 7600)])
+  }
+
+  expect next_chance(history, settings_of(lag_of_100), 5_000) == 300_000
+}
+
+test "a pump stop ends when the count moves, is reset, or is last heard of" {
+  (next, expected) = each(((910, 210), 900_001), ((910, 0), 900_001), ((910, 200), 910_000))
+  history = history_of(drilling, [(0, 0), (200, 200), (900, 200), next])
+  expect end_of_stop(history, settings_of(lag_of_100), each(200_000, 500_000)) == expected
+  expect end_of_stop(history, settings_of(lag_of_100), 100_000) == 100_000
+}
+
 test "a bit that's off bottom is passed over only until the tolerance changes" {
   var history = history_of([(0, 1000), (200, 1020), (210, 1019), (500, 1019)], [(0, 0), (500, 500)])
   history.set_tolerance(1_000)

@@ -235,6 +235,38 @@ pub proof fn later_reading_is_no_easier(
   }
 }
 
+// While the count stands still, from `time` until `end`, no new cut becomes established.
+proof fn stop_surfaces_one_cut(
+  history: History,
+  settings: Settings,
+  cut: Time,
+  time: Time,
+  later: Time,
+  end: Time,
+) {
+  require time <= later <= end and is_established(history, settings, cut, later)
+  require is_counted(history, time, end) and count_at(history, end) <= count_at(history, time)
+  require 0 <= frame_after(history.depths, 0) <= time
+  require not meaning.is_in_stroke_gap(history, settings, time)
+
+  claim is_established(history, settings, cut, time)
+
+  lags = settings.lags
+  part_is_counted(history, time, later, end)
+  moments.count_never_falls(history, time, later)
+  moments.count_never_falls(history, later, end)
+  moments.same_run(history, frame_after(history.strokes, time), frame_after(history.strokes, later))
+  prove every other: Time {
+    is_tracked(history, other, time) == (other <= time and is_tracked(history, other, later))
+  }
+
+  lag.lag_never_falls(lags, 0, hole_at(history, time))
+  prove cut <= time
+  due_is_sorted(history, lags, later)
+  prove meaning.reaches_back(history, lags, time)
+  prove meaning.reaches_forward(history, lags, time)
+}
+
 proof fn off_bottom_between_frames(history: History, time: Time) {
   (start, end) = (frame_before(history.depths, time), frame_after(history.depths, time))
   tolerance = history.tolerance_at(time)
