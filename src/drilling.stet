@@ -105,6 +105,8 @@ fn time_on_bottom<E>(
   var time = start, total = 0
   while time < end {
     invariant start <= time <= end
+
+    // A gap in any stretch ends the loop.
     invariant every moment in start..time { not is_hidden(history, settings, moment) }
 
     // The stretches add up, although each has its own tolerance.

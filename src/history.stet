@@ -130,7 +130,6 @@ pub fn History.record_all(
 
   var receipts = List<Receipt>()
   for done, frame in frames {
-    invariant receipts.size == done
     invariant @keeps_frames_of(old self)
     invariant every at in 0..done { @bears_out(receipts, frames, at, old self, now, limits) }
 

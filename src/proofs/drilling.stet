@@ -72,8 +72,4 @@ proof fn bit_moves_one_way(depths: Span<Position>, early: Int, late: Int) {
     first <= bit_in(depths, early) <= bit_in(depths, late) <= last
       or last <= bit_in(depths, late) <= bit_in(depths, early) <= first
   }
-
-  if depths.start <= early <= late <= depths.end {
-    linear.line_joins_its_ends(depths.start, first, depths.end, last, early)
-  }
 }

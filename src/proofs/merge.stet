@@ -77,7 +77,6 @@ proof fn last_shows_any_mixing(
   }
 
   hole_is_within_span(history, last)
-  hole_is_within_span(history, start)
   moments.hole_never_shrinks(history, start, last)
   if is_in_depth_gap(history, settings, last) {
     part_is_counted(history, first, start, time)
