@@ -139,10 +139,10 @@ The proofs rely on the store's tables working as documented. They're about calls
 - A line that has a `*` and lacks the right checksum is parsed as garbled, however it begins.
 - Once a connection has answered `ERR garbled`, it saves no frame of any kind. That each garbled line gets that answer, and that `ERR resend` and a close follow, is only tested.
 - A frame that's judged is saved unless it's a repeat, a conflict, late, from the future or unlikely. One that isn't saved changes nothing.
-- When frames arrive together, each one's verdict is true of it, and nothing is added but those that are reported as saved. That an unlikely one among them was measured from the very last one saved is only tested, as is turning verdicts into replies.
+- When frames arrive together, each one's verdict is true of it, and nothing is added but those that are reported as saved. Turning verdicts into replies is only tested.
 - No change alters or removes a saved frame, puts a depth or stroke frame among older ones, or alters `--hole-depth` once there's a depth frame.
 - The hole is as deep as it began, or as the deepest bit in any saved frame, so a trip never changes it. Strokes are never counted across a fall in the count. The hole's depth and the latest reset are proved right as they're saved with each frame, and aren't checked again when a data folder is opened.
-- No depth frame but the first deepens the hole by more than the drilling limit that it arrived under, with the spare for its own time. A frame that's `unlikely` would have.
+- No depth frame but the first deepens the hole by more than the drilling limit that it arrived under, with the spare for its own time. A frame that's `unlikely` would have, measured from the last depth frame that was saved before it arrived.
 - A stroke frame after the first is saved as a reset just when its count fell or broke the pump limit that it arrived under. Strokes are never counted across such a rise, whatever frames or limits come later. That the flags become these limits is only tested.
 
 ### The bottom tolerance
@@ -186,6 +186,8 @@ These are stated in the same way, in src/figures.stet. They're about how the fig
 ## What's only tested
 - Against a slow model, on generated rigs: each reading's exact reason, and the text and order of every listing's rows. The rigs have trips, gaps, stopped pumps, resets to a count other than 0, a pump limit and a bottom tolerance that may change, a hole that was already there, and a lag of zero.
 - That a sensor that resends gets a clean line's log, on generated streams with generated damage, including several values for one channel and time.
+- That no true depth is refused, in generated heave that's within the tolerance.
+- That every reading counts in `INTERVALS` while the pumps run at 7 strokes a minute or more, with stroke frames from 0.2 to 5 s apart.
 - That a restart with other limits, or none, leaves the log as it was.
 - That a reason other than `awaiting_strokes` or `awaiting_depth` never changes.
 - Reading queries, flags and the lag table's file, and `STATUS`. That the default gap is exactly 60 seconds, that a bad flag or table or another `--hole-depth` exits with 2, and that a corrected table corrects the log.

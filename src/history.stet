@@ -130,6 +130,8 @@ pub fn History.record_all(
 
   var receipts = List<Receipt>()
   for done, frame in frames {
+    invariant receipts.size == done
+    invariant frame_before(@depths, units.max_time) == latest_depth_time(receipts, frames, old self)
     invariant @keeps_frames_of(old self)
     invariant every at in 0..done { @bears_out(receipts, frames, at, old self, now, limits) }
 
@@ -167,9 +169,19 @@ spec fn History.bears_out(
     :conflict => @is_taken(frame) and not @has(frame)
     :late => @has_passed(frame) and not @is_taken(frame)
     :future => true
-    :unlikely => not was_saved and any start: Time {
-      @plunges_from(start, frame, limits) and start >= frame_before(before.depths, units.max_time)
-    }
+    :unlikely => not was_saved
+      and @plunges_from(latest_depth_time(receipts[..at], frames, before), frame, limits)
+  }
+}
+
+// The time of the last depth frame that had been saved once a batch had these receipts, or -1.
+spec fn latest_depth_time(receipts: [Receipt], frames: [Frame], before: History) -> Int {
+  receipt = receipts.last() else return frame_before(before.depths, units.max_time)
+  at = receipts.size - 1
+  if receipt is :saved and frames.get(at) is some(frame) and frame.measurement is :depth(_) {
+    frame.time
+  } else {
+    latest_depth_time(receipts[..at], frames, before)
   }
 }
 
