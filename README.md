@@ -187,7 +187,7 @@ These are stated in the same way, in src/figures.stet. They're about how the fig
 - Against a slow model, on generated rigs: each reading's exact reason, and the text and order of every listing's rows. The rigs have trips, gaps, stopped pumps, resets to a count other than 0, a pump limit and a bottom tolerance that may change, a hole that was already there, and a lag of zero.
 - That a sensor that resends gets a clean line's log, on generated streams with generated damage, including several values for one channel and time.
 - That no true depth is refused, in generated heave that's within the tolerance.
-- That every reading counts in `INTERVALS` while the pumps run at 7 strokes a minute or more, with stroke frames from 0.2 to 5 s apart.
+- That every reading counts in `INTERVALS` while the pumps run at 7 to 240 strokes a minute, with stroke frames from 0.2 to 5 s apart.
 - That a restart with other limits, or none, leaves the log as it was.
 - That a reason other than `awaiting_strokes` or `awaiting_depth` never changes.
 - Reading queries, flags and the lag table's file, and `STATUS`. That the default gap is exactly 60 seconds, that a bad flag or table or another `--hole-depth` exits with 2, and that a corrected table corrects the log.

@@ -1,5 +1,5 @@
 #!/usr/bin/env python3
-"""Checks that ten channels, read at the same times for a day, cost a listing little more than one."""
+"""Checks that ten channels that are read together cost a listing little more than one."""
 import rig
 
 SECONDS = range(86_401)
@@ -7,7 +7,7 @@ QUERIES = ["LOG 0 6000", "UNASSIGNED", "INTERVALS 0 6000 6000"]
 
 
 def read(channels):
-    rig.stream([f"CUTTINGS {1000 * second} {name} 1" for second in SECONDS[::2] for name in channels])
+    rig.stream([f"CUTTINGS {1000 * it} {name} 1" for it in SECONDS[::2] for name in channels])
 
 
 def main():

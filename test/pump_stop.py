@@ -1,5 +1,5 @@
 #!/usr/bin/env python3
-"""Checks that two days of ambiguous readings, with the pumps stopped, don't slow one metre above."""
+"""Checks that two days of ambiguous readings in a pump stop don't slow the metre above."""
 import rig
 
 SECONDS = range(172_801)
@@ -17,7 +17,7 @@ def main():
     server = rig.start_server(settings=[])
     try:
         assert server.stdout.readline()
-        rig.stream([f"DEPTH {1000 * second} {100 + min(second, 100) / 10:.1f}" for second in SECONDS])
+        rig.stream([f"DEPTH {1000 * it} {100 + min(it, 100) / 10:.1f}" for it in SECONDS])
         rig.stream([f"STROKES {1000 * second} {count(second)}" for second in SECONDS])
         rig.stream([f"CUTTINGS {1000 * second} gas 1" for second in [25, *SECONDS[60:]]])
         assert rig.listing("UNASSIGNED 172800000 172800000")[0][-1] == "ambiguous"
