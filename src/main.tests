@@ -230,6 +230,17 @@ test "a restart with another --hole-depth is refused, and changes nothing" {
   })
 }
 
+test "only a depth frame fixes --hole-depth" {
+  with_flags(["--hole-depth", "900"], () => {
+    save_all("STROKES", "0 0")
+    save_all("CUTTINGS", "0 gas 1")
+    start(usual_flags + ["--hole-depth", "800"])
+    expect send("again", "STATUS\n") == "STATUS hole=800.000 readings=1 strokes=0 strokes_time=0"
+    expect send_frame("again", "DEPTH 1 100") == "OK DEPTH 1"
+    expect refusal("--hole-depth 900").contains("began with another --hole-depth")
+  })
+}
+
 test "a log that began without --hole-depth can't be given one" {
   with_server(() => {
     _ = send_frame("bit", "DEPTH 1 100")
@@ -272,6 +283,35 @@ test "the log lists the readings in a range of depths, with both ends" {
   })
 }
 
+test "readings that share a time are listed by channel, in byte order" {
+  with_server(() => {
+    expect send_frames("rig", depth_frames + stroke_frames).count("OK ") == 4
+    save_all("CUTTINGS", "70000 gas 3, 30000 gas 2.5, 30000 Gas 7")
+    save_all("CUTTINGS", "10000 rock sand, 10000 gas 1, 70000 c1 4")
+    expect send_frame("rig", "CUTTINGS 30000 gas 2.50") == "ERR conflict CUTTINGS 30000 gas"
+    expect send("geologist", "LOG 100 106\nUNASSIGNED\n").lines() == [
+      "101.000 Gas 7 10000 30000",
+      "101.000 gas 2.5 10000 30000",
+      "END 2",
+      "10000 gas 1 before_history",
+      "10000 rock sand before_history",
+      "70000 c1 4 awaiting_strokes",
+      "70000 gas 3 awaiting_strokes",
+      "END 4",
+    ]
+  })
+}
+
+test "a stuck counter is taken for stopped pumps" {
+  with_server(() => {
+    expect send_frames("rig", depth_frames).count("OK ") == 2
+    save_all("STROKES", "0 0, 25000 25, 60000 25")
+    save_all("CUTTINGS", "40000 gas 1, 60000 gas 2")
+    expect send("geologist", "LOG 100 106\n")
+      == "100.500 gas 1 5000 40000\n100.500 gas 2 5000 60000\nEND 2"
+  })
+}
+
 test "a reading waits for a slow sensor, however long it takes" {
   with_server(() => {
     _ = send_frames("trap", cuttings_frames)
@@ -301,6 +341,22 @@ test "--max-gap sets how far apart a sensor's frames may be" {
   with_flags(["--max-gap", "59s"], () => {
     _ = send_frames("rig", depth_frames + stroke_frames + cuttings_frames)
     expect send("geologist", "UNASSIGNED 55000 55000\n") == "55000 gas 4 stroke_gap\nEND 1"
+  })
+}
+
+test "another --max-gap judges the saved frames afresh" {
+  with_server(() => {
+    expect send_frames("rig", depth_frames + stroke_frames).count("OK ") == 4
+    save_all("CUTTINGS", "30000 gas 2.5")
+    log = "101.000 gas 2.5 10000 30000\nEND 1"
+    expect send("geologist", "LOG 100 106\n") == log
+
+    start(usual_flags + ["--max-gap", "59s"])
+    expect send("stricter", "LOG 100 106\n") == "END 0"
+    expect send("stricter", "UNASSIGNED\n") == "30000 gas 2.5 stroke_gap\nEND 1"
+
+    start(usual_flags)
+    expect send("again", "LOG 100 106\n") == log
   })
 }
 
@@ -465,6 +521,27 @@ test "readings that share a cut count for 10 s from their channel's earliest" {
       "100.000 101.000 NUMBERS gas 4 2 5 8",
       "100.000 101.000 WORD rock 2 sand",
       "END 3",
+    ]
+  })
+}
+
+test "the first reading after an ambiguous pump stop counts" {
+  with_server(() => {
+    stop = List.filled_by(61, i => 40_000 + 1_000 * i)
+    expect send_frames("rig", depth_frames).count("OK ") == 2
+    save_all("STROKES", "0 0, 10000 10, 20000 10, 40000 30, 100000 30, 110000 40")
+    save_all("CUTTINGS", "35000 gas 1")
+    save_all("CUTTINGS", stop.map(time => "{time} gas 2").join(","))
+    save_all("CUTTINGS", "100001 gas 9")
+    expect send("geologist", "UNASSIGNED\n")
+      == stop.map(time => "{time} gas 2 ambiguous\n").join("") + "END 61"
+    expect intervals_of("100 103 1") == [
+      "100.000 101.000 DRILLED 1.000 10000 360.000 done",
+      "100.000 101.000 NUMBERS gas 1 1 1 1",
+      "101.000 102.000 DRILLED 1.000 10000 360.000 done",
+      "102.000 103.000 DRILLED 1.000 10000 360.000 open",
+      "102.000 103.000 NUMBERS gas 1 9 9 9",
+      "END 5",
     ]
   })
 }
@@ -1043,6 +1120,14 @@ test "the drilling limit's spare is the bottom tolerance, but at least 0.1 m" {
     for (bit, verdict) in exchange {
       expect send_frame("rig", "DEPTH 3000 {bit}") == "{verdict} DEPTH 3000"
     }
+  })
+}
+
+test "every frame gets the spare" {
+  with_flags(tolerating("2") + ["--max-drill-rate", "1"], () => {
+    save_all("DEPTH", "0 100, 1 102, 2 104")
+    expect send_frame("rig", "DEPTH 3 106.001") == "ERR unlikely DEPTH 3"
+    expect send("rig", "STATUS\n") == "STATUS hole=104.000 readings=0 bit=104.000 depth_time=2"
   })
 }
 
