@@ -1,12 +1,14 @@
 // Works out how much of an interval was drilled, and how fast.
 part proofs/drilling
 
+import ./covered { position_at }
 import ./figures { has_gap, is_hidden, is_inside, is_on_bottom, millimetres_drilled, ms_drilling }
 import ./grid { Interval }
 import ./history { History, silence_changes_nothing }
 import ./hole { Position }
 import ./linear { on_line }
-import ./merge { Settings, position_at }
+import ./merge { Settings }
+import ./moments
 import ./search { first_time }
 import ./span { Span }
 import ./timeline { covers, frame_after, frame_before }
@@ -55,7 +57,7 @@ pub fn measure<E>(
     ms == ms_drilling(history, top, bottom, units.max_time)
   }
 
-  proof merge.hole_is_sorted(history)
+  proof moments.hole_is_sorted(history)
   proof if every time in 0..units.max_time { not is_inside(history, top, bottom, time) } {
     one_visit(history, top, bottom, 0, 0, units.max_time)
   }

@@ -7,6 +7,7 @@
 // Nothing here is saved. The log is a function of the history, whatever order it arrived in.
 part proofs/merge
 
+import ./covered { depths_around, is_past_count, position_at, strokes_around }
 import ./history { History, silence_changes_nothing }
 import ./hole { Position }
 import ./lag { LagTable }
@@ -16,8 +17,8 @@ import ./meaning {
   surfaces_at,
 }
 import ./moments {
-  bit_at, count_at, due_at, hole_at, is_counted, is_tracked, later_cut_is_due_later,
-  part_is_counted,
+  bit_at, count_at, due_at, due_is_sorted, hole_at, hole_is_sorted, hole_is_within_span, is_counted,
+  is_tracked, later_cut_is_due_later, part_is_counted, reset_in_span,
 }
 import ./pumps { Counter }
 import ./search { first_time }
@@ -249,15 +250,9 @@ fn time_gone(history: History, lags: LagTable, last_cut: Time) -> Time {
 
   (strokes_end, _) = history.latest_counter() else panic("there are frames around the cut")
   count = due(history, lags, last_cut)
-  cleared = first_time(last_cut, strokes_end, time => has_passed(history, at_cut, count, time))
+  cleared = first_time(last_cut, strokes_end, time => is_past_count(history, at_cut, count, time))
   proof if history.is_valid() { cleared_once_gone(history, lags, last_cut, cleared) }
   cleared
-}
-
-// Whether the counter has gone beyond `count` at `time`, or has been reset since `start`.
-fn has_passed(history: History, start: Span<Counter>, count: Int, time: Time) -> Bool {
-  strokes = strokes_around(history, time)
-  strokes.last.since != start.first.since or span.pumped(strokes) > count
 }
 
 // ## Passing over unassigned readings
@@ -316,8 +311,8 @@ pub fn end_of_stop(history: History, settings: Settings, time: Time) -> Time {
 
   (strokes_end, _) = history.latest_counter() else panic("there are frames around the reading")
   count = span.pumped(surface)
-  if has_passed(history, surface, count, min(time + least_stop_ms, strokes_end)) { return time }
-  first_time(time, strokes_end, later => has_passed(history, surface, count, later))
+  if is_past_count(history, surface, count, min(time + least_stop_ms, strokes_end)) { return time }
+  first_time(time, strokes_end, later => is_past_count(history, surface, count, later))
 }
 
 // A moment until which the bit stayed off bottom, or in a gap, from `start`.
@@ -357,24 +352,4 @@ fn last_barren_moment(history: History, settings: Settings, start: Time) -> Time
   }
 
   last
-}
-
-// ## Lookups at a time that the frames are known to cover
-
-fn strokes_around(history: History, time: Time) -> Span<Counter> {
-  claim span.pumped(result) == count_at(history, time)
-
-  history.strokes_around(time) else panic("the stroke frames cover this time")
-}
-
-fn depths_around(history: History, time: Time) -> Span<Position> {
-  history.depths_around(time) else panic("the depth frames cover this time")
-}
-
-pub fn position_at(history: History, time: Time) -> Position {
-  claim result.bit == bit_at(history, time)
-  claim if history.is_valid() { result.hole == hole_at(history, time) }
-
-  proof silence_changes_nothing(history, time)
-  span.position(depths_around(history, time))
 }

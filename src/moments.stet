@@ -6,6 +6,7 @@ import ./history { History, silence_changes_nothing }
 import ./lag { LagTable }
 import ./linear { line_joins_its_ends, on_line, rising_line_never_falls }
 import ./timeline { covers, frame_after, frame_at, frame_before }
+import ./units { Time }
 
 // The count in the stroke frame at just this time.
 pub spec fn sent_count(history: History, time: Int) -> Int {

@@ -12,29 +12,6 @@ spec fn are_due(history: History, lags: LagTable, first: Time, last: Time, time:
     }
 }
 
-proof fn due_is_sorted(history: History, lags: LagTable, time: Time) {
-  claim every early: Time {
-    every late: Time {
-      if early <= late and is_tracked(history, early, time) and is_tracked(history, late, time) {
-        due_at(history, lags, early) <= due_at(history, lags, late)
-      }
-    }
-  } by {
-    later_cut_is_due_later(history, lags, early, late, time)
-  }
-}
-
-// The frames around a moment have the same `since` just when there's no reset between them.
-proof fn reset_in_span(history: History, time: Time) {
-  (start, end) = (frame_before(history.strokes, time), frame_after(history.strokes, time))
-  claim if covers(history.strokes, time) {
-    (history.counting_since(start) == history.counting_since(end))
-      == is_counted(history, time, time)
-  }
-
-  if history.counting_since(end) <= start <= end { moments.same_run(history, start, end) }
-}
-
 // The hole only deepens, so it's enough to look at the last moment that surfaces with `first`.
 proof fn last_shows_any_mixing(
   history: History,
@@ -84,16 +61,6 @@ proof fn last_shows_any_mixing(
   }
 }
 
-proof fn hole_is_within_span(history: History, time: Int) {
-  require covers(history.depths, time)
-
-  (start, end) = (frame_before(history.depths, time), frame_after(history.depths, time))
-  claim history.deepest_by(start) <= hole_at(history, time) <= history.deepest_by(end)
-
-  silence_changes_nothing(history, time)
-  silence_changes_nothing(history, end - 1)
-}
-
 // No reason is true of a reading whose cut is established, and it has only one cut.
 proof fn established_has_no_reason(history: History, settings: Settings, cut: Time, time: Time) {
   require is_established(history, settings, cut, time)
@@ -133,18 +100,6 @@ spec fn is_gone(history: History, lags: LagTable, cut: Time, time: Int) -> Bool 
   history.counting_since(frame_after(history.strokes, time))
       != history.counting_since(frame_after(history.strokes, cut))
     or count_at(history, time) > due_at(history, lags, cut)
-}
-
-pub proof fn hole_is_sorted(history: History) {
-  claim every early: Time {
-    every late: Time {
-      if early <= late and covers(history.depths, early) and covers(history.depths, late) {
-        hole_at(history, early) <= hole_at(history, late)
-      }
-    }
-  } by {
-    moments.hole_never_shrinks(history, early, late)
-  }
 }
 
 proof fn cleared_if_uncounted(history: History, lags: LagTable, last_cut: Time) {

@@ -1,4 +1,4 @@
-// Lemmas that take the count and the hole forward by a millisecond at a time.
+// Lemmas about the count and the hole from one millisecond to another.
 part of moments
 
 // Until the next reset, the latest one stays the same.
@@ -44,4 +44,51 @@ proof fn hole_step(history: History, time: Int) {
 
   // A bit that's going down only gets deeper, and one that's coming up stays inside the hole.
   rising_line_never_falls(start, first, end, last, time, time + 1)
+}
+
+// ## In the forms that the searches need
+
+pub proof fn hole_is_within_span(history: History, time: Int) {
+  require covers(history.depths, time)
+
+  (start, end) = (frame_before(history.depths, time), frame_after(history.depths, time))
+  claim history.deepest_by(start) <= hole_at(history, time) <= history.deepest_by(end)
+
+  silence_changes_nothing(history, time)
+  silence_changes_nothing(history, end - 1)
+}
+
+pub proof fn hole_is_sorted(history: History) {
+  claim every early: Time {
+    every late: Time {
+      if early <= late and covers(history.depths, early) and covers(history.depths, late) {
+        hole_at(history, early) <= hole_at(history, late)
+      }
+    }
+  } by {
+    hole_never_shrinks(history, early, late)
+  }
+}
+
+pub proof fn due_is_sorted(history: History, lags: LagTable, time: Time) {
+  claim every early: Time {
+    every late: Time {
+      if early <= late and is_tracked(history, early, time) and is_tracked(history, late, time) {
+        due_at(history, lags, early) <= due_at(history, lags, late)
+      }
+    }
+  } by {
+    later_cut_is_due_later(history, lags, early, late, time)
+  }
+}
+
+// The frames around a moment have the same `since` just when there's no reset between them.
+pub proof fn reset_in_span(history: History, time: Time) {
+  (start, end) = (frame_before(history.strokes, time), frame_after(history.strokes, time))
+  claim if covers(history.strokes, time) {
+    (history.counting_since(start) == history.counting_since(end))
+      == is_counted(history, time, time)
+  }
+
+  if history.counting_since(end) <= start <= end { same_run(history, start, end) }
 }
