@@ -10,6 +10,7 @@ import ./logged { Logged }
 import ./meaning
 import ./merge { Settings }
 import ./moments { hole_at }
+import ./surfacing
 import ./tally { Tally }
 import ./units { Time, Word, metres }
 
@@ -34,7 +35,7 @@ pub fn scan<E>(history: History, settings: Settings, grid: Grid, visit: fn(Text?
     }
   }
 
-  (start, _) = merge.surfacing_times(history, settings.lags, grid.top, grid.bottom)
+  (start, _) = surfacing.times_between(history, settings.lags, grid.top, grid.bottom)
   var next = logged.first_from(history, settings, start, () => visit(none))
   for at in 0..grid.count() {
     invariant if history.is_valid() {

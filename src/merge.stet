@@ -23,6 +23,7 @@ import ./moments {
 import ./pumps { Counter }
 import ./search { first_time }
 import ./span { Span }
+import ./surfacing
 import ./timeline { covers, frame_after, frame_before }
 import ./units { Depth, Millistrokes, Time, Tolerance }
 
@@ -156,7 +157,7 @@ fn times_due(history: History, lags: LagTable, surface: Span<Counter>) -> (Time,
 }
 
 // The count at which rock that's cut at `time` reaches the surface.
-fn due(history: History, lags: LagTable, time: Time) -> Int {
+pub fn due(history: History, lags: LagTable, time: Time) -> Int {
   claim if history.is_valid() { result == due_at(history, lags, time) }
 
   span.pumped(strokes_around(history, time)) + lags.lag_at(position_at(history, time).hole)
@@ -194,67 +195,6 @@ fn check_unmixed(depths: Span<Position>, depth: Depth, settings: Settings) {
   }
 }
 
-// ## From depths to times
-
-// A range of times that holds every reading that's logged from `top` to `bottom`, and few others.
-pub fn surfacing_times(
-  history: History,
-  lags: LagTable,
-  top: Depth,
-  bottom: Depth,
-) -> (Time, Time) {
-  // **Narrowing a listing drops no row.**
-  claim every time: Time {
-    every cut: Time {
-      if history.is_valid()
-          and is_one_lag_before(history, lags, cut, time)
-          and top <= hole_at(history, cut) <= bottom {
-        result.0 <= time <= result.1
-      }
-    }
-  }
-
-  (time_cleared(history, lags, top - 1), time_cleared(history, lags, bottom))
-}
-
-// No later reading is logged at `depth` or above, and no earlier one is logged below it.
-fn time_cleared(history: History, lags: LagTable, depth: Int) -> Time {
-  claim if history.is_valid() { is_cleared_at(history, lags, depth, result) }
-
-  proof hole_is_sorted(history)
-  depths_start = history.first_depth_time() else return 0
-  (depths_end, bottom) = history.latest_position() else return 0
-  proof hole_is_within_span(history, depths_end)
-  if position_at(history, depths_start).hole > depth { return 0 }
-  if bottom.hole <= depth { return units.max_time }
-
-  passed = first_time(depths_start, depths_end, time => position_at(history, time).hole > depth)
-  last_cut = passed - 1
-  time_gone(history, lags, last_cut)
-}
-
-// Rock that was cut up to `last_cut` surfaces no later than this, and the rest no earlier.
-fn time_gone(history: History, lags: LagTable, last_cut: Time) -> Time {
-  claim if history.is_valid() and covers(history.depths, last_cut) {
-    is_gone_at(history, lags, last_cut, result)
-  }
-
-  proof reset_in_span(history, last_cut)
-  proof if history.is_valid() and not is_counted(history, last_cut, last_cut) {
-    cleared_if_uncounted(history, lags, last_cut)
-  }
-
-  // Cuttings that were rising at a time with no count are never logged.
-  at_cut = history.strokes_around(last_cut) else return last_cut
-  if span.has_reset(at_cut) { return last_cut }
-
-  (strokes_end, _) = history.latest_counter() else panic("there are frames around the cut")
-  count = due(history, lags, last_cut)
-  cleared = first_time(last_cut, strokes_end, time => is_past_count(history, at_cut, count, time))
-  proof if history.is_valid() { cleared_once_gone(history, lags, last_cut, cleared) }
-  cleared
-}
-
 // ## Passing over unassigned readings
 
 // No reading from `time` is logged before this, and none at all if it's none.
@@ -281,12 +221,12 @@ pub fn next_chance(history: History, settings: Settings, time: Time) -> Time? {
 
   depth = position_at(history, cut).hole
   if depth < settings.lags.top() {
-    return max(time, time_cleared(history, settings.lags, settings.lags.top() - 1))
+    return max(time, surfacing.time_past_depth(history, settings.lags, settings.lags.top() - 1))
   }
 
   if not settings.lags.covers(depth) { return none }
   last = last_barren_moment(history, settings, cut) else return time
-  max(time, time_gone(history, settings.lags, last))
+  max(time, surfacing.time_past_cut(history, settings.lags, last))
 }
 
 // While the pumps are stopped, the same mud stays at the surface. So if a reading at `time` is

@@ -1,7 +1,7 @@
 import ./model { Outcome, Rig, Step, Well }
-import ./rig { add, catch_up, history_of, model_settings, settings_of }
-
-const lag_of_100 = "0,100\n5000,100"
+import ./rig {
+  add, catch_up, drilling, history_of, lag_of_100, model_settings, pumping, settings_of,
+}
 
 // Returns the depth in metres, or the reason that there's none.
 fn logged(history: History, second: Int, rows: Str = lag_of_100, max_gap: Duration = 1h) -> Text {
@@ -14,12 +14,6 @@ fn logged(history: History, second: Int, rows: Str = lag_of_100, max_gap: Durati
 
   "{units.metres(cut.depth)}"
 }
-
-// A metre every ten seconds.
-const drilling: List<(Int, Int)> = [(0, 1000), (1000, 1100)]
-
-// A stroke a second.
-const pumping: List<(Int, Int)> = [(0, 0), (1000, 1000)]
 
 test "a reading is logged at the depth that was drilled one lag earlier" {
   history = history_of(drilling, pumping)
@@ -127,12 +121,6 @@ test "a depth gap can't hide drilling with the pumps stopped" {
   // Here the frames before the gap already show it.
   expect logged(history_of(bits + [(150, 1011), (2000, 1012)], counts), 300, max_gap: 100s)
     == "ambiguous"
-}
-
-test "a range of depths narrows the search to the times when they surfaced" {
-  history = history_of(drilling, pumping)
-  lags = settings_of(lag_of_100).lags
-  expect surfacing_times(history, lags, 1_010_000, 1_020_000) == (200_000, 300_010)
 }
 
 test "a trip, a gap, a slow sensor or a depth outside the table is passed over in one step" {

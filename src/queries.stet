@@ -5,6 +5,7 @@ import ./meaning { is_established }
 import ./merge { Cut, Settings, Unassigned }
 import ./moments { hole_at }
 import ./protocol { Listing }
+import ./surfacing
 import ./units { Time, Word, metres }
 
 // What becomes of all the readings that are taken at one time.
@@ -50,7 +51,7 @@ pub fn scan<E>(history: History, settings: Settings, listing: Listing, visit: fn
   }
 
   (start, end) = match listing {
-    :log(top, bottom) => merge.surfacing_times(history, settings.lags, top, bottom)
+    :log(top, bottom) => surfacing.times_between(history, settings.lags, top, bottom)
     :unassigned(start, end) => (start, end)
     :intervals(grid) => return intervals.scan(history, settings, grid, visit)
   }

@@ -6,6 +6,14 @@ import ./merge { Settings }
 import ./model { Rig, Well }
 import ./protocol { Frame, Measurement }
 
+pub const lag_of_100 = "0,100\n5000,100"
+
+// A metre every ten seconds.
+pub const drilling: List<(Int, Int)> = [(0, 1000), (1000, 1100)]
+
+// A stroke a second.
+pub const pumping: List<(Int, Int)> = [(0, 0), (1000, 1000)]
+
 pub fn add(
   edit history: History,
   time: Int,

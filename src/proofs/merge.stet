@@ -71,87 +71,6 @@ proof fn established_has_no_reason(history: History, settings: Settings, cut: Ti
   }
 }
 
-// ## From depths to times
-
-// Whether the rock down to `depth` surfaces no later than `cleared`, and the rest no earlier.
-spec fn is_cleared_at(history: History, lags: LagTable, depth: Int, cleared: Time) -> Bool {
-  every time: Time {
-    every cut: Time {
-      if is_one_lag_before(history, lags, cut, time) {
-        if hole_at(history, cut) <= depth { time <= cleared } else { time >= cleared }
-      }
-    }
-  }
-}
-
-// The same, for the rock that was cut up to `last_cut`.
-spec fn is_gone_at(history: History, lags: LagTable, last_cut: Time, cleared: Time) -> Bool {
-  every time: Time {
-    every cut: Time {
-      if is_one_lag_before(history, lags, cut, time) {
-        if cut <= last_cut { time <= cleared } else { time >= cleared }
-      }
-    }
-  }
-}
-
-// Whether the rock from `cut` has gone by at `time`, or a reset has lost track of it.
-spec fn is_gone(history: History, lags: LagTable, cut: Time, time: Int) -> Bool {
-  history.counting_since(frame_after(history.strokes, time))
-      != history.counting_since(frame_after(history.strokes, cut))
-    or count_at(history, time) > due_at(history, lags, cut)
-}
-
-proof fn cleared_if_uncounted(history: History, lags: LagTable, last_cut: Time) {
-  require not is_counted(history, last_cut, last_cut)
-
-  claim is_gone_at(history, lags, last_cut, last_cut)
-
-  prove every time: Time {
-    every cut: Time {
-      if is_counted(history, cut, time) { not (cut <= last_cut <= time) }
-    }
-  } by {
-    if cut <= last_cut <= time { part_is_counted(history, cut, last_cut, time) }
-  }
-}
-
-proof fn cleared_once_gone(history: History, lags: LagTable, last_cut: Time, cleared: Time) {
-  require covers(history.depths, last_cut) and is_counted(history, last_cut, last_cut)
-  require last_cut <= cleared <= frame_before(history.strokes, units.max_time)
-  require cleared == frame_before(history.strokes, units.max_time)
-    or is_gone(history, lags, last_cut, cleared)
-  require cleared == last_cut or not is_gone(history, lags, last_cut, cleared - 1)
-
-  claim is_gone_at(history, lags, last_cut, cleared)
-
-  prove every time: Time {
-    every cut: Time {
-      if is_one_lag_before(history, lags, cut, time) {
-        if cut <= last_cut { time <= cleared } else { time >= cleared }
-      }
-    }
-  } by {
-    // After `cleared`, the count has passed the last cut, and so all the rock before it.
-    if cut <= last_cut and cleared < time {
-      part_is_counted(history, last_cut, cleared, time)
-      moments.same_run(
-        history,
-        frame_after(history.strokes, last_cut),
-        frame_after(history.strokes, cleared),
-      )
-      moments.count_never_falls(history, cleared, time)
-      later_cut_is_due_later(history, lags, cut, last_cut, time)
-    }
-
-    // Before `cleared`, the count hasn't passed the last cut, so no later rock is the first due.
-    if cut > last_cut and time < cleared {
-      part_is_counted(history, last_cut, time, cleared - 1)
-      moments.count_never_falls(history, time, cleared - 1)
-    }
-  }
-}
-
 // ## Passing over unassigned readings
 
 // What a reading that's logged at `later` shows about an earlier one at `time`.
