@@ -11,7 +11,7 @@ import ./merge { Settings }
 import ./moments
 import ./search { first_time }
 import ./span { Span }
-import ./timeline { covers, frame_after, frame_before }
+import ./timeline { covers, frame_before }
 import ./units { Depth, Time, Tolerance }
 
 pub type MetresAnHour = Decimal(3)

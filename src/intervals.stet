@@ -14,8 +14,9 @@ import ./surfacing
 import ./tally { Tally }
 import ./units { Time, Word, metres }
 
-// While the pumps are stopped, a sensor measures the same mud over and over. But the count also
-// stands still between slow strokes, so readings that share a cut count for this many milliseconds.
+// This is one of the rules in NOTES.md: readings that share a cut count for this many milliseconds
+// from their channel's earliest. That covers the wait between slow strokes, and leaves out a pump
+// stop, in which a sensor measures the same mud over and over.
 const max_stroke_wait = 10_000
 
 // Calls `visit` with each row, and with none for each step that makes no row.

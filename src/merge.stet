@@ -7,34 +7,26 @@
 // Nothing here is saved. The log is a function of the history, whatever order it arrived in.
 part proofs/merge
 
-import ./covered { depths_around, is_past_count, position_at, strokes_around }
+import ./covered { depths_around, position_at, strokes_around }
 import ./history { History, silence_changes_nothing }
 import ./hole { Position }
 import ./lag { LagTable }
-import ./linear
 import ./meaning {
   is_established, is_flaw, is_in_depth_gap, is_one_lag_before, is_reason, may_hide_drilling,
   surfaces_at,
 }
 import ./moments {
-  bit_at, count_at, due_at, due_is_sorted, hole_at, hole_is_sorted, hole_is_within_span, is_counted,
-  is_tracked, later_cut_is_due_later, part_is_counted, reset_in_span,
+  count_at, due_at, due_is_sorted, hole_at, hole_is_within_span, is_tracked, part_is_counted,
+  reset_in_span,
 }
 import ./pumps { Counter }
 import ./search { first_time }
 import ./span { Span }
-import ./surfacing
 import ./timeline { covers, frame_after, frame_before }
-import ./units { Depth, Millistrokes, Time, Tolerance }
+import ./units { Depth, Time, Tolerance }
 
 // Rock from depths this many millimetres apart may surface together, and count as from one depth.
 const max_mixing = 100
-
-// A trip is passed over this many depth frames at a time, so that it holds up no sensor.
-const frames_per_skip = 10_000
-
-// The count also stands still between strokes, and that isn't worth a search for where it ends.
-const least_stop_ms = 10_000
 
 pub data Settings {
   lags: LagTable,
@@ -106,7 +98,7 @@ pub fn find_cut(history: History, settings: Settings, time: Time) -> Cut fails U
 
 // The first and last moments whose rock is due at the count in `surface`. They differ if the count
 // stood still.
-fn times_due(history: History, lags: LagTable, surface: Span<Counter>) -> (Time, Time) {
+pub fn times_due(history: History, lags: LagTable, surface: Span<Counter>) -> (Time, Time) {
   proved require history.strokes_around(surface.time) == some(surface)
     and not span.has_reset(surface)
 
@@ -156,6 +148,17 @@ fn times_due(history: History, lags: LagTable, surface: Span<Counter>) -> (Time,
   (first, last)
 }
 
+// Whether `first` is one lag before `time`, and just the moments up to `last` surface with it.
+spec fn are_due(history: History, lags: LagTable, first: Time, last: Time, time: Time) -> Bool {
+  is_one_lag_before(history, lags, first, time)
+    and first <= last
+    and (last == first
+      or (surfaces_at(history, lags, first, time) and surfaces_at(history, lags, last, time)))
+    and every other: Time {
+      if surfaces_at(history, lags, other, time) { first <= other <= last }
+    }
+}
+
 // The count at which rock that's cut at `time` reaches the surface.
 pub fn due(history: History, lags: LagTable, time: Time) -> Int {
   claim if history.is_valid() { result == due_at(history, lags, time) }
@@ -165,7 +168,7 @@ pub fn due(history: History, lags: LagTable, time: Time) -> Int {
 
 // Fails unless the count is known. The counter keeps a total, so a gap loses no strokes, but it
 // does hide when they were pumped.
-fn check_strokes(strokes: Span<Counter>, settings: Settings) {
+pub fn check_strokes(strokes: Span<Counter>, settings: Settings) {
   if span.has_reset(strokes) { fail Unassigned.counter_reset }
   if strokes.duration() > settings.max_gap and strokes.first.strokes != strokes.last.strokes {
     fail Unassigned.stroke_gap
@@ -193,103 +196,4 @@ fn check_unmixed(depths: Span<Position>, depth: Depth, settings: Settings) {
   if is_gap and depths.last.hole >= too_deep {
     if settings.lags.lag_at(too_deep) == settings.lags.lag_at(depth) { fail Unassigned.depth_gap }
   }
-}
-
-// ## Passing over unassigned readings
-
-// No reading from `time` is logged before this, and none at all if it's none.
-pub fn next_chance(history: History, settings: Settings, time: Time) -> Time? {
-  claim every later: Time {
-    every cut: Time {
-      if history.is_valid() and later >= time and is_established(history, settings, cut, later) {
-        result is some(chance) and chance <= later
-      }
-    }
-  } by {
-    later_reading_is_no_easier(history, settings, time, cut, later)
-  }
-
-  proof reset_in_span(history, time)
-  (strokes_end, _) = try history.latest_counter()
-  if strokes_end < time { return none }
-  surface = history.strokes_around(time) else return history.first_stroke_time()
-  check_strokes(surface, settings) catch _ { return surface.end }
-
-  (cut, _) = times_due(history, settings.lags, surface) catch reason {
-    return if reason is :awaiting_depth { none } else { max(time, try history.first_depth_time()) }
-  }
-
-  depth = position_at(history, cut).hole
-  if depth < settings.lags.top() {
-    return max(time, surfacing.time_past_depth(history, settings.lags, settings.lags.top() - 1))
-  }
-
-  if not settings.lags.covers(depth) { return none }
-  last = last_barren_moment(history, settings, cut) else return time
-  max(time, surfacing.time_past_cut(history, settings.lags, last))
-}
-
-// While the pumps are stopped, the same mud stays at the surface. So if a reading at `time` is
-// unassigned, so are all the later ones before this.
-pub fn end_of_stop(history: History, settings: Settings, time: Time) -> Time {
-  claim every later: Time {
-    every cut: Time {
-      if history.is_valid()
-          and time <= later < result
-          and is_established(history, settings, cut, later) {
-        is_established(history, settings, cut, time)
-      }
-    }
-  } by {
-    stop_surfaces_one_cut(history, settings, cut, time, later, result - 1)
-  }
-
-  if (history.first_depth_time() else return time) > time { return time }
-  surface = history.strokes_around(time) else return time
-  proof reset_in_span(history, time)
-  check_strokes(surface, settings) catch _ { return time }
-
-  (strokes_end, _) = history.latest_counter() else panic("there are frames around the reading")
-  count = span.pumped(surface)
-  if is_past_count(history, surface, count, min(time + least_stop_ms, strokes_end)) { return time }
-  first_time(time, strokes_end, later => is_past_count(history, surface, count, later))
-}
-
-// A moment until which the bit stayed off bottom, or in a gap, from `start`.
-fn last_barren_moment(history: History, settings: Settings, start: Time) -> Time? {
-  claim every time: Time {
-    if history.is_valid() and result is some(end) and start <= time <= end {
-      is_in_depth_gap(history, settings, time)
-        or bit_at(history, time) < hole_at(history, time) - history.tolerance_at(time)
-    }
-  } by {
-    off_bottom_between_frames(history, time)
-  }
-
-  claim if result is some(end) { covers(history.depths, end) }
-
-  depths = depths_around(history, start)
-  if depths.duration() > settings.max_gap and start < depths.end { return depths.end - 1 }
-
-  (tolerance, until) = history.tolerance_from(start)
-  var last: Time? = none
-  for frame in history.depths.all().from(depths.start).through(until).limit(frames_per_skip) {
-    invariant if last is some(end) {
-      end <= until and history.depths.row(end) is not none and every time: Time {
-        if time <= end { not _rest.rows_left().has(time) }
-      }
-    }
-
-    invariant every time: Time {
-      if depths.start <= time <= until and history.depths.row(time) is some(passed) {
-        _rest.rows_left().has(time) or passed.hole - passed.bit > tolerance
-      }
-    }
-
-    position = frame.value()
-    if position.hole - position.bit <= tolerance { break }
-    if frame.key() >= start { last = frame.key() }
-  }
-
-  last
 }

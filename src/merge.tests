@@ -123,56 +123,6 @@ test "a depth gap can't hide drilling with the pumps stopped" {
     == "ambiguous"
 }
 
-test "a trip, a gap, a slow sensor or a depth outside the table is passed over in one step" {
-  trip: List<(Int, Int)> = [
-    (0, 1000),
-    (200, 1020),
-    (210, 900),
-    (700, 900),
-    (710, 1020),
-    (1000, 1040),
-  ]
-  (bits, counts, rows, expected): (List<(Int, Int)>, List<(Int, Int)>, Str, Int?) = match each(
-    0..8
-  ) {
-    0 => (drilling, pumping, lag_of_100, 400_000)
-    1 => (trip, pumping, lag_of_100, 800_001)
-    2 => ([(0, 1000), (1001, 1100)], pumping + [(2000, 2000)], lag_of_100, 1_101_000)
-    3 => (drilling, [(0, 0), (1001, 1001)], lag_of_100, 1_001_000)
-    4 => (drilling, pumping, "1050,100\n1100,100", 600_000)
-    5 => (drilling, pumping, "0,100\n1029,100", none)
-    6 => ([(0, 1000), (200, 1020)], pumping, lag_of_100, none)
-    else => (drilling, [(0, 0), (399, 399)], lag_of_100, none)
-  }
-
-  expect next_chance(history_of(bits, counts), settings_of(rows, 1000s), 400_000) == expected
-}
-
-test "readings from before either sensor began are passed over in one step" {
-  history = match each(0..2) {
-    0 => history_of([(300, 1000), (900, 1060)], pumping)
-    else => history_of(drilling, [(300, 7000), (900, 7600)])
-  }
-
-  expect next_chance(history, settings_of(lag_of_100), 5_000) == 300_000
-}
-
-test "a pump stop ends when the count moves, is reset, or is last heard of" {
-  (next, expected) = each(((910, 210), 900_001), ((910, 0), 900_001), ((910, 200), 910_000))
-  history = history_of(drilling, [(0, 0), (200, 200), (900, 200), next])
-  expect end_of_stop(history, settings_of(lag_of_100), each(200_000, 500_000)) == expected
-  expect end_of_stop(history, settings_of(lag_of_100), 100_000) == 100_000
-}
-
-test "a bit that's off bottom is passed over only until the tolerance changes" {
-  var history = history_of([(0, 1000), (200, 1020), (210, 1019), (500, 1019)], [(0, 0), (500, 500)])
-  history.set_tolerance(1_000)
-  add(edit history, 1_000_000, :depth(1_019_000))
-  add(edit history, 1_000_000, :strokes(1000))
-  expect logged(history, 600) == "off_bottom" and logged(history, 601) == "1020.000"
-  expect next_chance(history, settings_of(lag_of_100), 400_000) == 600_001
-}
-
 test "the bottom tolerance doesn't change what's ambiguous" {
   (drilled, expected) = each((100, "1000.000"), (101, "ambiguous"))
   var history = History()
@@ -220,18 +170,5 @@ test "later frames never move a reading that has stopped waiting" (well: Well, s
         settled[time] = outcome
       }
     }
-  }
-}
-
-test "no logged reading is passed over" (well: Well, steps: List<Step>) {
-  settings = model_settings(well)
-  var rig = Rig { well }, history = History(), next_logged: Int? = none
-  for step in steps.first_items(20) { rig.apply(step) }
-  catch_up(edit history, rig)
-
-  for time in reverse 0..=rig.end() + 1 {
-    if rig.outcome(time) is :logged(_, _) { next_logged = time }
-    chance = next_chance(history, settings, time)
-    if next_logged is some(latest) { expect chance is some(found) and time <= found <= latest }
   }
 }

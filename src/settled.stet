@@ -5,6 +5,7 @@ import ./figures {
   ms_drilling,
 }
 import ./history { History }
+import ./logged
 import ./meaning { is_established, may_hide_drilling }
 import ./merge { Settings }
 import ./moments {
@@ -189,7 +190,7 @@ proof fn was_established(
 
   lags = settings.lags
   depth = hole_at(after, cut)
-  merge.later_reading_is_no_easier(before, settings, time, later_cut, later)
+  logged.later_reading_is_no_easier(before, settings, time, later_cut, later)
   part_is_counted(after, cut, time, time)
   strokes_stay(before, after, time)
   prove covers(before.depths, cut)
