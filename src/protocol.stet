@@ -8,10 +8,10 @@ const max_intervals = 100_000
 pub type Measurement = depth(Depth) | strokes(Strokes) | cuttings(channel: Word, value: Word)
 pub data Frame { time: Time, measurement: Measurement }
 
-pub type Listing =
-  | log(top: Depth, bottom: Depth)      // with both ends
-  | unassigned(start: Time, end: Time)  // with both ends
-  | intervals(Grid)
+// The readings that a LOG or an UNASSIGNED asks for. A range includes both ends.
+pub type Selection = log(top: Depth, bottom: Depth) | unassigned(start: Time, end: Time)
+
+pub type Listing = readings(Selection) | intervals(Grid)
 
 pub type Request =
   | frame(Frame)
@@ -65,12 +65,12 @@ fn parse_listing(words: [Str]) -> Listing? {
   match words {
     ["LOG", from, to] => {
       (top, bottom) = (try parse_depth(from), try parse_depth(to))
-      if top <= bottom { :log(top, bottom) } else { none }
+      if top <= bottom { :readings(:log(top, bottom)) } else { none }
     }
-    ["UNASSIGNED"] => :unassigned(0, units.max_time)
+    ["UNASSIGNED"] => :readings(:unassigned(0, units.max_time))
     ["UNASSIGNED", from, to] => {
       (start, end) = (try parse_time(from), try parse_time(to))
-      if start <= end { :unassigned(start, end) } else { none }
+      if start <= end { :readings(:unassigned(start, end)) } else { none }
     }
     ["INTERVALS", from, to, length] => {
       (top, bottom, step) = (try parse_depth(from), try parse_depth(to), try parse_depth(length))

@@ -1,15 +1,10 @@
 // Answers a geologist's queries.
 import ./history { History }
 import ./intervals
-import ./meaning { is_established }
-import ./merge { Cut, Settings, Unassigned }
-import ./moments { hole_at }
+import ./merge { Settings }
 import ./protocol { Listing }
-import ./surfacing
-import ./units { Time, Word, metres }
-
-// What becomes of all the readings that are taken at one time.
-type Fate = logged(Cut) | unassigned(Unassigned)
+import ./readings
+import ./units { metres }
 
 pub fn status(history: History) -> Text {
   var reply = "STATUS hole={metres(history.hole_depth())} readings={history.readings.size()}"
@@ -24,125 +19,18 @@ pub fn status(history: History) -> Text {
   reply + "\n"
 }
 
-// Calls `visit` for each small step of the listing, with its row if it makes one. Readings come in
-// order of time, which for the log is also the order of depth.
+// Calls `visit` for each small step of the listing, with its row if it makes one.
 pub fn scan<E>(history: History, settings: Settings, listing: Listing, visit: fn(Text?) fails E) {
-  // Every reading that belongs in the listing is given a row, and nothing else is.
-  claim every key: (Time, Word) {
-    if succeeds
-        and history.is_valid()
-        and history.readings.row(key) is not none
-        and belongs(history, settings, listing, key.0) {
-      row(key: key) returned some(_)
+  // Each listing is made by the scan whose claims say what it has.
+  claim if succeeds {
+    match listing {
+      :readings(selection) => readings.scan(history, settings, selection, _) returned _
+      :intervals(grid) => intervals.scan(history, settings, grid, _) returned _
     }
   }
 
-  claim before row(listed, key, value, fate) {
-    history.readings.row(key) == some(value)
-      and is_in_range(listing, key.0)
-      and (not history.is_valid()
-        or (is_fate(history, settings, key.0, fate)
-          and is_listed(listed, fate) == is_of_kind(history, settings, listing, key.0)))
-  }
-
-  // **Channels that are read together share one search,** which is most of a row's cost.
-  claim before merge.find_cut(_, _, time) {
-    listing is :intervals(_) or merge.find_cut(time: time) never called
-  }
-
-  (start, end) = match listing {
-    :log(top, bottom) => surfacing.times_between(history, settings.lags, top, bottom)
-    :unassigned(start, end) => (start, end)
-    :intervals(grid) => return intervals.scan(history, settings, grid, visit)
-  }
-
-  prove every time: Time {
-    if history.is_valid() and belongs(history, settings, listing, time) { start <= time <= end }
-  }
-
-  var latest: (Time, Fate)? = none
-  for reading in history.readings.all().from(start).through(end) {
-    invariant every key: (Time, Word) {
-      if history.is_valid()
-          and history.readings.row(key) is not none
-          and belongs(history, settings, listing, key.0) {
-        _rest.rows_left().has(key) or row(key: key) returned some(_)
-      }
-    }
-
-    invariant if history.is_valid() and latest is some((time, fate)) {
-      is_fate(history, settings, time, fate)
-    }
-
-    invariant every time: Time {
-      if merge.find_cut(time: time) called { latest is some((searched, _)) and time <= searched }
-    }
-
-    invariant every key: (Time, Word) {
-      if _rest.rows_left().has(key) and latest is some((searched, _)) { searched <= key.0 }
-    }
-
-    time = reading.key().0
-    fate = match latest {
-      some((searched, known)) if searched == time => known
-      else => find_fate(history, settings, time)
-    }
-
-    latest = (time, fate)
-    visit(row(listing, reading.key(), reading.value(), fate))
-  }
-}
-
-fn find_fate(history: History, settings: Settings, time: Time) -> Fate {
-  cut = merge.find_cut(history, settings, time) catch reason { return :unassigned(reason) }
-  :logged(cut)
-}
-
-fn row(listing: Listing, key: (Time, Word), value: Word, fate: Fate) -> Text? {
-  claim (result is not none) == is_listed(listing, fate)
-
-  (time, channel) = key
-  match (listing, fate) {
-    (:log(top, bottom), :logged(cut)) if top <= cut.depth <= bottom =>
-      "{metres(cut.depth)} {channel} {value} {cut.time} {time}\n"
-    (:unassigned(_, _), :unassigned(reason)) => "{time} {channel} {value} {reason.name}\n"
-    else => none
-  }
-}
-
-spec fn is_listed(listing: Listing, fate: Fate) -> Bool {
-  match fate {
-    :logged(cut) => listing is :log(top, bottom) and top <= cut.depth <= bottom
-    :unassigned(_) => listing is :unassigned(_, _)
-  }
-}
-
-// Whether that's true of a reading that's taken at `time`.
-spec fn is_fate(history: History, settings: Settings, time: Time, fate: Fate) -> Bool {
-  match fate {
-    :logged(cut) =>
-      is_established(history, settings, cut.time, time) and cut.depth == hole_at(history, cut.time)
-    :unassigned(reason) => meaning.is_reason(history, settings, reason, time)
-      and every cut: Time { not is_established(history, settings, cut, time) }
-  }
-}
-
-// Whether a reading that's taken at `time` belongs in the listing.
-spec fn belongs(history: History, settings: Settings, listing: Listing, time: Time) -> Bool {
-  is_of_kind(history, settings, listing, time) and is_in_range(listing, time)
-}
-
-spec fn is_in_range(listing: Listing, time: Time) -> Bool {
-  if listing is :unassigned(start, end) { start <= time <= end } else { true }
-}
-
-// Whether it's logged at the depths that a LOG asks for, or has no depth for an UNASSIGNED.
-spec fn is_of_kind(history: History, settings: Settings, listing: Listing, time: Time) -> Bool {
   match listing {
-    :log(top, bottom) => any cut: Time {
-      is_established(history, settings, cut, time) and top <= hole_at(history, cut) <= bottom
-    }
-    :unassigned(_, _) => every cut: Time { not is_established(history, settings, cut, time) }
-    :intervals(_) => false  // No reading has a row of its own.
+    :readings(selection) => readings.scan(history, settings, selection, visit)
+    :intervals(grid) => intervals.scan(history, settings, grid, visit)
   }
 }

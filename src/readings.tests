@@ -1,9 +1,9 @@
 import ./model { Rig, Step, Well }
 import ./rig { add, catch_up, model_settings }
 
-fn rows_of(history: History, well: Well, listing: Listing) -> List<Text> {
+fn rows_of(history: History, well: Well, selection: Selection) -> List<Text> {
   var rows = List<Text>()
-  scan(history, model_settings(well), listing, row => {
+  scan(history, model_settings(well), selection, row => {
     if row is some(text) { rows.push(text) }
   })
 
