@@ -7,7 +7,7 @@ import ./moments {
   bit_at, count_at, due_at, hole_at, is_tracked, later_cut_is_due_later, part_is_counted,
 }
 import ./protocol { Frame }
-import ./timeline { agree_through, covers, frame_after, frame_before }
+import ./timeline { agree_through, covers, row_after, row_before }
 import ./units { Time }
 
 // Whether a reading that `a` logs is neither unassigned in `b` nor logged anywhere else.
@@ -55,7 +55,7 @@ pub proof fn jump_is_never_counted(
   require after.keeps_limits_since(before, limits) and later.keeps_frames_of(after)
   require before.strokes.row(jump) is none and after.strokes.row(jump) is not none
 
-  previous = frame_before(after.strokes, jump - 1)
+  previous = row_before(after.strokes, jump - 1)
   rise = moments.sent_count(after, jump) - moments.sent_count(after, previous)
   claim if previous >= 0
       and limits.is_jump(rise, jump - previous)
@@ -64,7 +64,7 @@ pub proof fn jump_is_never_counted(
     not moments.is_counted(later, start, end)
   }
 
-  last = frame_after(later.strokes, end)
+  last = row_after(later.strokes, end)
   if later.counting_since(last) <= jump <= last { moments.same_run(later, jump, last) }
 }
 
@@ -166,7 +166,7 @@ pub proof fn stays_established(
       other > cut and due_at(after, lags, other) > count_at(after, time)
     }
   } by {
-    prove frame_after(before.depths, other) < 0
+    prove row_after(before.depths, other) < 0
     prove every rising: Time {
       if is_tracked(before, rising, time) {
         due_at(after, lags, rising) <= due_at(after, lags, other)
@@ -184,8 +184,8 @@ pub proof fn stays_established(
 pub proof fn strokes_stay(before: History, after: History, time: Time) {
   require after.keeps_frames_of(before) and covers(before.strokes, time)
 
-  (start, end) = (frame_before(before.strokes, time), frame_after(before.strokes, time))
-  claim frame_before(after.strokes, time) == start and frame_after(after.strokes, time) == end
+  (start, end) = (row_before(before.strokes, time), row_after(before.strokes, time))
+  claim row_before(after.strokes, time) == start and row_after(after.strokes, time) == end
   claim moments.sent_count(after, start) == moments.sent_count(before, start)
   claim moments.sent_count(after, end) == moments.sent_count(before, end)
   claim count_at(after, time) == count_at(before, time)
@@ -198,8 +198,8 @@ pub proof fn strokes_stay(before: History, after: History, time: Time) {
 pub proof fn depths_stay(before: History, after: History, time: Time) {
   require after.keeps_frames_of(before) and covers(before.depths, time)
 
-  (start, end) = (frame_before(before.depths, time), frame_after(before.depths, time))
-  claim frame_before(after.depths, time) == start and frame_after(after.depths, time) == end
+  (start, end) = (row_before(before.depths, time), row_after(before.depths, time))
+  claim row_before(after.depths, time) == start and row_after(after.depths, time) == end
   claim bit_at(after, time) == bit_at(before, time)
     and hole_at(after, time) == hole_at(before, time)
   claim after.deepest_by(end) == before.deepest_by(end)

@@ -11,7 +11,7 @@ import ./merge { Settings }
 import ./moments
 import ./search { first_time }
 import ./span { Span }
-import ./timeline { covers, frame_before }
+import ./timeline { covers, row_before }
 import ./units { Depth, Time, Tolerance }
 
 pub type MetresAnHour = Decimal(3)
@@ -94,7 +94,7 @@ fn time_on_bottom<E>(
   end: Time,
   pause: fn() fails E,
 ) -> Time? {
-  proved require start <= end <= frame_before(history.depths, units.max_time)
+  proved require start <= end <= row_before(history.depths, units.max_time)
 
   claim if succeeds {
     (result is none) == any moment in start..end { is_hidden(history, settings, moment) }
@@ -132,7 +132,7 @@ fn time_within<E>(
   end: Time,
   pause: fn() fails E,
 ) -> Time? {
-  proved require start <= end <= frame_before(history.depths, units.max_time)
+  proved require start <= end <= row_before(history.depths, units.max_time)
   proved require every moment in start..end { history.tolerance_at(moment) == tolerance }
 
   claim if succeeds {
@@ -148,7 +148,7 @@ fn time_within<E>(
   for frame in history.depths.all().after(start) {
     invariant start <= time <= end
     invariant time == end
-      or (previous.0 == frame_before(history.depths, time)
+      or (previous.0 == row_before(history.depths, time)
         and history.depths.row(previous.0) == some(previous.1))
     invariant time == end or every later: Time {
       _rest.rows_left().has(later) == (later > time and history.depths.row(later) is not none)

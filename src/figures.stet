@@ -4,20 +4,20 @@ import ./history { History }
 import ./meaning { is_established, is_in_depth_gap }
 import ./merge { Settings }
 import ./moments { bit_at, hole_at }
-import ./timeline { covers, frame_after, frame_before }
+import ./timeline { covers, row_after, row_before }
 import ./units { Time, Word }
 
 // ## Drilling
 
 pub spec fn millimetres_drilled(history: History, top: Int, bottom: Int) -> Int {
-  (first, last) = (frame_after(history.depths, 0), frame_before(history.depths, units.max_time))
+  (first, last) = (row_after(history.depths, 0), row_before(history.depths, units.max_time))
   if first < 0 { return 0 }
   max(min(bottom, hole_at(history, last)) - max(top, hole_at(history, first)), 0)
 }
 
 // Whether the hole's depth was in the interval, from the first depth frame until the last.
 pub spec fn is_inside(history: History, top: Int, bottom: Int, time: Int) -> Bool {
-  0 <= frame_after(history.depths, 0) <= time < frame_before(history.depths, units.max_time)
+  0 <= row_after(history.depths, 0) <= time < row_before(history.depths, units.max_time)
     and top <= hole_at(history, time) < bottom
 }
 
@@ -34,7 +34,7 @@ pub spec fn ms_drilling(history: History, top: Int, bottom: Int, end: Int) -> In
 
 // Whether `time` is strictly between neighbouring depth frames that are too far apart.
 pub spec fn is_hidden(history: History, settings: Settings, time: Int) -> Bool {
-  frame_before(history.depths, time) < time and is_in_depth_gap(history, settings, time)
+  row_before(history.depths, time) < time and is_in_depth_gap(history, settings, time)
 }
 
 pub spec fn has_gap(history: History, settings: Settings, top: Int, bottom: Int) -> Bool {

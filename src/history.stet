@@ -9,7 +9,7 @@ import ./protocol { Frame }
 import ./pumps { Counter }
 import ./span { Span }
 import ./tables
-import ./timeline { agree_through, covers, frame_after, frame_at, frame_before }
+import ./timeline { agree_through, covers, row_after, row_at, row_before }
 import ./units { Depth, Strokes, Time, Tolerance, Word }
 
 // A frame from the far future would make every honest one after it late.
@@ -91,7 +91,7 @@ pub fn History.record_all(
   var receipts = List<Receipt>()
   for done, frame in frames {
     invariant receipts.size == done
-    invariant frame_before(@depths, units.max_time) == latest_depth_time(receipts, frames, old self)
+    invariant row_before(@depths, units.max_time) == latest_depth_time(receipts, frames, old self)
     invariant @keeps_frames_of(old self)
     invariant every at in 0..done { @bears_out(receipts, frames, at, old self, now, limits) }
 

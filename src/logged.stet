@@ -15,7 +15,7 @@ import ./moments {
 import ./search { first_time }
 import ./span
 import ./surfacing
-import ./timeline { covers, frame_after, frame_before }
+import ./timeline { covers, row_after, row_before }
 import ./units { Time, Word }
 
 // These three are only for speed, and changing them changes no answer.

@@ -4,7 +4,7 @@ import ./history { History }
 import ./lag { LagTable }
 import ./merge { Settings, Unassigned }
 import ./moments { bit_at, count_at, due_at, hole_at, is_counted, is_tracked, sent_count }
-import ./timeline { frame_after, frame_before }
+import ./timeline { row_after, row_before }
 import ./units { Time }
 
 // Whether the history establishes that the reading's rock was drilled at the moment `cut`.
@@ -66,20 +66,20 @@ pub spec fn surfaces_at(history: History, lags: LagTable, cut: Int, time: Int) -
 // ## Gaps
 
 pub spec fn is_in_stroke_gap(history: History, settings: Settings, time: Int) -> Bool {
-  (start, end) = (frame_before(history.strokes, time), frame_after(history.strokes, time))
+  (start, end) = (row_before(history.strokes, time), row_after(history.strokes, time))
   1_000 * (end - start) > settings.max_gap.micros()
     and sent_count(history, start) != sent_count(history, end)
 }
 
 pub spec fn is_in_depth_gap(history: History, settings: Settings, time: Int) -> Bool {
-  (start, end) = (frame_before(history.depths, time), frame_after(history.depths, time))
+  (start, end) = (row_before(history.depths, time), row_after(history.depths, time))
   1_000 * (end - start) > settings.max_gap.micros()
 }
 
 // Whether `time` is in a gap that took the hole over 0.1 m below `depth`, with no longer a lag.
 pub spec fn may_hide_drilling(history: History, settings: Settings, time: Int, depth: Int) -> Bool {
   is_in_depth_gap(history, settings, time)
-    and history.deepest_by(frame_after(history.depths, time)) > depth + 100
+    and history.deepest_by(row_after(history.depths, time)) > depth + 100
     and settings.lags.lag_for(depth + 101) == settings.lags.lag_for(depth)
 }
 
@@ -104,17 +104,17 @@ pub spec fn is_out_of_reach(
   reason: Unassigned,
   time: Int,
 ) -> Bool {
-  (strokes_start, depths_start) = (frame_after(history.strokes, 0), frame_after(history.depths, 0))
-  since = history.counting_since(frame_after(history.strokes, time))
+  (strokes_start, depths_start) = (row_after(history.strokes, 0), row_after(history.depths, 0))
+  since = history.counting_since(row_after(history.strokes, time))
 
   // The history shows some rock, but even the oldest is still on its way up.
   is_all_rising = not reaches_back(history, lags, time)
     and any cut: Time { is_tracked(history, cut, time) }
 
   match reason {
-    :awaiting_strokes => frame_after(history.strokes, time) < 0
+    :awaiting_strokes => row_after(history.strokes, time) < 0
     :awaiting_depth =>
-      frame_after(history.depths, time) < 0 and not reaches_forward(history, lags, time)
+      row_after(history.depths, time) < 0 and not reaches_forward(history, lags, time)
     :before_history => time < max(strokes_start, depths_start)
       or (is_all_rising and since <= max(strokes_start, depths_start))
     :counter_reset => since > strokes_start and (since > time or is_all_rising)

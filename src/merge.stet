@@ -22,7 +22,7 @@ import ./moments {
 import ./pumps { Counter }
 import ./search { first_time }
 import ./span { Span }
-import ./timeline { covers, frame_after, frame_before }
+import ./timeline { covers, row_after, row_before }
 import ./units { Depth, Time, Tolerance }
 
 // Rock from depths this many millimetres apart may surface together, and count as from one depth.

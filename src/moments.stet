@@ -5,28 +5,28 @@ part proofs/moments
 import ./history { History, silence_changes_nothing }
 import ./lag { LagTable }
 import ./linear { line_joins_its_ends, on_line, rising_line_never_falls }
-import ./timeline { covers, frame_after, frame_at, frame_before }
+import ./timeline { covers, row_after, row_at, row_before }
 import ./units { Time }
 
 // The count in the stroke frame at just this time.
 pub spec fn sent_count(history: History, time: Int) -> Int {
-  frame_at(history.strokes, time)?.strokes else 0
+  row_at(history.strokes, time)?.strokes else 0
 }
 
 // The bit's depth in the frame at just this time.
 pub spec fn sent_bit(history: History, time: Int) -> Int {
-  frame_at(history.depths, time)?.bit else 0
+  row_at(history.depths, time)?.bit else 0
 }
 
 // The count in thousandths of a stroke, if the pumps ran steadily between frames.
 pub spec fn count_at(history: History, time: Int) -> Int {
-  (start, end) = (frame_before(history.strokes, time), frame_after(history.strokes, time))
+  (start, end) = (row_before(history.strokes, time), row_after(history.strokes, time))
   on_line(start, 1_000 * sent_count(history, start), end, 1_000 * sent_count(history, end), time)
 }
 
 // The bit's depth, if it moved steadily between frames.
 pub spec fn bit_at(history: History, time: Int) -> Int {
-  (start, end) = (frame_before(history.depths, time), frame_after(history.depths, time))
+  (start, end) = (row_before(history.depths, time), row_after(history.depths, time))
   on_line(start, sent_bit(history, start), end, sent_bit(history, end), time)
 }
 
@@ -43,7 +43,7 @@ pub spec fn due_at(history: History, lags: LagTable, time: Int) -> Int {
 // Whether the strokes from `start` to `end` can be counted: the frames cover both, and there's no
 // reset between them.
 pub spec fn is_counted(history: History, start: Int, end: Int) -> Bool {
-  start <= end and 0 <= history.counting_since(frame_after(history.strokes, end)) <= start
+  start <= end and 0 <= history.counting_since(row_after(history.strokes, end)) <= start
 }
 
 // Whether the history shows the depth at `cut`, and the strokes from then until `time`.

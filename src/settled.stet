@@ -11,7 +11,7 @@ import ./merge { Settings }
 import ./moments {
   due_at, hole_at, hole_never_shrinks, is_tracked, later_cut_is_due_later, part_is_counted,
 }
-import ./timeline { covers, frame_after, frame_before }
+import ./timeline { covers, row_after, row_before }
 import ./units { Time, Word, max_time }
 
 // Whether no reading that `after` adds is older than one that was saved.
@@ -96,12 +96,12 @@ proof fn drilling_stays(
 
   claim has_same_drilling(before, after, settings, top, bottom)
 
-  first = frame_after(before.depths, 0)
-  prove frame_after(after.depths, 0) == first
+  first = row_after(before.depths, 0)
+  prove row_after(after.depths, 0) == first
   depths_stay(before, after, first)
   depths_stay(before, after, passed)
-  hole_never_shrinks(before, passed, frame_before(before.depths, max_time))
-  hole_never_shrinks(after, passed, frame_before(after.depths, max_time))
+  hole_never_shrinks(before, passed, row_before(before.depths, max_time))
+  hole_never_shrinks(after, passed, row_before(after.depths, max_time))
   prove every time: Time { is_same_moment(before, after, settings, top, bottom, time) } by {
     if covers(before.depths, time) { depths_stay(before, after, time) }
     if time >= passed and covers(after.depths, time) { hole_never_shrinks(after, passed, time) }

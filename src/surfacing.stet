@@ -12,7 +12,7 @@ import ./moments {
 }
 import ./search { first_time }
 import ./span
-import ./timeline { covers, frame_after, frame_before }
+import ./timeline { covers, row_after, row_before }
 import ./units { Depth, Time }
 
 // A range of times that holds every reading that's logged from `top` to `bottom`, and few others.

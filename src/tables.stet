@@ -1,14 +1,14 @@
 // Lookups in a table whose keys are times.
 import server/store
 import ./span { Span }
-import ./timeline { covers, frame_after, frame_before }
+import ./timeline { covers, row_after, row_before }
 import ./units { Time }
 
 // Returns none before the first frame and after the last.
 pub fn span_around<V: Copy + Owned>(frames: store.Table<Time, V>, time: Time) -> Span<V>? {
   claim (result is not none) == covers(frames, time)
   claim if result is some(found) {
-    found.start == frame_before(frames, time) and found.end == frame_after(frames, time)
+    found.start == row_before(frames, time) and found.end == row_after(frames, time)
   }
 
   claim if result is some(found) {
@@ -26,13 +26,13 @@ pub fn span_around<V: Copy + Owned>(frames: store.Table<Time, V>, time: Time) ->
 }
 
 pub fn start_time<V: Copy + Owned>(frames: store.Table<Time, V>) -> Time? {
-  claim (result else -1) == frame_after(frames, 0)
+  claim (result else -1) == row_after(frames, 0)
 
   (try first_row(frames.all())).0
 }
 
 pub fn last_frame<V: Copy + Owned>(frames: store.Table<Time, V>) -> (Time, V)? {
-  claim (result?.0 else -1) == frame_before(frames, units.max_time)
+  claim (result?.0 else -1) == row_before(frames, units.max_time)
   claim if result is some((time, frame)) { identical(frames.row(time), some(frame)) }
 
   first_row(frames.all().reversed())

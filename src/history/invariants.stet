@@ -27,25 +27,25 @@ pub proof fn new_history_is_valid() { claim History {}.is_valid() }
 // The greatest of the initial depth and the bit's depths in the frames up to `time`.
 pub spec fn History.deepest_by(self, time: Int) -> Int {
   claim result >= @initial_depth
-  claim if frame_at(@depths, time) is some(position) { result >= position.bit }
+  claim if row_at(@depths, time) is some(position) { result >= position.bit }
 
   if time < 0 { return @initial_depth }
-  max(@deepest_by(time - 1), frame_at(@depths, time)?.bit else 0)
+  max(@deepest_by(time - 1), row_at(@depths, time)?.bit else 0)
 }
 
 // The latest stroke frame up to `time` that's the first of all, is lower than the one before it, or
 // was saved as a reset, as `keeps_pump_limit` requires of a jump. It's -1 if there's none.
 pub spec fn History.counting_since(self, time: Int) -> Int {
-  claim result <= frame_before(@strokes, time)
-  claim if frame_before(@strokes, time) >= 0 {
-    frame_at(@strokes, result) is not none
+  claim result <= row_before(@strokes, time)
+  claim if row_before(@strokes, time) >= 0 {
+    row_at(@strokes, result) is not none
   } else {
     result == -1
   }
 
   if time < 0 { return -1 }
-  counter = frame_at(@strokes, time) else return @counting_since(time - 1)
-  previous = frame_at(@strokes, frame_before(@strokes, time - 1)) else return time
+  counter = row_at(@strokes, time) else return @counting_since(time - 1)
+  previous = row_at(@strokes, row_before(@strokes, time - 1)) else return time
   if counter.strokes < previous.strokes or counter.since == time {
     time
   } else {
@@ -108,17 +108,17 @@ pub spec fn History.keeps_limits_since(self, earlier: History, limits: Limits) -
 
 // Whether any depth frame at `time` is the first, or deepened the hole by no more than the limit.
 spec fn History.keeps_drill_limit(self, time: Time, limits: Limits) -> Bool {
-  start = frame_before(@depths, time - 1)
+  start = row_before(@depths, time - 1)
   position = @depths.row(time) else return true
-  previous = frame_at(@depths, start) else return true
+  previous = row_at(@depths, start) else return true
   not limits.is_plunge(position.hole - previous.hole, time - start, @tolerance_at(time))
 }
 
 // Whether any stroke frame at `time` was saved as a reset just if the count fell or jumped.
 spec fn History.keeps_pump_limit(self, time: Time, limits: Limits) -> Bool {
-  start = frame_before(@strokes, time - 1)
+  start = row_before(@strokes, time - 1)
   counter = @strokes.row(time) else return true
-  previous = frame_at(@strokes, start) else return true
+  previous = row_at(@strokes, start) else return true
   rise = counter.strokes - previous.strokes
   (counter.since == time) == (rise < 0 or limits.is_jump(rise, time - start))
 }

@@ -8,7 +8,7 @@ spec fn History.receipt_for(self, frame: Frame, now: Moment, limits: Limits) -> 
   if @has(frame) { return :repeated }
   if @is_taken(frame) { return :conflict }
   if @is_overtaken(frame) { return :late }
-  if @plunges_from(frame_before(@depths, frame.time), frame, limits) { :unlikely } else { :saved }
+  if @plunges_from(row_before(@depths, frame.time), frame, limits) { :unlikely } else { :saved }
 }
 
 spec fn is_from_future(frame: Frame, now: Moment) -> Bool { frame.time > now.ms() + 300_000 }
@@ -43,7 +43,7 @@ spec fn History.is_overtaken(self, frame: Frame) -> Bool {
 spec fn History.plunges_from(self, start: Int, frame: Frame, limits: Limits) -> Bool {
   frame.measurement is :depth(bit)
     and start < frame.time
-    and frame_at(@depths, start) is some(position)
+    and row_at(@depths, start) is some(position)
     and limits.is_plunge(bit - position.hole, frame.time - start, @tolerance_at(frame.time))
 }
 
@@ -78,7 +78,7 @@ spec fn History.bears_out(
 
 // The time of the last depth frame that had been saved once a batch had these receipts, or -1.
 spec fn latest_depth_time(receipts: [Receipt], frames: [Frame], before: History) -> Int {
-  receipt = receipts.last() else return frame_before(before.depths, units.max_time)
+  receipt = receipts.last() else return row_before(before.depths, units.max_time)
   at = receipts.size - 1
   if receipt is :saved and frames.get(at) is some(frame) and frame.measurement is :depth(_) {
     frame.time

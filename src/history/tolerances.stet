@@ -47,12 +47,12 @@ fn History.latest_time(self) -> Time? {
 // ## Terms for claims
 
 pub spec fn History.tolerance_at(self, time: Int) -> Int {
-  frame_at(@past_tolerances, frame_after(@past_tolerances, time)) else @tolerance
+  row_at(@past_tolerances, row_after(@past_tolerances, time)) else @tolerance
 }
 
 // Whether any sensor has a frame at or after `time`.
 pub spec fn History.has_reached(self, time: Int) -> Bool {
-  frame_after(@depths, time) >= 0
-    or frame_after(@strokes, time) >= 0
+  row_after(@depths, time) >= 0
+    or row_after(@strokes, time) >= 0
     or any key: (Time, Word) { key.0 >= time and @readings.row(key) is not none }
 }

@@ -20,8 +20,8 @@ pub proof fn past_is_fixed(a: History, b: History, end: Int) {
 
 // Between frames, it stays as it was at the last one.
 pub proof fn silence_changes_nothing(history: History, time: Int) {
-  claim history.deepest_by(time) == history.deepest_by(frame_before(history.depths, time))
-  claim history.counting_since(time) == history.counting_since(frame_before(history.strokes, time))
+  claim history.deepest_by(time) == history.deepest_by(row_before(history.depths, time))
+  claim history.counting_since(time) == history.counting_since(row_before(history.strokes, time))
 
   if time >= 0 { silence_changes_nothing(history, time - 1) }
 }

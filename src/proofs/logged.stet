@@ -11,9 +11,9 @@ pub proof fn later_reading_is_no_easier(
 ) {
   require time <= later and is_established(history, settings, cut, later)
 
-  claim frame_after(history.strokes, time) >= 0
+  claim row_after(history.strokes, time) >= 0
   claim not meaning.is_out_of_reach(history, settings.lags, :awaiting_depth, time)
-  claim if later < frame_after(history.strokes, time) {
+  claim if later < row_after(history.strokes, time) {
     is_counted(history, time, time) and not meaning.is_in_stroke_gap(history, settings, time)
   }
 
@@ -47,7 +47,7 @@ proof fn stop_surfaces_one_cut(
 ) {
   require time <= later <= end and is_established(history, settings, cut, later)
   require is_counted(history, time, end) and count_at(history, end) <= count_at(history, time)
-  require 0 <= frame_after(history.depths, 0) <= time
+  require 0 <= row_after(history.depths, 0) <= time
   require not meaning.is_in_stroke_gap(history, settings, time)
 
   claim is_established(history, settings, cut, time)
@@ -56,7 +56,7 @@ proof fn stop_surfaces_one_cut(
   part_is_counted(history, time, later, end)
   moments.count_never_falls(history, time, later)
   moments.count_never_falls(history, later, end)
-  moments.same_run(history, frame_after(history.strokes, time), frame_after(history.strokes, later))
+  moments.same_run(history, row_after(history.strokes, time), row_after(history.strokes, later))
   prove every other: Time {
     is_tracked(history, other, time) == (other <= time and is_tracked(history, other, later))
   }
@@ -69,11 +69,11 @@ proof fn stop_surfaces_one_cut(
 }
 
 proof fn off_bottom_between_frames(history: History, time: Time) {
-  (start, end) = (frame_before(history.depths, time), frame_after(history.depths, time))
+  (start, end) = (row_before(history.depths, time), row_after(history.depths, time))
   tolerance = history.tolerance_at(time)
   claim if history.is_valid()
-      and timeline.frame_at(history.depths, start) is some(first)
-      and timeline.frame_at(history.depths, end) is some(last)
+      and timeline.row_at(history.depths, start) is some(first)
+      and timeline.row_at(history.depths, end) is some(last)
       and first.hole - first.bit > tolerance
       and last.hole - last.bit > tolerance {
     bit_at(history, time) < hole_at(history, time) - tolerance

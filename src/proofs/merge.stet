@@ -13,7 +13,7 @@ proof fn last_shows_any_mixing(
   require not is_in_depth_gap(history, settings, first)
 
   spec depth = hole_at(history, first)
-  spec start = frame_before(history.depths, last)
+  spec start = row_before(history.depths, last)
   spec known = if is_in_depth_gap(history, settings, last) {
     history.deepest_by(start)
   } else {
@@ -33,7 +33,7 @@ proof fn last_shows_any_mixing(
         and not may_hide_drilling(history, settings, other, depth)
     }
   } by {
-    end = frame_after(history.depths, other)
+    end = row_after(history.depths, other)
     if end <= start { moments.hole_never_shrinks(history, end, start) }
 
     part_is_counted(history, first, other, time)

@@ -24,7 +24,7 @@ proof fn count_step(history: History, time: Int) {
 
   claim count_at(history, time) <= count_at(history, time + 1)
 
-  (start, end) = (frame_before(history.strokes, time), frame_after(history.strokes, time + 1))
+  (start, end) = (row_before(history.strokes, time), row_after(history.strokes, time + 1))
   (first, last) = (1_000 * sent_count(history, start), 1_000 * sent_count(history, end))
 
   // Both moments are on the line between two neighbouring frames, and with no reset it can't fall.
@@ -38,7 +38,7 @@ proof fn hole_step(history: History, time: Int) {
 
   claim hole_at(history, time) <= hole_at(history, time + 1)
 
-  (start, end) = (frame_before(history.depths, time), frame_after(history.depths, time + 1))
+  (start, end) = (row_before(history.depths, time), row_after(history.depths, time + 1))
   (first, last) = (sent_bit(history, start), sent_bit(history, end))
   silence_changes_nothing(history, time)
 
@@ -51,7 +51,7 @@ proof fn hole_step(history: History, time: Int) {
 pub proof fn hole_is_within_span(history: History, time: Int) {
   require covers(history.depths, time)
 
-  (start, end) = (frame_before(history.depths, time), frame_after(history.depths, time))
+  (start, end) = (row_before(history.depths, time), row_after(history.depths, time))
   claim history.deepest_by(start) <= hole_at(history, time) <= history.deepest_by(end)
 
   silence_changes_nothing(history, time)
@@ -84,7 +84,7 @@ pub proof fn due_is_sorted(history: History, lags: LagTable, time: Time) {
 
 // The frames around a moment have the same `since` just when there's no reset between them.
 pub proof fn reset_in_span(history: History, time: Time) {
-  (start, end) = (frame_before(history.strokes, time), frame_after(history.strokes, time))
+  (start, end) = (row_before(history.strokes, time), row_after(history.strokes, time))
   claim if covers(history.strokes, time) {
     (history.counting_since(start) == history.counting_since(end))
       == is_counted(history, time, time)

@@ -3,8 +3,8 @@ part of surfacing
 
 // Whether the rock from `cut` has gone by at `time`, or a reset has lost track of it.
 spec fn is_past_cut(history: History, lags: LagTable, cut: Time, time: Int) -> Bool {
-  history.counting_since(frame_after(history.strokes, time))
-      != history.counting_since(frame_after(history.strokes, cut))
+  history.counting_since(row_after(history.strokes, time))
+      != history.counting_since(row_after(history.strokes, cut))
     or count_at(history, time) > due_at(history, lags, cut)
 }
 
@@ -31,8 +31,8 @@ proof fn first_time_past_cut_divides(
   boundary: Time,
 ) {
   require covers(history.depths, last_cut) and is_counted(history, last_cut, last_cut)
-  require last_cut <= boundary <= frame_before(history.strokes, units.max_time)
-  require boundary == frame_before(history.strokes, units.max_time)
+  require last_cut <= boundary <= row_before(history.strokes, units.max_time)
+  require boundary == row_before(history.strokes, units.max_time)
     or is_past_cut(history, lags, last_cut, boundary)
   require boundary == last_cut or not is_past_cut(history, lags, last_cut, boundary - 1)
 
@@ -50,8 +50,8 @@ proof fn first_time_past_cut_divides(
       part_is_counted(history, last_cut, boundary, time)
       moments.same_run(
         history,
-        frame_after(history.strokes, last_cut),
-        frame_after(history.strokes, boundary),
+        row_after(history.strokes, last_cut),
+        row_after(history.strokes, boundary),
       )
       moments.count_never_falls(history, boundary, time)
       later_cut_is_due_later(history, lags, cut, last_cut, time)
