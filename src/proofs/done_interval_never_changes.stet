@@ -1,18 +1,18 @@
 // Proves that an interval that's done never changes. None of this is built into the server.
-import ./arrival { depths_stay, stays_established, strokes_stay }
-import ./figures {
+import ../figures {
   counts_in, has_gap, is_done, is_hidden, is_inside, is_logged, is_on_bottom, millimetres_drilled,
   ms_drilling,
 }
-import ./history { History }
-import ./logged
-import ./meaning { is_established, may_hide_drilling }
-import ./merge { Settings }
-import ./moments {
+import ../history { History }
+import ../logged
+import ../meaning { is_established, may_hide_drilling }
+import ../merge { Settings }
+import ../moments {
   due_at, hole_at, hole_never_shrinks, is_tracked, later_cut_is_due_later, part_is_counted,
 }
-import ./timeline { covers, row_after, row_before }
-import ./units { Time, Word, max_time }
+import ../timeline { covers, row_after, row_before }
+import ../units { Time, Word, max_time }
+import ./logged_reading_never_moves { depths_stay, stays_established, strokes_stay }
 
 // Whether no reading that `after` adds is older than one that was saved.
 pub spec fn adds_no_older_reading(before: History, after: History) -> Bool {

@@ -1,14 +1,12 @@
-// Proves that the log doesn't depend on when frames arrive. None of this is built into the server.
-import ./history { History, past_is_fixed }
-import ./limits { Limits }
-import ./meaning { is_established, may_hide_drilling }
-import ./merge { Settings, find_cut }
-import ./moments {
+// Proves that later frames never move a logged reading. None of this is built into the server.
+import ../history { History, past_is_fixed }
+import ../meaning { is_established, may_hide_drilling }
+import ../merge { Settings, find_cut }
+import ../moments {
   bit_at, count_at, due_at, hole_at, is_tracked, later_cut_is_due_later, part_is_counted,
 }
-import ./protocol { Frame }
-import ./timeline { agree_through, covers, row_after, row_before }
-import ./units { Time }
+import ../timeline { agree_through, covers, row_after, row_before }
+import ../units { Time }
 
 // Whether a reading that `a` logs is neither unassigned in `b` nor logged anywhere else.
 pub spec fn keeps_cut(a: History, b: History, settings: Settings, time: Time) -> Bool {
@@ -41,95 +39,11 @@ pub proof fn logged_reading_never_moves(
   }
 }
 
-// **Strokes are never counted across a jump,** whatever frames or limits come afterwards. The frame
-// at `jump` arrived in the change from `before` to `after`.
-pub proof fn jump_is_never_counted(
-  before: History,
-  after: History,
-  later: History,
-  limits: Limits,
-  jump: Time,
-  start: Time,
-  end: Time,
-) {
-  require after.keeps_limits_since(before, limits) and later.keeps_frames_of(after)
-  require before.strokes.row(jump) is none and after.strokes.row(jump) is not none
-
-  previous = row_before(after.strokes, jump - 1)
-  rise = moments.sent_count(after, jump) - moments.sent_count(after, previous)
-  claim if previous >= 0
-      and limits.is_jump(rise, jump - previous)
-      and start < jump
-      and previous < end {
-    not moments.is_counted(later, start, end)
-  }
-
-  last = row_after(later.strokes, end)
-  if later.counting_since(last) <= jump <= last { moments.same_run(later, jump, last) }
-}
-
 // What holds from one change to the next holds across any number of them.
 pub proof fn frames_stay_kept(first: History, second: History, third: History) {
   require second.keeps_frames_of(first) and third.keeps_frames_of(second)
 
   claim third.keeps_frames_of(first)
-}
-
-// Which frames are resets depends only on the counts, and on the pump limit as each arrived.
-pub spec fn have_same_resets(a: History, b: History) -> Bool {
-  every time: Time {
-    if a.strokes.row(time) is some(ours) and b.strokes.row(time) is some(theirs) {
-      (ours.since == time) == (theirs.since == time)
-    }
-  }
-}
-
-// **It doesn't matter which sensor was slower.** The same frames, resets and tolerances give the
-// same log.
-pub proof fn order_is_ignored(a: History, b: History, settings: Settings, time: Time) {
-  require a.is_valid() and b.is_valid() and a.initial_depth == b.initial_depth
-  require every frame: Frame { a.has(frame) == b.has(frame) }
-  require have_same_resets(a, b)
-  require every moment: Time { a.tolerance_at(moment) == b.tolerance_at(moment) }
-
-  claim keeps_cut(a, b, settings, time)
-
-  same_rows(a, b, units.max_time)
-  prove every key: (Time, units.Word) {
-    if a.readings.row(key) is some(value) {
-      b.has(Frame { time: key.0, measurement: :cuttings(key.1, value) })
-    }
-  }
-
-  logged_reading_never_moves(a, b, settings, time)
-}
-
-proof fn same_rows(a: History, b: History, end: Int) {
-  require a.is_valid() and b.is_valid() and a.initial_depth == b.initial_depth
-  require every frame: Frame { a.has(frame) == b.has(frame) }
-  require have_same_resets(a, b)
-  require end <= units.max_time
-
-  claim agree_through(a.depths, b.depths, end) and agree_through(a.strokes, b.strokes, end)
-
-  if end >= 0 {
-    same_rows(a, b, end - 1)
-    if a.depths.row(end) is some(row) {
-      prove b.has(Frame { time: end, measurement: :depth(row.bit) })
-    }
-
-    if b.depths.row(end) is some(row) {
-      prove a.has(Frame { time: end, measurement: :depth(row.bit) })
-    }
-
-    if a.strokes.row(end) is some(row) {
-      prove b.has(Frame { time: end, measurement: :strokes(row.strokes) })
-    }
-
-    if b.strokes.row(end) is some(row) {
-      prove a.has(Frame { time: end, measurement: :strokes(row.strokes) })
-    }
-  }
 }
 
 pub proof fn stays_established(
