@@ -5,14 +5,16 @@ import ../figures {
 }
 import ../history { History }
 import ../logged
-import ../meaning { is_established, may_hide_drilling }
+import ../meaning { is_established }
 import ../merge { Settings }
 import ../moments {
   due_at, hole_at, hole_never_shrinks, is_tracked, later_cut_is_due_later, part_is_counted,
 }
 import ../timeline { covers, row_after, row_before }
 import ../units { Time, Word, max_time }
-import ./logged_reading_never_moves { depths_stay, stays_established, strokes_stay }
+import ./logged_reading_never_moves {
+  depths_stay, cut_stays_established, strokes_stay, tracked_moments_stay,
+}
 
 // Whether no reading that `after` adds is older than one that was saved.
 pub spec fn adds_no_older_reading(before: History, after: History) -> Bool {
@@ -51,7 +53,7 @@ pub proof fn done_interval_never_changes(
       }
     }
   } by {
-    stays_established(before, after, settings, cut, deeper.0)
+    cut_stays_established(before, after, settings, cut, deeper.0)
     drilling_stays(before, after, settings, top, bottom, cut)
     readings_stay(before, after, settings, top, bottom, deeper, cut)
   }
@@ -147,7 +149,7 @@ proof fn readings_stay(
 
   claim has_same_readings(before, after, settings, top, bottom)
 
-  stays_established(before, after, settings, passed, deeper.0)
+  cut_stays_established(before, after, settings, passed, deeper.0)
   prove every key: (Time, Word) {
     every cut: Time {
       if is_logged(before, settings, key, cut) {
@@ -168,12 +170,12 @@ proof fn readings_stay(
     }
 
     meaning.log_is_in_order(after, settings.lags, cut, key.0, passed, deeper.0)
-    was_established(before, after, settings, cut, key.0, passed, deeper.0)
+    earlier_cut_was_established(before, after, settings, cut, key.0, passed, deeper.0)
   }
 }
 
 // Once a reading is logged at `later`, no earlier one is still waiting for frames.
-proof fn was_established(
+proof fn earlier_cut_was_established(
   before: History,
   after: History,
   settings: Settings,
@@ -189,23 +191,11 @@ proof fn was_established(
   claim is_established(before, settings, cut, time)
 
   lags = settings.lags
-  depth = hole_at(after, cut)
   logged.later_reading_is_no_easier(before, settings, time, later_cut, later)
   part_is_counted(after, cut, time, time)
   strokes_stay(before, after, time)
   prove covers(before.depths, cut)
-  prove every other: Time {
-    if is_tracked(before, other, time) {
-      is_tracked(after, other, time)
-        and due_at(after, lags, other) == due_at(before, lags, other)
-        and hole_at(after, other) == hole_at(before, other)
-        and may_hide_drilling(after, settings, other, depth)
-          == may_hide_drilling(before, settings, other, depth)
-    }
-  } by {
-    strokes_stay(before, after, other)
-    depths_stay(before, after, other)
-  }
+  tracked_moments_stay(before, after, settings, time, hole_at(after, cut))
 
   prove is_tracked(before, cut, time)
   prove every other: Time {

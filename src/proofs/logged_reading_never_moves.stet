@@ -35,7 +35,7 @@ pub proof fn logged_reading_never_moves(
       is_established(after, settings, cut, time) and hole_at(after, cut) == hole_at(before, cut)
     }
   } by {
-    stays_established(before, after, settings, cut, time)
+    cut_stays_established(before, after, settings, cut, time)
   }
 }
 
@@ -46,7 +46,8 @@ pub proof fn frames_stay_kept(first: History, second: History, third: History) {
   claim third.keeps_frames_of(first)
 }
 
-pub proof fn stays_established(
+// A cut that the history establishes is still established after more frames, at the same depth.
+pub proof fn cut_stays_established(
   before: History,
   after: History,
   settings: Settings,
@@ -58,21 +59,9 @@ pub proof fn stays_established(
   claim is_established(after, settings, cut, time) and hole_at(after, cut) == hole_at(before, cut)
 
   lags = settings.lags
-  depth = hole_at(before, cut)
   part_is_counted(before, cut, time, time)
   strokes_stay(before, after, time)
-  prove every other: Time {
-    if is_tracked(before, other, time) {
-      is_tracked(after, other, time)
-        and due_at(after, lags, other) == due_at(before, lags, other)
-        and hole_at(after, other) == hole_at(before, other)
-        and may_hide_drilling(after, settings, other, depth)
-          == may_hide_drilling(before, settings, other, depth)
-    }
-  } by {
-    strokes_stay(before, after, other)
-    depths_stay(before, after, other)
-  }
+  tracked_moments_stay(before, after, settings, time, hole_at(before, cut))
 
   // A moment that only the new frames show is later than one that's still rising.
   prove every other: Time {
@@ -95,6 +84,32 @@ pub proof fn stays_established(
   prove meaning.is_one_lag_before(after, lags, cut, time)
 }
 
+// Later frames change nothing about a moment whose rock was already tracked until `time`.
+pub proof fn tracked_moments_stay(
+  before: History,
+  after: History,
+  settings: Settings,
+  time: Time,
+  depth: Int,
+) {
+  require after.keeps_frames_of(before) and covers(before.strokes, time)
+
+  claim every other: Time {
+    if is_tracked(before, other, time) {
+      is_tracked(after, other, time)
+        and due_at(after, settings.lags, other) == due_at(before, settings.lags, other)
+        and hole_at(after, other) == hole_at(before, other)
+        and may_hide_drilling(after, settings, other, depth)
+          == may_hide_drilling(before, settings, other, depth)
+    }
+  } by {
+    strokes_stay(before, after, time)
+    strokes_stay(before, after, other)
+    depths_stay(before, after, other)
+  }
+}
+
+// Later frames change nothing about the count at a time that the stroke frames covered.
 pub proof fn strokes_stay(before: History, after: History, time: Time) {
   require after.keeps_frames_of(before) and covers(before.strokes, time)
 
@@ -109,6 +124,7 @@ pub proof fn strokes_stay(before: History, after: History, time: Time) {
   past_is_fixed(before, after, end)
 }
 
+// The same, for the bit and the hole.
 pub proof fn depths_stay(before: History, after: History, time: Time) {
   require after.keeps_frames_of(before) and covers(before.depths, time)
 
