@@ -1,5 +1,5 @@
-import ./model { Rig, Step, Well }
-import ./rig { add, catch_up, history_of, model_settings, settings_of }
+import ./model { Step, Well }
+import ./rig { add, drilling, history_of, model_history, model_settings, rig_of, settings_of }
 
 fn drilled(history: History, top: Depth, bottom: Depth, max_gap: Duration = 60s) -> Drilling {
   measure(history, settings_of("0,20\n2000,20", max_gap), Interval { top, bottom }, () => {})
@@ -66,10 +66,8 @@ test "the greatest depth and time can be measured" {
 }
 
 test "drilling agrees with the model" (well: Well, steps: List<Step>) {
-  settings = model_settings(well)
-  var rig = Rig { well }, history = History()
-  for step in steps.first_items(20) { rig.apply(step) }
-  catch_up(edit history, rig)
+  rig = rig_of(well, steps)
+  (history, settings) = (model_history(rig), model_settings(well))
 
   for edge in Set.of(rig.bits.map(it => it.1 + 1) + [1_000]) {
     for (top, bottom) in [(0, edge), (edge - 1, edge), (edge, edge + 69), (edge + 30, 90_000)] {

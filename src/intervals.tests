@@ -1,13 +1,6 @@
 import ./model { Reading, Rig, Step, Value, Well }
-import ./rig { add, catch_up, history_of, model_settings, settings_of }
-
-fn rows_of(history: History, settings: Settings, grid: Grid) -> List<Text> {
-  var rows = List<Text>()
-  scan(history, settings, grid, row => {
-    if row is some(text) { rows.push(text.trim_end()) }
-  })
-
-  rows
+import ./rig {
+  add, catch_up, history_of, max_steps, model_history, model_settings, rig_of, rows_of, settings_of,
 }
 
 // What two channels send in a millisecond. A pattern of these is repeated.
@@ -30,8 +23,8 @@ const grids: List<Grid> = [
 ]
 
 fn expect_model_rows(rig: Rig, times: [Int], pattern: [Sample]) {
-  var history = History()
-  catch_up(edit history, rig)
+  settings = model_settings(rig.well)
+  var history = model_history(rig)
   readings = times.flat_map(time => readings_at(time, pattern))
   for reading in readings {
     add(edit history, reading.time, :cuttings(reading.channel, reading.value.sent))
@@ -39,14 +32,13 @@ fn expect_model_rows(rig: Rig, times: [Int], pattern: [Sample]) {
 
   log = rig.log_of(readings)
   for grid in grids {
-    expect rows_of(history, model_settings(rig.well), grid)
+    expect rows_of(visit => scan(history, settings, grid, visit))
       == rig.interval_rows(log, grid.top, grid.bottom, grid.step)
   }
 }
 
 test "every row agrees with the model" (well: Well, steps: List<Step>, pattern: List<Sample>) {
-  var rig = Rig { well }
-  for step in steps.first_items(20) { rig.apply(step) }
+  rig = rig_of(well, steps)
   expect_model_rows(rig, List.filled_by(rig.end() + 2, time => time), pattern)
 }
 
@@ -55,8 +47,7 @@ test "every row agrees with the model through a long pump stop" (
   steps: List<Step>,
   pattern: List<Sample>,
 ) {
-  var rig = Rig { well }
-  for step in [Step.steady(4), :steady(4)] + steps.first_items(10) { rig.apply(step) }
+  var rig = rig_of(well, [Step.steady(4), :steady(4)] + steps.first_items(10))
   stopped = rig.stop_pumps(30_000)
   delays = [-1, 0, 1, 6_000, 9_999, 10_000, 10_001, 10_002, 16_000, 16_001, 20_001, 30_000]
   expect_model_rows(rig, delays.map(delay => stopped + delay), pattern)
@@ -75,11 +66,10 @@ test "a pump stop's unassigned readings are passed over, whatever their reason" 
   does_bit_report_later: Bool,
 ) {
   settings = model_settings(well)
-  var rig = Rig { well }, history = History()
-  for step in steps.first_items(20) { rig.apply(step) }
+  var rig = rig_of(well, steps)
   stopped = rig.stop_pumps(200_000)
   if does_bit_report_later { rig.bits.push((stopped + 100_000, 1_500)) }
-  catch_up(edit history, rig)
+  var history = model_history(rig)
 
   usual = grids.map(grid => steps_taken(history, settings, grid))
   for time in stopped..=stopped + 200_000 by 1_000 {
@@ -109,7 +99,8 @@ test "no peak is missed while the pumps run, however often the counter reports" 
   }
 
   metre = Grid { top: 100_000, bottom: 101_000, step: 1_000 }
-  expect rows_of(history, settings_of("0,2\n200,2"), metre)[1..]
+  settings = settings_of("0,2\n200,2")
+  expect rows_of(visit => scan(history, settings, metre, visit))[1..]
     == ["100.000 101.000 NUMBERS gas 60 1 2 61"]
 }
 
@@ -118,8 +109,9 @@ test "an interval that's done never changes, whichever sensor is slow or toleran
   steps: List<Step>,
   pattern: List<Sample>,
 ) {
+  (settings, grid) = (model_settings(well), Grid { top: 800, bottom: 2_500, step: 100 })
   var rig = Rig { well }, history = History(), settled = List<Text>()
-  for at, step in steps.first_items(20) {
+  for at, step in steps.first_items(max_steps) {
     rig.apply(step)
     catch_up(edit history, rig)
     for time in 3 * at..3 * at + 3 {
@@ -128,7 +120,7 @@ test "an interval that's done never changes, whichever sensor is slow or toleran
       }
     }
 
-    rows = rows_of(history, model_settings(well), Grid { top: 800, bottom: 2_500, step: 100 })
+    rows = rows_of(visit => scan(history, settings, grid, visit))
     expect rows.first_items(settled.size) == settled
     expect settled.size == rows.size or rows[settled.size].contains("DRILLED")
     settled = copy rows[..rows.find_where(row => row.ends_with("open")) else rows.size]

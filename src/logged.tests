@@ -1,6 +1,7 @@
-import ./model { Rig, Step, Well }
+import ./model { Step, Well }
 import ./rig {
-  add, catch_up, drilling, history_of, lag_of_100, model_settings, pumping, settings_of,
+  add, drilling, history_of, lag_of_100, model_history, model_settings, pumping, rig_of,
+  settings_of,
 }
 
 test "a trip, a gap, a slow sensor or a depth outside the table is passed over in one step" {
@@ -56,11 +57,9 @@ test "a bit that's off bottom is passed over only until the tolerance changes" {
 }
 
 test "no logged reading is passed over" (well: Well, steps: List<Step>) {
-  settings = model_settings(well)
-  var rig = Rig { well }, history = History(), next_logged: Int? = none
-  for step in steps.first_items(20) { rig.apply(step) }
-  catch_up(edit history, rig)
-
+  rig = rig_of(well, steps)
+  (history, settings) = (model_history(rig), model_settings(well))
+  var next_logged: Int? = none
   for time in reverse 0..=rig.end() + 1 {
     if rig.outcome(time) is :logged(_, _) { next_logged = time }
     end = end_of_obstacle(history, settings, time)

@@ -1,6 +1,7 @@
 import ./model { Outcome, Rig, Step, Well }
 import ./rig {
-  add, catch_up, drilling, history_of, lag_of_100, model_settings, pumping, settings_of,
+  add, catch_up, drilling, history_of, lag_of_100, max_steps, model_history, model_settings,
+  pumping, rig_of, settings_of,
 }
 
 // Returns the depth in metres, or the reason that there's none.
@@ -147,11 +148,8 @@ test "the merge agrees with the model, on each depth and each reason" (
   well: Well,
   steps: List<Step>,
 ) {
-  settings = model_settings(well)
-  var rig = Rig { well }, history = History()
-  for step in steps.first_items(20) { rig.apply(step) }
-  catch_up(edit history, rig)
-
+  rig = rig_of(well, steps)
+  (history, settings) = (model_history(rig), model_settings(well))
   for time in 0..=rig.end() + 1 {
     expect outcome_at(history, settings, time) == rig.outcome(time)
   }
@@ -160,7 +158,7 @@ test "the merge agrees with the model, on each depth and each reason" (
 test "later frames never move a reading that has stopped waiting" (well: Well, steps: List<Step>) {
   settings = model_settings(well)
   var rig = Rig { well }, history = History(), settled = Map<Int, Outcome>()
-  for step in steps.first_items(20) {
+  for step in steps.first_items(max_steps) {
     rig.apply(step)
     catch_up(edit history, rig)
     for time in 0..=rig.end() + 1 {

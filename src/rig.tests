@@ -1,9 +1,9 @@
-// Builds histories for the other tests.
+// Builds rigs and histories for the other tests, and collects their listings.
 import ./history { History }
 import ./lag
 import ./limits { Limits }
 import ./merge { Settings }
-import ./model { Rig, Well }
+import ./model { Rig, Step, Well }
 import ./protocol { Frame, Measurement }
 
 pub const lag_of_100 = "0,100\n5000,100"
@@ -33,6 +33,35 @@ pub fn history_of(bits: [(Int, Int)], counts: [(Int, Int)]) -> History {
 
 pub fn settings_of(rows: Str, max_gap: Duration = 1h) -> Settings {
   Settings { lags: lag.parse("depth,strokes\n{rows}"), max_gap }
+}
+
+// The rows that `list` gives to its visitor, each without its line ending.
+pub fn rows_of(list: fn(fn(Text?))) -> List<Text> {
+  var rows = List<Text>()
+  list(row => {
+    if row is some(text) {
+      rows.push(text.strip_suffix("\n") else panic("a row is a line"))
+    }
+  })
+
+  rows
+}
+
+// ## Generated rigs
+
+// The model is slow, so it takes only this many of a test's steps.
+pub const max_steps = 20
+
+pub fn rig_of(well: Well, steps: [Step]) -> Rig {
+  var rig = Rig { well }
+  for step in steps.first_items(max_steps) { rig.apply(step) }
+  rig
+}
+
+pub fn model_history(rig: Rig) -> History {
+  var history = History()
+  catch_up(edit history, rig)
+  history
 }
 
 pub fn model_settings(well: Well) -> Settings {

@@ -1,13 +1,10 @@
 import ./model { Value }
+import ./rig { rows_of }
 
-fn rows_of(readings: [(Text, Text)]) -> List<Text> {
-  var tally = Tally(), rows = List<Text>()
+fn tally_of(readings: [(Text, Text)]) -> Tally {
+  var tally = Tally()
   for (channel, value) in readings { tally.add(channel, value) }
-  tally.list("1 2", row => {
-    if row is some(text) { rows.push(text.trim_end()) }
-  })
-
-  rows
+  tally
 }
 
 test "channels are in byte order, each with its numbers and then its commonest words" {
@@ -20,7 +17,7 @@ test "channels are in byte order, each with its numbers and then its commonest w
     ("B", "z"),
     ("a", "1"),
   ]
-  expect rows_of(readings) == [
+  expect rows_of(visit => tally_of(readings).list("1 2", visit)) == [
     "1 2 WORD B 1 z",
     "1 2 NUMBERS a 2 1 1.5 2",
     "1 2 WORD a 2 z",
@@ -31,6 +28,6 @@ test "channels are in byte order, each with its numbers and then its commonest w
 
 test "a tally agrees with the model" (drawn: List<(Bool, Value)>) {
   readings = drawn.map(it => (if it.0 { "gas" } else { "Rock" }, it.1))
-  expect rows_of(readings.map(it => (copy it.0, copy it.1.sent)))
-    == model.summary_rows("1 2", readings)
+  sent = readings.map(it => (copy it.0, copy it.1.sent))
+  expect rows_of(visit => tally_of(sent).list("1 2", visit)) == model.summary_rows("1 2", readings)
 }
