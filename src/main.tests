@@ -5,6 +5,8 @@ import server/scenarios { close, move_clock, power_loss, set_disk_fault, start, 
 
 with scenarios
 
+// ## Starting the server
+
 const lag_csv = "depth,strokes\n0,20\n2000,20\n"
 
 const usual_flags: List<Text> = ["--listen", "127.0.0.1:8090", "--data", "well", "--lag", "lag.csv"]
@@ -15,14 +17,7 @@ fn with_flags(flags: [Text], scenario: fn()) {
 
 fn with_server(scenario: fn()) { with_flags([], scenario) }
 
-fn framed(body: Str) -> Text { "{body}*{Int(crc.crc32(0, body)).hex(8)}\n" }
-
-// Sends text on the named connection, which stays open, and returns the reply.
-fn send(connection: Str, text: Str) -> Text {
-  write_bytes(connection, text, 5s).bytes().utf8_lossy().trim_end()
-}
-
-fn send_frame(connection: Str, body: Str) -> Text { send(connection, framed(body)) }
+fn tolerating(metres: Str) -> List<Text> { ["--bottom-tolerance", metres] }
 
 // Stops the server, and expects it not to start again with these flags. Returns what it says.
 fn refusal(flags: Str) -> Text {
@@ -31,6 +26,77 @@ fn refusal(flags: Str) -> Text {
   expect run.exit_code == 2 and run.stdout == ""
   run.stderr
 }
+
+// ## Writing frames
+
+fn framed(body: Str) -> Text { "{body}*{Int(crc.crc32(0, body)).hex(8)}\n" }
+
+// The frame with a wrong checksum.
+fn garbled(body: Str) -> Text { "{body}*{Int(~crc.crc32(0, body)).hex(8)}\n" }
+
+// How a reply names the frame.
+fn label_of(body: Str) -> Str { body.cut_last(' ').0 }
+
+// Frames of one kind, from their fields. A comma separates each frame from the next.
+fn bodies_of(kind: Str, fields: Str) -> List<Text> {
+  fields.split(',').map(it => "{kind} {it.trim()}")
+}
+
+fn depths(fields: Str) -> List<Text> { bodies_of("DEPTH", fields) }
+
+fn strokes(fields: Str) -> List<Text> { bodies_of("STROKES", fields) }
+
+fn cuttings(fields: Str) -> List<Text> { bodies_of("CUTTINGS", fields) }
+
+// ## Talking to the server
+
+// Sends text on the named connection, which stays open, and returns the reply.
+fn send(connection: Str, text: Str) -> Text {
+  write_bytes(connection, text, 5s).bytes().utf8_lossy().trim_end()
+}
+
+fn send_frame(connection: Str, body: Str) -> Text { send(connection, framed(body)) }
+
+fn send_frames(connection: Str, bodies: [Text]) -> Text {
+  send(connection, bodies.map(body => framed(body)).join(""))
+}
+
+// Sets up a rig, and expects every frame to be saved. A restart closes the connection, so name
+// another after one.
+fn save(bodies: [Text], connection: Str = "rig") {
+  expect send_frames(connection, bodies) == bodies.map(body => "OK {label_of(body)}").join("\n")
+}
+
+// Sends text, and expects the server to close the connection after the replies that are returned.
+fn last_replies(connection: Str, text: Str) -> Text {
+  reply = write_bytes(connection, text, 5s)
+  expect reply.is_closed()
+  reply.bytes().utf8_lossy().trim_end()
+}
+
+fn intervals_of(range: Str) -> List<Text> {
+  send("geologist", "INTERVALS {range}\n").lines().map(line => copy line)
+}
+
+// ## A steady rig
+
+// A metre every ten seconds, at a stroke a second. The lag is 20 strokes.
+const depth_frames: List<Text> = ["DEPTH 0 100", "DEPTH 60000 106"]
+const stroke_frames: List<Text> = ["STROKES 0 0", "STROKES 60000 60"]
+
+const cuttings_frames: List<Text> = [
+  "CUTTINGS 10000 gas 1",
+  "CUTTINGS 30000 gas 2.5",
+  "CUTTINGS 30000 rock shale",
+  "CUTTINGS 55000 gas 4",
+]
+
+const whole_log = """
+  101.000 gas 2.5 10000 30000
+  101.000 rock shale 10000 30000
+  103.500 gas 4 35000 55000
+  END 3
+  """
 
 // ## Frames
 
@@ -197,20 +263,20 @@ test "of the clients that send a frame at once, only one has it saved" {
 test "the hole stays frozen through a trip and a restart, until the bit passes the bottom" {
   with_server(() => {
     expect send("geologist", "STATUS\n") == "STATUS hole=0.000 readings=0"
-    for body in ["DEPTH 1 100", "DEPTH 2 101.5", "DEPTH 3 0"] { _ = send_frame("bit", body) }
+    save(depths("1 100, 2 101.5, 3 0"))
     power_loss()
     start([])
 
-    for body in ["DEPTH 4 50", "DEPTH 5 101.499"] { _ = send_frame("again", body) }
+    save(depths("4 50, 5 101.499"), connection: "again")
     expect send("again", "STATUS\n") == "STATUS hole=101.500 readings=0 bit=101.499 depth_time=5"
-    _ = send_frame("again", "DEPTH 6 101.501")
+    save(depths("6 101.501"), connection: "again")
     expect send("again", "STATUS\n") == "STATUS hole=101.501 readings=0 bit=101.501 depth_time=6"
   })
 }
 
 test "running into a hole that was already there isn't drilling" {
   with_flags(["--hole-depth", "900.5"], () => {
-    _ = send_frame("bit", "DEPTH 1 100")
+    save(depths("1 100"))
     power_loss()
     start([])
     expect send("geologist", "STATUS\n")
@@ -220,7 +286,7 @@ test "running into a hole that was already there isn't drilling" {
 
 test "a restart with another --hole-depth is refused, and changes nothing" {
   with_flags(["--hole-depth", "900.5"], () => {
-    _ = send_frame("bit", "DEPTH 1 100")
+    save(depths("1 100"))
     expect refusal("--hole-depth {each("900.499", "900.501", "0")}")
       .contains("began with another --hole-depth")
 
@@ -232,8 +298,8 @@ test "a restart with another --hole-depth is refused, and changes nothing" {
 
 test "only a depth frame fixes --hole-depth" {
   with_flags(["--hole-depth", "900"], () => {
-    save_all("STROKES", "0 0")
-    save_all("CUTTINGS", "0 gas 1")
+    save(strokes("0 0"))
+    save(cuttings("0 gas 1"))
     start(usual_flags + ["--hole-depth", "800"])
     expect send("again", "STATUS\n") == "STATUS hole=800.000 readings=1 strokes=0 strokes_time=0"
     expect send_frame("again", "DEPTH 1 100") == "OK DEPTH 1"
@@ -243,39 +309,17 @@ test "only a depth frame fixes --hole-depth" {
 
 test "a log that began without --hole-depth can't be given one" {
   with_server(() => {
-    _ = send_frame("bit", "DEPTH 1 100")
+    save(depths("1 100"))
     expect refusal("--hole-depth 900").contains("began with another --hole-depth")
   })
 }
 
 // ## The log
 
-// A metre every ten seconds, at a stroke a second. The lag is 20 strokes.
-const depth_frames: List<Text> = ["DEPTH 0 100", "DEPTH 60000 106"]
-const stroke_frames: List<Text> = ["STROKES 0 0", "STROKES 60000 60"]
-
-const cuttings_frames: List<Text> = [
-  "CUTTINGS 10000 gas 1",
-  "CUTTINGS 30000 gas 2.5",
-  "CUTTINGS 30000 rock shale",
-  "CUTTINGS 55000 gas 4",
-]
-
-const whole_log = """
-  101.000 gas 2.5 10000 30000
-  101.000 rock shale 10000 30000
-  103.500 gas 4 35000 55000
-  END 3
-  """
-
-fn send_frames(connection: Str, bodies: [Text]) -> Text {
-  send(connection, bodies.map(body => framed(body)).join(""))
-}
-
 test "the log lists the readings in a range of depths, with both ends" {
   with_server(() => {
     expect send("geologist", "LOG 0 9999\n") == "END 0"
-    _ = send_frames("rig", depth_frames + stroke_frames + cuttings_frames)
+    save(depth_frames + stroke_frames + cuttings_frames)
     expect send("geologist", "LOG 101 103.5\n") == whole_log
     expect send("geologist", "LOG 101.001 200\n") == "103.500 gas 4 35000 55000\nEND 1"
     expect send("geologist", "LOG 101.001 103.499\n") == "END 0"
@@ -285,9 +329,9 @@ test "the log lists the readings in a range of depths, with both ends" {
 
 test "readings that share a time are listed by channel, in byte order" {
   with_server(() => {
-    expect send_frames("rig", depth_frames + stroke_frames).count("OK ") == 4
-    save_all("CUTTINGS", "70000 gas 3, 30000 gas 2.5, 30000 Gas 7")
-    save_all("CUTTINGS", "10000 rock sand, 10000 gas 1, 70000 c1 4")
+    save(depth_frames + stroke_frames)
+    save(cuttings("70000 gas 3, 30000 gas 2.5, 30000 Gas 7"))
+    save(cuttings("10000 rock sand, 10000 gas 1, 70000 c1 4"))
     expect send_frame("rig", "CUTTINGS 30000 gas 2.50") == "ERR conflict CUTTINGS 30000 gas"
     expect send("geologist", "LOG 100 106\nUNASSIGNED\n").lines() == [
       "101.000 Gas 7 10000 30000",
@@ -304,9 +348,9 @@ test "readings that share a time are listed by channel, in byte order" {
 
 test "a stuck counter is taken for stopped pumps" {
   with_server(() => {
-    expect send_frames("rig", depth_frames).count("OK ") == 2
-    save_all("STROKES", "0 0, 25000 25, 60000 25")
-    save_all("CUTTINGS", "40000 gas 1, 60000 gas 2")
+    save(depth_frames)
+    save(strokes("0 0, 25000 25, 60000 25"))
+    save(cuttings("40000 gas 1, 60000 gas 2"))
     expect send("geologist", "LOG 100 106\n")
       == "100.500 gas 1 5000 40000\n100.500 gas 2 5000 60000\nEND 2"
   })
@@ -314,16 +358,16 @@ test "a stuck counter is taken for stopped pumps" {
 
 test "a reading waits for a slow sensor, however long it takes" {
   with_server(() => {
-    _ = send_frames("trap", cuttings_frames)
+    save(cuttings_frames, connection: "trap")
     query = "UNASSIGNED 30001 55000\n"
     expect send("geologist", query) == "55000 gas 4 awaiting_strokes\nEND 1"
-    _ = send_frames("pump", stroke_frames)
+    save(stroke_frames, connection: "pump")
     expect send("geologist", query) == "55000 gas 4 awaiting_depth\nEND 1"
 
     power_loss()
     move_clock(48h)
     start([])
-    _ = send_frames("bit", depth_frames)
+    save(depth_frames, connection: "bit")
     expect send("again", query) == "END 0"
     expect send("again", "LOG 0 9999\n") == whole_log
   })
@@ -339,15 +383,15 @@ test "sensors that stream at once, each of them twice, make one log" {
 
 test "--max-gap sets how far apart a sensor's frames may be" {
   with_flags(["--max-gap", "59s"], () => {
-    _ = send_frames("rig", depth_frames + stroke_frames + cuttings_frames)
+    save(depth_frames + stroke_frames + cuttings_frames)
     expect send("geologist", "UNASSIGNED 55000 55000\n") == "55000 gas 4 stroke_gap\nEND 1"
   })
 }
 
 test "another --max-gap judges the saved frames afresh" {
   with_server(() => {
-    expect send_frames("rig", depth_frames + stroke_frames).count("OK ") == 4
-    save_all("CUTTINGS", "30000 gas 2.5")
+    save(depth_frames + stroke_frames)
+    save(cuttings("30000 gas 2.5"))
     log = "101.000 gas 2.5 10000 30000\nEND 1"
     expect send("geologist", "LOG 100 106\n") == log
 
@@ -366,7 +410,7 @@ test "by default, frames that are just over 60 seconds apart are a gap" {
       (depth_frames + ["STROKES 0 0", "STROKES 60001 60"], "stroke_gap"),
       (stroke_frames + ["DEPTH 0 100", "DEPTH 60001 106"], "depth_gap"),
     )
-    _ = send_frames("rig", frames + cuttings_frames)
+    save(frames + cuttings_frames)
     expect send("geologist", "LOG 0 9999\n") == "END 0"
     expect send("geologist", "UNASSIGNED 55000 55000\n") == "55000 gas 4 {reason}\nEND 1"
   })
@@ -374,7 +418,7 @@ test "by default, frames that are just over 60 seconds apart are a gap" {
 
 test "a corrected lag table corrects the whole log" {
   with_server(() => {
-    _ = send_frames("rig", depth_frames + stroke_frames + cuttings_frames)
+    save(depth_frames + stroke_frames + cuttings_frames)
     expect send("geologist", "LOG 0 9999\n") == whole_log
 
     scenarios.write_file("lag.csv", "depth,strokes\n0,5\n104,5\n")
@@ -395,7 +439,7 @@ fn begin_long_listing(connection: Str) -> Text {
   reading = "{"c".repeat(64)} {"v".repeat(64)}"
   times = List.filled_by(2_000, i => 30_000 + i)
   for batch in times.chunks(200) {
-    _ = send_frames("trap", batch.map(time => "CUTTINGS {time} {reading}"))
+    save(batch.map(time => "CUTTINGS {time} {reading}"), connection: "trap")
   }
 
   expect write_bytes(connection, "UNASSIGNED\n", 0s).bytes().is_empty()
@@ -409,7 +453,7 @@ test "a listing ignores the frames that arrive while it's being sent" {
 
     // They'd give every reading a depth, and add a row at the end.
     frames = depth_frames + stroke_frames + ["CUTTINGS 70000 gas 1"]
-    expect send_frames("rig", frames).count("OK ") == 5
+    save(frames)
 
     expect send("geologist", "") == rows + "END 2000"
     expect send("geologist", "UNASSIGNED\n") == "70000 gas 1 awaiting_strokes\nEND 1"
@@ -434,21 +478,11 @@ test "a bad query is refused" {
 
 // ## Intervals
 
-// Saves frames of one kind, whose fields are separated by commas.
-fn save_all(kind: Str, fields: Str) {
-  bodies = fields.split(',').map(it => "{kind} {it.trim()}")
-  expect send_frames("rig", bodies).count("OK ") == bodies.size
-}
-
-fn intervals_of(range: Str) -> List<Text> {
-  send("geologist", "INTERVALS {range}\n").lines().map(line => copy line)
-}
-
 test "each interval has its rate, its numbers and its words" {
   with_server(() => {
-    _ = send_frames("rig", depth_frames + stroke_frames)
-    save_all("CUTTINGS", "19000 gas 50, 20000 gas 1, 25000 gas 2.50, 29999 gas 0.5, 30000 gas 4")
-    save_all("CUTTINGS", "25000 rock shale, 27000 rock sand, 29000 rock shale")
+    save(depth_frames + stroke_frames)
+    save(cuttings("19000 gas 50, 20000 gas 1, 25000 gas 2.50, 29999 gas 0.5, 30000 gas 4"))
+    save(cuttings("25000 rock shale, 27000 rock sand, 29000 rock shale"))
     first_metre: List<Text> = [
       "100.000 101.000 DRILLED 1.000 10000 360.000 done",
       "100.000 101.000 NUMBERS gas 3 0.5 1.333333 2.5",
@@ -468,7 +502,7 @@ test "each interval has its rate, its numbers and its words" {
 
 test "a trip doesn't count as drilling time" {
   with_server(() => {
-    save_all("DEPTH", "0 100, 10000 100.5, 20000 90.5, 50000 90.5, 60000 100.5, 80000 101.5")
+    save(depths("0 100, 10000 100.5, 20000 90.5, 50000 90.5, 60000 100.5, 80000 101.5"))
     expect intervals_of("99 103 1") == [
       "99.000 100.000 DRILLED 0.000 0 - open",
       "100.000 101.000 DRILLED 1.000 20201 178.209 open",
@@ -481,9 +515,9 @@ test "a trip doesn't count as drilling time" {
 
 test "late in a pump stop, only a channel's first reading counts" {
   with_server(() => {
-    save_all("DEPTH", "0 100, 20000 102")
-    save_all("STROKES", "0 0, 25000 25, 55000 25, 60000 30")
-    save_all("CUTTINGS", "50000 gas 0, 40000 gas 1, 25000 gas 6, 57000 gas 8, 40000 rock sand")
+    save(depths("0 100, 20000 102"))
+    save(strokes("0 0, 25000 25, 55000 25, 60000 30"))
+    save(cuttings("50000 gas 0, 40000 gas 1, 25000 gas 6, 57000 gas 8, 40000 rock sand"))
     expect send("geologist", "LOG 100 101\n").ends_with("END 5")
     expect intervals_of("100 101 1") == [
       "100.000 101.000 DRILLED 1.000 10000 360.000 open",
@@ -496,10 +530,10 @@ test "late in a pump stop, only a channel's first reading counts" {
 
 test "a gas peak counts although stroke frames come faster than strokes" {
   with_server(() => {
-    save_all("DEPTH", "0 100, 60000 100.5, 120000 101")
-    save_all("STROKES", List.filled_by(121, second => "{1_000 * second} {second / 2}").join(","))
-    readings = List.filled_by(80, i => "{40_000 + 1_000 * i} gas {if i == 21 { 90 } else { 1 }}")
-    save_all("CUTTINGS", readings.join(","))
+    save(depths("0 100, 60000 100.5, 120000 101"))
+    save(List.filled_by(121, second => "STROKES {1_000 * second} {second / 2}"))
+    gas = List.filled_by(80, i => if i == 21 { 90 } else { 1 })
+    save(List.filled_by(80, i => "CUTTINGS {40_000 + 1_000 * i} gas {gas[i]}"))
     expect send("geologist", "LOG 100 101\n").ends_with("END 80")
     expect intervals_of("100 101 1") == [
       "100.000 101.000 DRILLED 1.000 120000 30.000 open",
@@ -511,10 +545,10 @@ test "a gas peak counts although stroke frames come faster than strokes" {
 
 test "readings that share a cut count for 10 s from their channel's earliest" {
   with_server(() => {
-    save_all("DEPTH", "0 100, 20000 102")
-    save_all("STROKES", "0 0, 25000 25, 55000 25, 60000 30")
-    save_all("CUTTINGS", "35001 gas 100, 35000 gas 4, 30000 gas 2, 25000 gas 6, 57000 gas 8")
-    save_all("CUTTINGS", "40000 rock sand, 50000 rock sand, 50001 rock shale")
+    save(depths("0 100, 20000 102"))
+    save(strokes("0 0, 25000 25, 55000 25, 60000 30"))
+    save(cuttings("35001 gas 100, 35000 gas 4, 30000 gas 2, 25000 gas 6, 57000 gas 8"))
+    save(cuttings("40000 rock sand, 50000 rock sand, 50001 rock shale"))
     expect send("geologist", "LOG 100 101\n").ends_with("END 8")
     expect intervals_of("100 101 1") == [
       "100.000 101.000 DRILLED 1.000 10000 360.000 open",
@@ -528,11 +562,11 @@ test "readings that share a cut count for 10 s from their channel's earliest" {
 test "the first reading after an ambiguous pump stop counts" {
   with_server(() => {
     stop = List.filled_by(61, i => 40_000 + 1_000 * i)
-    expect send_frames("rig", depth_frames).count("OK ") == 2
-    save_all("STROKES", "0 0, 10000 10, 20000 10, 40000 30, 100000 30, 110000 40")
-    save_all("CUTTINGS", "35000 gas 1")
-    save_all("CUTTINGS", stop.map(time => "{time} gas 2").join(","))
-    save_all("CUTTINGS", "100001 gas 9")
+    save(depth_frames)
+    save(strokes("0 0, 10000 10, 20000 10, 40000 30, 100000 30, 110000 40"))
+    save(cuttings("35000 gas 1"))
+    save(stop.map(time => "CUTTINGS {time} gas 2"))
+    save(cuttings("100001 gas 9"))
     expect send("geologist", "UNASSIGNED\n")
       == stop.map(time => "{time} gas 2 ambiguous\n").join("") + "END 61"
     expect intervals_of("100 103 1") == [
@@ -548,7 +582,7 @@ test "the first reading after an ambiguous pump stop counts" {
 
 test "a rate isn't guessed across a gap" {
   with_server(() => {
-    save_all("DEPTH", "0 100, 10000 101, 80000 102.5, 95000 104")
+    save(depths("0 100, 10000 101, 80000 102.5, 95000 104"))
     var rows: List<Text> = [
       "100.000 101.000 DRILLED 1.000 10000 360.000 open",
       "101.000 102.000 DRILLED 1.000 - - open",
@@ -568,9 +602,9 @@ test "a rate isn't guessed across a gap" {
 
 test "numbers are rounded before their mean is taken, and other values are words" {
   with_server(() => {
-    _ = send_frames("rig", depth_frames + stroke_frames)
-    save_all("CUTTINGS", "21000 a -0.0000005, 22000 a 0")
-    save_all("CUTTINGS", "21000 b -0.0000004, 22000 b 010.0, 23000 b n/a, 24000 b 1e3, 25000 b .5")
+    save(depth_frames + stroke_frames)
+    save(cuttings("21000 a -0.0000005, 22000 a 0"))
+    save(cuttings("21000 b -0.0000004, 22000 b 010.0, 23000 b n/a, 24000 b 1e3, 25000 b .5"))
     expect intervals_of("100 101 1") == [
       "100.000 101.000 DRILLED 1.000 10000 360.000 open",
       "100.000 101.000 NUMBERS a 2 -0.000001 -0.000001 0",
@@ -585,15 +619,15 @@ test "numbers are rounded before their mean is taken, and other values are words
 
 test "an interval is open until a deeper reading is logged, and an older one may still join it" {
   with_server(() => {
-    _ = send_frames("rig", stroke_frames)
-    save_all("DEPTH", "0 100, 12000 101.2")
-    save_all("CUTTINGS", "25000 gas 1, 45000 gas 9")
+    save(stroke_frames)
+    save(depths("0 100, 12000 101.2"))
+    save(cuttings("25000 gas 1, 45000 gas 9"))
     drilled = "100.000 101.000 DRILLED 1.000 10000 360.000"
     gas = "100.000 101.000 NUMBERS gas"
     expect intervals_of("100 101 1") == ["{drilled} open", "{gas} 1 1 1 1", "END 2"]
-    save_all("DEPTH", "60000 106")
+    save(depths("60000 106"))
     expect intervals_of("100 101 1") == ["{drilled} done", "{gas} 1 1 1 1", "END 2"]
-    save_all("CUTTINGS", "26000 gas 2")
+    save(cuttings("26000 gas 2"))
     expect intervals_of("100 101 1") == ["{drilled} done", "{gas} 2 1 1.5 2", "END 2"]
   })
 }
@@ -622,9 +656,9 @@ test "100,000 intervals can be listed, and ignore the frames that arrive meanwhi
   with_server(() => {
     expect write_bytes("geologist", "INTERVALS 0 100 0.001\n", 0s).bytes().is_empty()
     scenarios.wait(10s)
-    _ = send_frames("rig", stroke_frames)
-    save_all("DEPTH", "0 99, 60000 105")
-    save_all("CUTTINGS", "25000 gas 1, 45000 gas 9")
+    save(stroke_frames)
+    save(depths("0 99, 60000 105"))
+    save(cuttings("25000 gas 1, 45000 gas 9"))
 
     listing = send("geologist", "")
     expect listing.starts_with("0.000 0.001 DRILLED 0.000 0 - open\n")
@@ -635,19 +669,11 @@ test "100,000 intervals can be listed, and ignore the frames that arrive meanwhi
 
 // ## Bottom tolerance
 
-fn tolerating(metres: Str) -> List<Text> { ["--bottom-tolerance", metres] }
-
 const heaving_rig: List<List<Text>> = [
   ["DEPTH 0 100", "DEPTH 10000 101", "DEPTH 20000 100.7", "DEPTH 30000 101", "DEPTH 40000 102"],
   stroke_frames,
   ["CUTTINGS 25000 gas 1", "CUTTINGS 35000 gas 2", "CUTTINGS 40000 gas 3", "CUTTINGS 55000 gas 4"],
 ]
-
-fn send_heaving_rig() {
-  for frames in heaving_rig {
-    expect send_frames("rig", frames).count("OK ") == frames.size
-  }
-}
 
 const heave_queries = "UNASSIGNED\nLOG 100 102\nINTERVALS 101 102 1\n"
 
@@ -666,7 +692,7 @@ const tolerated_heave = """
 test "heave within the tolerance is on bottom, and is logged at the hole's depth" {
   flags = tolerating(each("0.3", "2"))
   with_flags(flags, () => {
-    send_heaving_rig()
+    for frames in heaving_rig { save(frames) }
     expect send("geologist", heave_queries) == tolerated_heave
     start(usual_flags + flags)
     expect send("again", heave_queries) == tolerated_heave
@@ -675,7 +701,7 @@ test "heave within the tolerance is on bottom, and is logged at the hole's depth
 
 test "a millimetre beyond the tolerance is off bottom" {
   with_flags(tolerating("0.299"), () => {
-    send_heaving_rig()
+    for frames in heaving_rig { save(frames) }
     expect send("geologist", "UNASSIGNED\nINTERVALS 101 102 1\n").lines() == [
       "40000 gas 3 off_bottom",
       "END 1",
@@ -693,7 +719,7 @@ test "the tolerance is 0.1 m by default, and may be 0" {
     (tolerating("0"), "10001 359.964"),
   )
   with_flags(flags, () => {
-    send_heaving_rig()
+    for frames in heaving_rig { save(frames) }
     expect send("geologist", "UNASSIGNED\nINTERVALS 101 102 1\n").lines() == [
       "35000 gas 2 off_bottom",
       "40000 gas 3 off_bottom",
@@ -707,7 +733,7 @@ test "the tolerance is 0.1 m by default, and may be 0" {
 
 test "a trip counts only while the bit is within the tolerance" {
   with_flags(tolerating("0.5"), () => {
-    save_all("DEPTH", "0 100, 10000 100.5, 20000 90.5, 50000 90.5, 60000 100.5, 80000 101.5")
+    save(depths("0 100, 10000 100.5, 20000 90.5, 50000 90.5, 60000 100.5, 80000 101.5"))
     expect intervals_of("100 101 1")
       == ["100.000 101.000 DRILLED 1.000 21001 171.420 open", "END 1"]
   })
@@ -723,7 +749,7 @@ test "a tolerance is a depth from 0 to 2" {
 test "a restart with another tolerance, or none, leaves the log and its intervals as they were" {
   choices = [List<Text>(), tolerating("0"), tolerating("2")]
   with_flags(choices[each(0..3)], () => {
-    send_heaving_rig()
+    for frames in heaving_rig { save(frames) }
     queries = heave_queries + "INTERVALS 101 101.5 1\n"
     listings = send("geologist", queries)
     expect listings.contains("done")
@@ -737,20 +763,21 @@ test "a restart with another tolerance, or none, leaves the log and its interval
 
 test "a restart sets the tolerance for what's drilled next, even without the flag" {
   with_flags(tolerating("0"), () => {
-    save_all("DEPTH", "0 100")
-    save_all("STROKES", "0 0")
+    save(depths("0 100"))
+    save(strokes("0 0"))
 
     // Each minute is 20 s of heave and then 40 s of drilling a metre.
     for at, flags in [tolerating("0.3"), List<Text>()] {
       start(usual_flags + flags)
       (time, hole) = (60_000 * at, 100 + at)
-      _ = send_frames("rig {at}", [
+      frames: List<Text> = [
         "DEPTH {time + 10_000} {hole - 1}.7",
         "DEPTH {time + 20_000} {hole}",
         "DEPTH {time + 60_000} {hole + 1}",
         "STROKES {time + 60_000} {60 * at + 60}",
         "CUTTINGS {time + 30_000} gas {at}",
-      ])
+      ]
+      save(frames, connection: "rig {at}")
     }
 
     expect send("geologist", "LOG 0 200\nUNASSIGNED\nINTERVALS 100 102 1\n").lines() == [
@@ -770,18 +797,18 @@ test "a slow sensor's backlog keeps the tolerance that was set for its time" {
   with_flags(tolerating("0.3"), () => {
     slow = each(0..3)
     for at, frames in heaving_rig {
-      if at != slow { _ = send_frames("rig", frames) }
+      if at != slow { save(frames) }
     }
 
     start(usual_flags + tolerating("0"))
-    _ = send_frames("backlog", heaving_rig[slow])
+    save(heaving_rig[slow], connection: "backlog")
     expect send("geologist", heave_queries) == tolerated_heave
   })
 }
 
 test "a restart with the same tolerance needs no room on the disk" {
   with_flags(tolerating("0.3"), () => {
-    send_heaving_rig()
+    for frames in heaving_rig { save(frames) }
     set_disk_fault(:full)
     start(usual_flags + tolerating("0.3"))
     expect send("geologist", heave_queries) == tolerated_heave
@@ -791,7 +818,7 @@ test "a restart with the same tolerance needs no room on the disk" {
 test "whatever fails while the tolerance is being changed, the log stays" {
   set_time_limit(120s)
   with_flags(tolerating("0.3"), () => {
-    send_heaving_rig()
+    for frames in heaving_rig { save(frames) }
     simulate(() => start(usual_flags + tolerating("0")))
     power_loss()
     start(usual_flags)
@@ -801,19 +828,9 @@ test "whatever fails while the tolerance is being changed, the log stays" {
 
 // ## Garbled frames
 
-// The frame with a wrong checksum.
-fn garbled(body: Str) -> Text { "{body}*{Int(~crc.crc32(0, body)).hex(8)}\n" }
-
-// Sends text, and expects the server to close the connection after the replies that are returned.
-fn last_replies(connection: Str, text: Str) -> Text {
-  reply = write_bytes(connection, text, 5s)
-  expect reply.is_closed()
-  reply.bytes().utf8_lossy().trim_end()
-}
-
 test "a garbled frame can be replaced, although later ones were sent behind it" {
   with_server(() => {
-    _ = send_frames("rig", stroke_frames + ["CUTTINGS 25000 gas 1"])
+    save(stroke_frames + ["CUTTINGS 25000 gas 1"])
     lines = framed("DEPTH 0 100")
       + garbled("DEPTH 10000 102")
       + framed("DEPTH 20000 100")
@@ -830,7 +847,7 @@ test "a garbled frame can be replaced, although later ones were sent behind it" 
 
 test "a garbled reading can be replaced, although another value was sent behind it" {
   with_server(() => {
-    _ = send_frames("rig", depth_frames + stroke_frames)
+    save(depth_frames + stroke_frames)
     (shale, sand) = ("CUTTINGS 30000 rock shale", "CUTTINGS 30000 rock sand")
     expect last_replies("rig", garbled(shale) + framed(sand) + "STATUS\n")
       == "ERR garbled\nERR resend CUTTINGS 30000 rock"
@@ -896,7 +913,7 @@ test "ERR resend comes before any other verdict, and nothing behind it is saved"
     expect send("rig", framed("DEPTH 5 10") + framed("CUTTINGS 1 gas 1") + "noise\n")
       == "OK DEPTH 5\nOK CUTTINGS 1 gas\nERR garbled"
     lines = framed(body) + framed("CUTTINGS 2 gas 2") + "STATUS\n"
-    expect last_replies("rig", lines) == "ERR resend {body.cut_last(' ').0}"
+    expect last_replies("rig", lines) == "ERR resend {label_of(body)}"
     expect send("again", "STATUS\n") == "STATUS hole=10.000 readings=1 bit=10.000 depth_time=5"
   })
 }
@@ -935,7 +952,7 @@ fn damaged(body: Str, damage: Damage) -> List<u8> {
 }
 
 fn is_settled_by(reply: Str, body: Str) -> Bool {
-  ["OK", "DUP", "ERR conflict"].any(verdict => reply == "{verdict} {body.cut_last(' ').0}")
+  ["OK", "DUP", "ERR conflict"].any(verdict => reply == "{verdict} {label_of(body)}")
 }
 
 // Streams the frames, and keeps reconnecting to send those that weren't acknowledged. Returns all
@@ -955,7 +972,7 @@ fn log_after_resending(sendings: [Sending], is_noisy: Bool, write_size: Int) -> 
   }
 
   with_server(() => {
-    _ = send_frames("rig", ["DEPTH 0 100", "STROKES 0 0"])
+    save(["DEPTH 0 100", "STROKES 0 0"])
     for round in 0..3 {
       wire = waiting.flat_map(it => damaged(it.0, it.1.get(round) else :intact))
       var replies = ""
@@ -1011,7 +1028,7 @@ test "one false count gives no wrong depth, even after a restart with another li
       "STROKES 60000 5060",
     ]
     readings: List<Text> = ["CUTTINGS 25000 gas 1", "CUTTINGS 35000 gas 2", "CUTTINGS 55000 gas 3"]
-    expect send_frames("rig", depth_frames + counts + readings).count("OK ") == 10
+    save(depth_frames + counts + readings)
 
     listings = [
       "100.500 gas 1 5000 25000",
@@ -1034,8 +1051,8 @@ test "the count may rise by what the pump limit allows, and ten strokes more" {
       (50, "103.000 gas 1 30000 31000\nEND 1\nEND 0"),
       (51, "END 0\n31000 gas 1 counter_reset\nEND 1"),
     )
-    _ = send_frames("rig", depth_frames + ["STROKES 0 0", "STROKES 30000 30"])
-    _ = send_frames("rig", ["STROKES 31000 {count}", "CUTTINGS 31000 gas 1"])
+    save(depth_frames + ["STROKES 0 0", "STROKES 30000 30"])
+    save(["STROKES 31000 {count}", "CUTTINGS 31000 gas 1"])
     expect send("geologist", "LOG 0 200\nUNASSIGNED\n") == listings
   })
 }
@@ -1060,7 +1077,7 @@ test "one false bottom is refused, and gives no wrong depth" {
 
 test "a bottom that was believed stays after a restart with a drilling limit" {
   with_server(() => {
-    expect send_frames("rig", false_bottom).count("OK ") == 8
+    save(false_bottom)
     expect send("rig", "LOG 0 200\n") == "115.000 gas 1 500 20500\nEND 1"
 
     start(usual_flags + ["--max-drill-rate", "360"])
@@ -1116,7 +1133,7 @@ test "the drilling limit's spare is the bottom tolerance, but at least 0.1 m" {
   }
 
   with_flags(tolerating(tolerance) + ["--max-drill-rate", rate], () => {
-    save_all("DEPTH", "0 100")
+    save(depths("0 100"))
     for (bit, verdict) in exchange {
       expect send_frame("rig", "DEPTH 3000 {bit}") == "{verdict} DEPTH 3000"
     }
@@ -1125,7 +1142,7 @@ test "the drilling limit's spare is the bottom tolerance, but at least 0.1 m" {
 
 test "every frame gets the spare" {
   with_flags(tolerating("2") + ["--max-drill-rate", "1"], () => {
-    save_all("DEPTH", "0 100, 1 102, 2 104")
+    save(depths("0 100, 1 102, 2 104"))
     expect send_frame("rig", "DEPTH 3 106.001") == "ERR unlikely DEPTH 3"
     expect send("rig", "STATUS\n") == "STATUS hole=104.000 readings=0 bit=104.000 depth_time=2"
   })
@@ -1133,8 +1150,8 @@ test "every frame gets the spare" {
 
 test "a backlog's spare is the tolerance for each frame's own time" {
   with_flags(tolerating("0.35") + ["--max-drill-rate", "36"], () => {
-    save_all("DEPTH", "0 100")
-    save_all("STROKES", "10000 0")
+    save(depths("0 100"))
+    save(strokes("10000 0"))
     start(usual_flags + ["--max-drill-rate", "36"])
     expect send_frames("again", ["DEPTH 10000 100.45", "DEPTH 11000 100.561", "DEPTH 11000 100.56"])
       == "OK DEPTH 10000\nERR unlikely DEPTH 11000\nOK DEPTH 11000"
@@ -1197,7 +1214,7 @@ test "whatever fails, sensors that send their frames again make the same log" {
       again = send_frames("again", stream).lines().map(line => copy line)
       expect again.size == stream.size
       for at, body in stream {
-        label = body.cut_last(' ').0
+        label = label_of(body)
         was_acknowledged = replies[i].lines().has("OK {label}")
         expect again[at] == "DUP {label}" or (again[at] == "OK {label}" and not was_acknowledged)
       }
