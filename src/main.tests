@@ -513,21 +513,6 @@ test "a trip doesn't count as drilling time" {
   })
 }
 
-test "late in a pump stop, only a channel's first reading counts" {
-  with_server(() => {
-    save(depths("0 100, 20000 102"))
-    save(strokes("0 0, 25000 25, 55000 25, 60000 30"))
-    save(cuttings("50000 gas 0, 40000 gas 1, 25000 gas 6, 57000 gas 8, 40000 rock sand"))
-    expect send("geologist", "LOG 100 101\n").ends_with("END 5")
-    expect intervals_of("100 101 1") == [
-      "100.000 101.000 DRILLED 1.000 10000 360.000 open",
-      "100.000 101.000 NUMBERS gas 2 6 7 8",
-      "100.000 101.000 WORD rock 1 sand",
-      "END 3",
-    ]
-  })
-}
-
 test "a gas peak counts although stroke frames come faster than strokes" {
   with_server(() => {
     save(depths("0 100, 60000 100.5, 120000 101"))
@@ -548,8 +533,10 @@ test "readings that share a cut count for 10 s from their channel's earliest" {
     save(depths("0 100, 20000 102"))
     save(strokes("0 0, 25000 25, 55000 25, 60000 30"))
     save(cuttings("35001 gas 100, 35000 gas 4, 30000 gas 2, 25000 gas 6, 57000 gas 8"))
-    save(cuttings("40000 rock sand, 50000 rock sand, 50001 rock shale"))
-    expect send("geologist", "LOG 100 101\n").ends_with("END 8")
+
+    // The gas that's left out doesn't begin another 10 s, but the rock has its own.
+    save(cuttings("50000 gas 0, 40000 gas 1, 40000 rock sand, 50000 rock sand, 50001 rock shale"))
+    expect send("geologist", "LOG 100 101\n").ends_with("END 10")
     expect intervals_of("100 101 1") == [
       "100.000 101.000 DRILLED 1.000 10000 360.000 open",
       "100.000 101.000 NUMBERS gas 4 2 5 8",
@@ -859,15 +846,25 @@ test "a garbled reading can be replaced, although another value was sent behind 
   })
 }
 
-test "after a garbled line, queries are served until a reading gets ERR resend" {
+test "a typo holds up no query and no other connection, but the next frame gets ERR resend" {
   with_server(() => {
-    expect send("other", "LOG 1 2\n") == "END 0"
-    expect send_frame("typist", "CUTTINGS 5 gas 1") == "OK CUTTINGS 5 gas"
+    (reading, status) = ("CUTTINGS 5 gas 1", "STATUS hole=0.000 readings=0")
+
+    // The frame after the typo is either a repeat or a new one.
+    (opening, reply, invalid, body, verdict) = each(
+      (framed(reading), "OK CUTTINGS 5 gas", "CUTTINGS 6 gas", reading, "DUP"),
+      ("STATUS\n", status, "DEPTH 5 -1", "STROKES 0 0", "OK"),
+    )
+    expect send("other", "LOG 1 2\nSTATUS\n") == "END 0\n{status}"
+    expect send("typist", opening) == reply
+
     expect send("typist", "log 1 2\n") == "ERR garbled"
-    expect send_frame("typist", "CUTTINGS 6 gas") == "ERR invalid"
+    expect send_frame("typist", invalid) == "ERR invalid"
     expect send("typist", "LOG 1 2\n") == "END 0"
-    expect last_replies("typist", framed("CUTTINGS 5 gas 1")) == "ERR resend CUTTINGS 5 gas"
-    expect send_frame("other", "CUTTINGS 5 gas 1") == "DUP CUTTINGS 5 gas"
+    expect last_replies("typist", framed(body)) == "ERR resend {label_of(body)}"
+
+    expect send_frame("other", invalid) == "ERR invalid"
+    expect send_frame("other", body) == "{verdict} {label_of(body)}"
   })
 }
 
@@ -880,22 +877,6 @@ test "a query that swallows a frame is garbled" {
     expect send("rig", line) == "ERR garbled"
     expect last_replies("rig", framed("DEPTH 20000 100")) == "ERR resend DEPTH 20000"
     expect last_replies("again", line + framed("DEPTH 20000 100")) == "ERR garbled"
-  })
-}
-
-test "a typo holds up no query, and no other connection" {
-  with_server(() => {
-    for name in ["other", "typist"] {
-      expect send(name, "STATUS\n") == "STATUS hole=0.000 readings=0"
-    }
-
-    expect send("typist", "log 1 2\n") == "ERR garbled"
-    expect send_frame("typist", "DEPTH 5 -1") == "ERR invalid"
-    expect send("typist", "LOG 1 2\n") == "END 0"
-    expect last_replies("typist", framed("STROKES 0 0")) == "ERR resend STROKES 0"
-
-    expect send_frame("other", "DEPTH 5 -1") == "ERR invalid"
-    expect send_frame("other", "STROKES 0 0") == "OK STROKES 0"
   })
 }
 
