@@ -9,18 +9,20 @@ with scenarios
 
 const lag_csv = "depth,strokes\n0,20\n2000,20\n"
 
-const usual_flags: List<Text> = ["--listen", "127.0.0.1:8090", "--data", "well", "--lag", "lag.csv"]
+pub const usual_flags: List<Text> = [
+  "--listen", "127.0.0.1:8090", "--data", "well", "--lag", "lag.csv",
+]
 
-fn with_flags(flags: [Text], scenario: fn()) {
+pub fn with_flags(flags: [Text], scenario: fn()) {
   scenarios.run(main, settings: usual_flags + flags, files: [("lag.csv", lag_csv)], scenario)
 }
 
-fn with_server(scenario: fn()) { with_flags([], scenario) }
+pub fn with_server(scenario: fn()) { with_flags([], scenario) }
 
-fn tolerating(metres: Str) -> List<Text> { ["--bottom-tolerance", metres] }
+pub fn tolerating(metres: Str) -> List<Text> { ["--bottom-tolerance", metres] }
 
 // Stops the server, and expects it not to start again with these flags. Returns what it says.
-fn refusal(flags: Str) -> Text {
+pub fn refusal(flags: Str) -> Text {
   scenarios.send_sigterm()
   run = scenarios.run_command("{usual_flags.join(" ")} {flags}")
   expect run.exit_code == 2 and run.stdout == ""
@@ -29,260 +31,76 @@ fn refusal(flags: Str) -> Text {
 
 // ## Writing frames
 
-fn framed(body: Str) -> Text { "{body}*{Int(crc.crc32(0, body)).hex(8)}\n" }
+pub fn framed(body: Str) -> Text { "{body}*{Int(crc.crc32(0, body)).hex(8)}\n" }
 
 // The frame with a wrong checksum.
-fn garbled(body: Str) -> Text { "{body}*{Int(~crc.crc32(0, body)).hex(8)}\n" }
+pub fn garbled(body: Str) -> Text { "{body}*{Int(~crc.crc32(0, body)).hex(8)}\n" }
 
 // How a reply names the frame.
-fn label_of(body: Str) -> Str { body.cut_last(' ').0 }
+pub fn label_of(body: Str) -> Str { body.cut_last(' ').0 }
 
 // Frames of one kind, from their fields. A comma separates each frame from the next.
 fn bodies_of(kind: Str, fields: Str) -> List<Text> {
   fields.split(',').map(it => "{kind} {it.trim()}")
 }
 
-fn depths(fields: Str) -> List<Text> { bodies_of("DEPTH", fields) }
+pub fn depths(fields: Str) -> List<Text> { bodies_of("DEPTH", fields) }
 
-fn strokes(fields: Str) -> List<Text> { bodies_of("STROKES", fields) }
+pub fn strokes(fields: Str) -> List<Text> { bodies_of("STROKES", fields) }
 
-fn cuttings(fields: Str) -> List<Text> { bodies_of("CUTTINGS", fields) }
+pub fn cuttings(fields: Str) -> List<Text> { bodies_of("CUTTINGS", fields) }
 
 // ## Talking to the server
 
 // Sends text on the named connection, which stays open, and returns the reply.
-fn send(connection: Str, text: Str) -> Text {
+pub fn send(connection: Str, text: Str) -> Text {
   write_bytes(connection, text, 5s).bytes().utf8_lossy().trim_end()
 }
 
-fn send_frame(connection: Str, body: Str) -> Text { send(connection, framed(body)) }
+pub fn send_frame(connection: Str, body: Str) -> Text { send(connection, framed(body)) }
 
-fn send_frames(connection: Str, bodies: [Text]) -> Text {
+pub fn send_frames(connection: Str, bodies: [Text]) -> Text {
   send(connection, bodies.map(body => framed(body)).join(""))
 }
 
 // Sets up a rig, and expects every frame to be saved. A restart closes the connection, so name
 // another after one.
-fn save(bodies: [Text], connection: Str = "rig") {
+pub fn save(bodies: [Text], connection: Str = "rig") {
   expect send_frames(connection, bodies) == bodies.map(body => "OK {label_of(body)}").join("\n")
 }
 
 // Sends text, and expects the server to close the connection after the replies that are returned.
-fn last_replies(connection: Str, text: Str) -> Text {
+pub fn last_replies(connection: Str, text: Str) -> Text {
   reply = write_bytes(connection, text, 5s)
   expect reply.is_closed()
   reply.bytes().utf8_lossy().trim_end()
 }
 
-fn intervals_of(range: Str) -> List<Text> {
+pub fn intervals_of(range: Str) -> List<Text> {
   send("geologist", "INTERVALS {range}\n").lines().map(line => copy line)
 }
 
 // ## A steady rig
 
 // A metre every ten seconds, at a stroke a second. The lag is 20 strokes.
-const depth_frames: List<Text> = ["DEPTH 0 100", "DEPTH 60000 106"]
-const stroke_frames: List<Text> = ["STROKES 0 0", "STROKES 60000 60"]
+pub const depth_frames: List<Text> = ["DEPTH 0 100", "DEPTH 60000 106"]
+pub const stroke_frames: List<Text> = ["STROKES 0 0", "STROKES 60000 60"]
 
-const cuttings_frames: List<Text> = [
+pub const cuttings_frames: List<Text> = [
   "CUTTINGS 10000 gas 1",
   "CUTTINGS 30000 gas 2.5",
   "CUTTINGS 30000 rock shale",
   "CUTTINGS 55000 gas 4",
 ]
 
-const whole_log = """
+pub const whole_log = """
   101.000 gas 2.5 10000 30000
   101.000 rock shale 10000 30000
   103.500 gas 4 35000 55000
   END 3
   """
 
-// ## Frames
-
-test "a repeated, conflicting, late or future frame isn't saved" {
-  with_server(() => {
-    expect send_frame("bit", "DEPTH 2000 10") == "OK DEPTH 2000"
-    expect send_frame("bit", "DEPTH 2000 10.000") == "DUP DEPTH 2000"
-    expect send_frame("bit", "DEPTH 2000 11") == "ERR conflict DEPTH 2000"
-    expect send_frame("bit", "DEPTH 1000 9") == "ERR late DEPTH 1000"
-    expect send_frame("bit", "DEPTH 99999999999999 12") == "ERR future DEPTH 99999999999999"
-    expect send_frame("bit", "DEPTH 3000 12") == "OK DEPTH 3000"
-    expect send_frame("bit", "DEPTH 2000 10") == "DUP DEPTH 2000"
-  })
-}
-
-test "stroke frames have their own order, and the counter may be reset" {
-  with_server(() => {
-    expect send_frame("bit", "DEPTH 9000 10") == "OK DEPTH 9000"
-    expect send_frame("pump", "STROKES 2000 70") == "OK STROKES 2000"
-    expect send_frame("pump", "STROKES 2000 70") == "DUP STROKES 2000"
-    expect send_frame("pump", "STROKES 2000 71") == "ERR conflict STROKES 2000"
-    expect send_frame("pump", "STROKES 1000 60") == "ERR late STROKES 1000"
-    expect send_frame("pump", "STROKES 3000 0") == "OK STROKES 3000"
-    expect send("geologist", "STATUS\n")
-      == "STATUS hole=10.000 readings=0 bit=10.000 depth_time=9000 strokes=0 strokes_time=3000"
-  })
-}
-
-test "each channel has one reading for each time, and they may come in any order" {
-  with_server(() => {
-    expect send_frame("trap", "CUTTINGS 2000 gas 1.5") == "OK CUTTINGS 2000 gas"
-    expect send_frame("trap", "CUTTINGS 2000 gas 1.5") == "DUP CUTTINGS 2000 gas"
-    expect send_frame("trap", "CUTTINGS 2000 gas 9") == "ERR conflict CUTTINGS 2000 gas"
-    expect send_frame("trap", "CUTTINGS 1000 gas 9") == "OK CUTTINGS 1000 gas"
-    expect send_frame("shaker", "CUTTINGS 2000 rock shale") == "OK CUTTINGS 2000 rock"
-    expect send_frame("shaker", "CUTTINGS 3000 rock red shale") == "ERR invalid"
-    expect send("geologist", "STATUS\n") == "STATUS hole=0.000 readings=3"
-  })
-}
-
-test "a frame may arrive a byte at a time, and half of one is dropped" {
-  with_server(() => {
-    frame = framed("DEPTH 1000 10")
-    for at in 0..frame.size - 1 {
-      expect write_bytes("bit", frame[at..at + 1], 100ms).bytes().is_empty()
-    }
-
-    expect send("bit", "\r\n") == "OK DEPTH 1000"
-
-    expect send("bit", framed("DEPTH 2000 99")[..12]) == ""
-    close("bit")
-    expect send_frame("bit", "DEPTH 2000 11") == "OK DEPTH 2000"
-  })
-}
-
-test "after noise, a stream carries on over a new connection" {
-  with_server(() => {
-    expect send_frame("bit", "DEPTH 1000 10") == "OK DEPTH 1000"
-    noise = each(
-      framed("DEPTH 2000 11").replace(" 11", " 91"),
-      framed("DEPTH 2000 11").trim_end() + framed("DEPTH 2500 12"),
-      "DEPTH 2000 91\n",
-      "x".repeat(10_000) + framed("DEPTH 2000 91"),
-    )
-    expect last_replies("bit", noise + framed("DEPTH 2000 11"))
-      == "ERR garbled\nERR resend DEPTH 2000"
-    expect send_frame("bit", "DEPTH 2000 11") == "OK DEPTH 2000"
-    expect send_frame("bit", "DEPTH 3000 -1") == "ERR invalid"
-  })
-}
-
-test "lines that arrive together are answered in order, and a query sees just the earlier frames" {
-  with_server(() => {
-    lines = framed("DEPTH 1 10").repeat(2)
-      + "STATUS\n"
-      + framed("DEPTH 2 11")
-      + "noise\n"
-      + framed("CUTTINGS 2 gas 1")
-    expect send("bit", lines).lines() == [
-      "OK DEPTH 1",
-      "DUP DEPTH 1",
-      "STATUS hole=10.000 readings=0 bit=10.000 depth_time=1",
-      "OK DEPTH 2",
-      "ERR garbled",
-      "ERR resend CUTTINGS 2 gas",
-    ]
-  })
-}
-
-test "each reply in a batch is for its own frame" {
-  with_server(() => {
-    exchange = [
-      ("DEPTH 2000 10", "OK DEPTH 2000"),
-      ("STROKES 99999999999999 1", "ERR future STROKES 99999999999999"),
-      ("DEPTH 1000 9", "ERR late DEPTH 1000"),
-      ("CUTTINGS 2000 gas 1", "OK CUTTINGS 2000 gas"),
-      ("DEPTH 2000 10", "DUP DEPTH 2000"),
-      ("CUTTINGS 2000 gas 2", "ERR conflict CUTTINGS 2000 gas"),
-      ("STROKES 1000 5", "OK STROKES 1000"),
-    ]
-    expect send_frames("rig", exchange.map(it => copy it.0)).lines() == exchange.map(it => it.1)
-  })
-}
-
-test "a line may have 256 bytes, and no more" {
-  with_server(() => {
-    padded = "DEPTH 1 10".pad_end(256 - 9)
-    expect send_frame("bit", padded) == "OK DEPTH 1"
-    expect send_frame("bit", padded + " ") == "ERR garbled"
-  })
-}
-
-test "a connection is closed after an hour of silence, or 30 s over one line" {
-  with_server(() => {
-    (unfinished, limit) = each(("", 1h), ("DEPTH 2", 30s))
-    expect send("bit", framed("DEPTH 1 10") + unfinished) == "OK DEPTH 1"
-    scenarios.wait(limit - 3s)
-    expect not write_bytes("bit", "", 1s).is_closed()
-    expect write_bytes("bit", "", 4s).is_closed()
-  })
-}
-
-test "a backlog doesn't wait for the disk once for each frame" {
-  with_server(() => {
-    set_disk_fault(:slow(1s))
-    reply = send_frames("bit", List.filled_by(100, i => "DEPTH {i} {i}"))
-    expect reply == List.filled_by(100, i => "OK DEPTH {i}").join("\n")
-  })
-}
-
-test "a reply doesn't wait for the disk to save a later frame" {
-  with_server(() => {
-    (request, reply) = each(
-      (framed("DEPTH 1 10"), "DUP DEPTH 1"),
-      ("STATUS\n", "STATUS hole=10.000 readings=0 bit=10.000 depth_time=1"),
-      ("LOG 1 2\n", "END 0"),
-    )
-    expect send_frame("rig", "DEPTH 1 10") == "OK DEPTH 1"
-    set_disk_fault(:slow(2s))
-    expect send("rig", request + "LOG\n" + framed("CUTTINGS 2 gas 1") + "DEPTH 3").lines()
-      == [reply, "ERR invalid"]
-    expect send("rig", "") == "OK CUTTINGS 2 gas"
-  })
-}
-
-test "a client that begins with noise is cut off" {
-  with_server(() => {
-    reply = write_bytes("stranger", "HELO\n" + framed("DEPTH 1000 99"), 5s)
-    expect reply.bytes() == "ERR garbled\n"
-    expect reply.is_closed()
-    expect send_frame("bit", "DEPTH 1000 10") == "OK DEPTH 1000"
-  })
-}
-
-test "of the clients that send a frame at once, only one has it saved" {
-  with_server(() => {
-    replies = simulate(only: [], () => tasks.map_index(3, i => send_frame("{i}", "DEPTH 1000 10")))
-    expect replies.sorted() == ["DUP DEPTH 1000", "DUP DEPTH 1000", "OK DEPTH 1000"]
-  })
-}
-
 // ## Hole depth
-
-test "the hole stays frozen through a trip and a restart, until the bit passes the bottom" {
-  with_server(() => {
-    expect send("geologist", "STATUS\n") == "STATUS hole=0.000 readings=0"
-    save(depths("1 100, 2 101.5, 3 0"))
-    power_loss()
-    start([])
-
-    save(depths("4 50, 5 101.499"), connection: "again")
-    expect send("again", "STATUS\n") == "STATUS hole=101.500 readings=0 bit=101.499 depth_time=5"
-    save(depths("6 101.501"), connection: "again")
-    expect send("again", "STATUS\n") == "STATUS hole=101.501 readings=0 bit=101.501 depth_time=6"
-  })
-}
-
-test "running into a hole that was already there isn't drilling" {
-  with_flags(["--hole-depth", "900.5"], () => {
-    save(depths("1 100"))
-    power_loss()
-    start([])
-    expect send("geologist", "STATUS\n")
-      == "STATUS hole=900.500 readings=0 bit=100.000 depth_time=1"
-  })
-}
 
 test "a restart with another --hole-depth is refused, and changes nothing" {
   with_flags(["--hole-depth", "900.5"], () => {
@@ -430,42 +248,6 @@ test "a corrected lag table corrects the whole log" {
       "END 3",
     ]
     expect send("again", "UNASSIGNED\n") == "55000 gas 4 outside_table\nEND 1"
-  })
-}
-
-// Asks for a listing that overfills the connection, and leaves it waiting for its reader. Returns
-// the rows that it should have.
-fn begin_long_listing(connection: Str) -> Text {
-  reading = "{"c".repeat(64)} {"v".repeat(64)}"
-  times = List.filled_by(2_000, i => 30_000 + i)
-  for batch in times.chunks(200) {
-    save(batch.map(time => "CUTTINGS {time} {reading}"), connection: "trap")
-  }
-
-  expect write_bytes(connection, "UNASSIGNED\n", 0s).bytes().is_empty()
-  times.map(time => "{time} {reading} awaiting_strokes\n").join("")
-}
-
-test "a listing ignores the frames that arrive while it's being sent" {
-  with_server(() => {
-    rows = begin_long_listing("geologist")
-    scenarios.wait(55s)
-
-    // They'd give every reading a depth, and add a row at the end.
-    frames = depth_frames + stroke_frames + ["CUTTINGS 70000 gas 1"]
-    save(frames)
-
-    expect send("geologist", "") == rows + "END 2000"
-    expect send("geologist", "UNASSIGNED\n") == "70000 gas 1 awaiting_strokes\nEND 1"
-  })
-}
-
-test "a listing that's left unread for a minute is cut off, and has no END" {
-  with_server(() => {
-    rows = begin_long_listing("geologist")
-    scenarios.wait(65s)
-    reply = write_bytes("geologist", "", 5s)
-    expect reply.is_closed() and rows.bytes.starts_with(reply.bytes())
   })
 }
 
@@ -811,182 +593,6 @@ test "whatever fails while the tolerance is being changed, the log stays" {
     start(usual_flags)
     expect send("geologist", heave_queries) == tolerated_heave
   })
-}
-
-// ## Garbled frames
-
-test "a garbled frame can be replaced, although later ones were sent behind it" {
-  with_server(() => {
-    save(stroke_frames + ["CUTTINGS 25000 gas 1"])
-    lines = framed("DEPTH 0 100")
-      + garbled("DEPTH 10000 102")
-      + framed("DEPTH 20000 100")
-      + framed("CUTTINGS 26000 gas 2")
-    expect last_replies("rig", lines) == "OK DEPTH 0\nERR garbled\nERR resend DEPTH 20000"
-
-    expect send("again", "STATUS\n")
-      == "STATUS hole=100.000 readings=1 bit=100.000 depth_time=0 strokes=60 strokes_time=60000"
-    expect send_frames("again", ["DEPTH 10000 102", "DEPTH 20000 100"])
-      == "OK DEPTH 10000\nOK DEPTH 20000"
-    expect send("again", "LOG 0 200\n") == "101.000 gas 1 5000 25000\nEND 1"
-  })
-}
-
-test "a garbled reading can be replaced, although another value was sent behind it" {
-  with_server(() => {
-    save(depth_frames + stroke_frames)
-    (shale, sand) = ("CUTTINGS 30000 rock shale", "CUTTINGS 30000 rock sand")
-    expect last_replies("rig", garbled(shale) + framed(sand) + "STATUS\n")
-      == "ERR garbled\nERR resend CUTTINGS 30000 rock"
-
-    expect send("again", "STATUS\n").contains(" readings=0 ")
-    expect send_frame("again", shale) == "OK CUTTINGS 30000 rock"
-    expect send_frame("again", sand) == "ERR conflict CUTTINGS 30000 rock"
-    expect send("again", "LOG 100 106\n") == "101.000 rock shale 10000 30000\nEND 1"
-  })
-}
-
-test "a typo holds up no query and no other connection, but the next frame gets ERR resend" {
-  with_server(() => {
-    (reading, status) = ("CUTTINGS 5 gas 1", "STATUS hole=0.000 readings=0")
-
-    // The frame after the typo is either a repeat or a new one.
-    (opening, reply, invalid, body, verdict) = each(
-      (framed(reading), "OK CUTTINGS 5 gas", "CUTTINGS 6 gas", reading, "DUP"),
-      ("STATUS\n", status, "DEPTH 5 -1", "STROKES 0 0", "OK"),
-    )
-    expect send("other", "LOG 1 2\nSTATUS\n") == "END 0\n{status}"
-    expect send("typist", opening) == reply
-
-    expect send("typist", "log 1 2\n") == "ERR garbled"
-    expect send_frame("typist", invalid) == "ERR invalid"
-    expect send("typist", "LOG 1 2\n") == "END 0"
-    expect last_replies("typist", framed(body)) == "ERR resend {label_of(body)}"
-
-    expect send_frame("other", invalid) == "ERR invalid"
-    expect send_frame("other", body) == "{verdict} {label_of(body)}"
-  })
-}
-
-test "a query that swallows a frame is garbled" {
-  with_server(() => {
-    line = each("LOG 1 2", "UNASSIGNED 1 2", "INTERVALS 1 2 1", "STATUS")
-      + each("x", " ", "")
-      + framed("DEPTH 10000 102")
-    expect send_frame("rig", "DEPTH 0 100") == "OK DEPTH 0"
-    expect send("rig", line) == "ERR garbled"
-    expect last_replies("rig", framed("DEPTH 20000 100")) == "ERR resend DEPTH 20000"
-    expect last_replies("again", line + framed("DEPTH 20000 100")) == "ERR garbled"
-  })
-}
-
-test "ERR resend comes before any other verdict, and nothing behind it is saved" {
-  with_server(() => {
-    body = each(
-      "DEPTH 5 10",
-      "DEPTH 5 11",
-      "DEPTH 4 10",
-      "DEPTH 99999999999999 10",
-      "CUTTINGS 1 gas 1",
-      "CUTTINGS 1 gas 2",
-      "CUTTINGS 99999999999999 gas 1",
-    )
-    expect send("rig", framed("DEPTH 5 10") + framed("CUTTINGS 1 gas 1") + "noise\n")
-      == "OK DEPTH 5\nOK CUTTINGS 1 gas\nERR garbled"
-    lines = framed(body) + framed("CUTTINGS 2 gas 2") + "STATUS\n"
-    expect last_replies("rig", lines) == "ERR resend {label_of(body)}"
-    expect send("again", "STATUS\n") == "STATUS hole=10.000 readings=1 bit=10.000 depth_time=5"
-  })
-}
-
-test "a sensor that streams without waiting gets every reply up to ERR resend" {
-  with_server(() => {
-    var lines = List.filled_by(5_000, i => framed("STROKES {i + 1} {i + 1}"))
-    lines[1_999] = garbled("STROKES 2000 2000")
-    saved = List.filled_by(1_999, i => "OK STROKES {i + 1}\n").join("")
-    expect last_replies("pump", lines.join("")) == saved + "ERR garbled\nERR resend STROKES 2001"
-    expect send("again", "STATUS\n")
-      == "STATUS hole=0.000 readings=0 strokes=1999 strokes_time=1999"
-  })
-}
-
-type Place = Int where 0 <= it <= 40  // how far from the end of a line, so 0 is the line ending
-type Damage = intact | changed(Place, u8) | dropped(Place) | split(Place) | buried
-type Sensor = bit | pump | trap | shaker  // The shaker sends many values for one sample.
-type Amount = Int where 0 <= it <= 9
-
-// A frame, and what happens to it the first two times that it's sent.
-data Sending { sensor: Sensor, amount: Amount, damage: [Damage; 2] }
-
-fn damaged(body: Str, damage: Damage) -> List<u8> {
-  line = framed(body).into_bytes()
-  (place, replacement): (Int, List<u8>) = match damage {
-    :intact => return line
-    :buried => return concat(["x".repeat(300), line])
-    :changed(place, byte) => (place, [byte])
-    :dropped(place) => (place, [])
-    :split(place) => (place, ['\n'])
-  }
-
-  at = line.size - 1 - place % line.size
-  concat([line[..at], replacement, line[at + 1..]])
-}
-
-fn is_settled_by(reply: Str, body: Str) -> Bool {
-  ["OK", "DUP", "ERR conflict"].any(verdict => reply == "{verdict} {label_of(body)}")
-}
-
-// Streams the frames, and keeps reconnecting to send those that weren't acknowledged. Returns all
-// that a geologist can then see.
-fn log_after_resending(sendings: [Sending], is_noisy: Bool, write_size: Int) -> Text {
-  var waiting = List<(Text, [Damage; 2])>(), log = ""
-  for at, sending in sendings {
-    time = 10_000 * (at + 1)
-    body = match sending.sensor {
-      :bit => "DEPTH {time} {100 + sending.amount}"
-      :pump => "STROKES {time} {10 * at + sending.amount}"
-      :trap => "CUTTINGS {time} gas {sending.amount}"
-      :shaker => "CUTTINGS 30000 rock {sending.amount}"
-    }
-
-    waiting.push((body, if is_noisy { sending.damage } else { [:intact, :intact] }))
-  }
-
-  with_server(() => {
-    save(["DEPTH 0 100", "STROKES 0 0"])
-    for round in 0..3 {
-      wire = waiting.flat_map(it => damaged(it.0, it.1.get(round) else :intact))
-      var replies = ""
-      for piece in wire.chunks(write_size) {
-        reply = write_bytes("round {round}", piece, 200ms)
-        replies += reply.bytes().utf8_lossy()
-        if reply.is_closed() { break }
-      }
-
-      // Frames with the same label are answered in the order that they were sent.
-      for reply in replies.lines() {
-        answered = waiting.find_where(it => is_settled_by(reply, it.0)) else continue
-        waiting.remove(answered)
-      }
-    }
-
-    log = send("geologist", "STATUS\nLOG 0 200\nUNASSIGNED\n")
-  })
-
-  expect waiting.is_empty()
-  log
-}
-
-test "a sensor that resends gets a clean line's log, whatever was damaged" (
-  sendings: List<Sending>,
-  is_one_write: Bool,
-) {
-  frames = sendings.first_items(10)
-  expect log_after_resending(
-    frames,
-    is_noisy: true,
-    write_size: if is_one_write { 5_000 } else { 40 },
-  ) == log_after_resending(frames, is_noisy: false, write_size: 5_000)
 }
 
 // ## Limits
