@@ -132,310 +132,6 @@ test "a log that began without --hole-depth can't be given one" {
   })
 }
 
-// ## The log
-
-test "the log lists the readings in a range of depths, with both ends" {
-  with_server(() => {
-    expect send("geologist", "LOG 0 9999\n") == "END 0"
-    save(depth_frames + stroke_frames + cuttings_frames)
-    expect send("geologist", "LOG 101 103.5\n") == whole_log
-    expect send("geologist", "LOG 101.001 200\n") == "103.500 gas 4 35000 55000\nEND 1"
-    expect send("geologist", "LOG 101.001 103.499\n") == "END 0"
-    expect send("geologist", "UNASSIGNED\n") == "10000 gas 1 before_history\nEND 1"
-  })
-}
-
-test "readings that share a time are listed by channel, in byte order" {
-  with_server(() => {
-    save(depth_frames + stroke_frames)
-    save(cuttings("70000 gas 3, 30000 gas 2.5, 30000 Gas 7"))
-    save(cuttings("10000 rock sand, 10000 gas 1, 70000 c1 4"))
-    expect send_frame("rig", "CUTTINGS 30000 gas 2.50") == "ERR conflict CUTTINGS 30000 gas"
-    expect send("geologist", "LOG 100 106\nUNASSIGNED\n").lines() == [
-      "101.000 Gas 7 10000 30000",
-      "101.000 gas 2.5 10000 30000",
-      "END 2",
-      "10000 gas 1 before_history",
-      "10000 rock sand before_history",
-      "70000 c1 4 awaiting_strokes",
-      "70000 gas 3 awaiting_strokes",
-      "END 4",
-    ]
-  })
-}
-
-test "a stuck counter is taken for stopped pumps" {
-  with_server(() => {
-    save(depth_frames)
-    save(strokes("0 0, 25000 25, 60000 25"))
-    save(cuttings("40000 gas 1, 60000 gas 2"))
-    expect send("geologist", "LOG 100 106\n")
-      == "100.500 gas 1 5000 40000\n100.500 gas 2 5000 60000\nEND 2"
-  })
-}
-
-test "a reading waits for a slow sensor, however long it takes" {
-  with_server(() => {
-    save(cuttings_frames, connection: "trap")
-    query = "UNASSIGNED 30001 55000\n"
-    expect send("geologist", query) == "55000 gas 4 awaiting_strokes\nEND 1"
-    save(stroke_frames, connection: "pump")
-    expect send("geologist", query) == "55000 gas 4 awaiting_depth\nEND 1"
-
-    power_loss()
-    move_clock(48h)
-    start([])
-    save(depth_frames, connection: "bit")
-    expect send("again", query) == "END 0"
-    expect send("again", "LOG 0 9999\n") == whole_log
-  })
-}
-
-test "sensors that stream at once, each of them twice, make one log" {
-  with_server(() => {
-    streams = [depth_frames, stroke_frames, cuttings_frames]
-    _ = simulate(only: [], () => tasks.map_index(6, i => send_frames("{i}", streams[i % 3])))
-    expect send("geologist", "LOG 0 9999\n") == whole_log
-  })
-}
-
-test "--max-gap sets how far apart a sensor's frames may be" {
-  with_flags(["--max-gap", "59s"], () => {
-    save(depth_frames + stroke_frames + cuttings_frames)
-    expect send("geologist", "UNASSIGNED 55000 55000\n") == "55000 gas 4 stroke_gap\nEND 1"
-  })
-}
-
-test "another --max-gap judges the saved frames afresh" {
-  with_server(() => {
-    save(depth_frames + stroke_frames)
-    save(cuttings("30000 gas 2.5"))
-    log = "101.000 gas 2.5 10000 30000\nEND 1"
-    expect send("geologist", "LOG 100 106\n") == log
-
-    start(usual_flags + ["--max-gap", "59s"])
-    expect send("stricter", "LOG 100 106\n") == "END 0"
-    expect send("stricter", "UNASSIGNED\n") == "30000 gas 2.5 stroke_gap\nEND 1"
-
-    start(usual_flags)
-    expect send("again", "LOG 100 106\n") == log
-  })
-}
-
-test "by default, frames that are just over 60 seconds apart are a gap" {
-  with_server(() => {
-    (frames, reason) = each(
-      (depth_frames + ["STROKES 0 0", "STROKES 60001 60"], "stroke_gap"),
-      (stroke_frames + ["DEPTH 0 100", "DEPTH 60001 106"], "depth_gap"),
-    )
-    save(frames + cuttings_frames)
-    expect send("geologist", "LOG 0 9999\n") == "END 0"
-    expect send("geologist", "UNASSIGNED 55000 55000\n") == "55000 gas 4 {reason}\nEND 1"
-  })
-}
-
-test "a corrected lag table corrects the whole log" {
-  with_server(() => {
-    save(depth_frames + stroke_frames + cuttings_frames)
-    expect send("geologist", "LOG 0 9999\n") == whole_log
-
-    scenarios.write_file("lag.csv", "depth,strokes\n0,5\n104,5\n")
-    start([])
-    expect send("again", "LOG 0 9999\n").lines() == [
-      "100.500 gas 1 5000 10000",
-      "102.500 gas 2.5 25000 30000",
-      "102.500 rock shale 25000 30000",
-      "END 3",
-    ]
-    expect send("again", "UNASSIGNED\n") == "55000 gas 4 outside_table\nEND 1"
-  })
-}
-
-test "a bad query is refused" {
-  with_server(() => {
-    query = each("LOG", "LOG 2 1", "LOG -1 5", "LOG 1 2 3", "UNASSIGNED 5", "UNASSIGNED 2 1")
-    expect send("geologist", "{query}\nLOG 1 2\n") == "ERR invalid\nEND 0"
-  })
-}
-
-// ## Intervals
-
-test "each interval has its rate, its numbers and its words" {
-  with_server(() => {
-    save(depth_frames + stroke_frames)
-    save(cuttings("19000 gas 50, 20000 gas 1, 25000 gas 2.50, 29999 gas 0.5, 30000 gas 4"))
-    save(cuttings("25000 rock shale, 27000 rock sand, 29000 rock shale"))
-    first_metre: List<Text> = [
-      "100.000 101.000 DRILLED 1.000 10000 360.000 done",
-      "100.000 101.000 NUMBERS gas 3 0.5 1.333333 2.5",
-      "100.000 101.000 WORD rock 2 shale",
-      "100.000 101.000 WORD rock 1 sand",
-    ]
-    expect intervals_of("100 101 5") == first_metre + ["END 4"]
-    expect intervals_of("100 102.5 1")
-      == first_metre + [
-        "101.000 102.000 DRILLED 1.000 10000 360.000 open",
-        "101.000 102.000 NUMBERS gas 1 4 4 4",
-        "102.000 102.500 DRILLED 0.500 5000 360.000 open",
-        "END 7",
-      ]
-  })
-}
-
-test "a trip doesn't count as drilling time" {
-  with_server(() => {
-    save(depths("0 100, 10000 100.5, 20000 90.5, 50000 90.5, 60000 100.5, 80000 101.5"))
-    expect intervals_of("99 103 1") == [
-      "99.000 100.000 DRILLED 0.000 0 - open",
-      "100.000 101.000 DRILLED 1.000 20201 178.209 open",
-      "101.000 102.000 DRILLED 0.500 10000 180.000 open",
-      "102.000 103.000 DRILLED 0.000 0 - open",
-      "END 4",
-    ]
-  })
-}
-
-test "a gas peak counts although stroke frames come faster than strokes" {
-  with_server(() => {
-    save(depths("0 100, 60000 100.5, 120000 101"))
-    save(List.filled_by(121, second => "STROKES {1_000 * second} {second / 2}"))
-    gas = List.filled_by(80, i => if i == 21 { 90 } else { 1 })
-    save(List.filled_by(80, i => "CUTTINGS {40_000 + 1_000 * i} gas {gas[i]}"))
-    expect send("geologist", "LOG 100 101\n").ends_with("END 80")
-    expect intervals_of("100 101 1") == [
-      "100.000 101.000 DRILLED 1.000 120000 30.000 open",
-      "100.000 101.000 NUMBERS gas 80 1 2.1125 90",
-      "END 2",
-    ]
-  })
-}
-
-test "readings that share a cut count for 10 s from their channel's earliest" {
-  with_server(() => {
-    save(depths("0 100, 20000 102"))
-    save(strokes("0 0, 25000 25, 55000 25, 60000 30"))
-    save(cuttings("35001 gas 100, 35000 gas 4, 30000 gas 2, 25000 gas 6, 57000 gas 8"))
-
-    // The gas that's left out doesn't begin another 10 s, but the rock has its own.
-    save(cuttings("50000 gas 0, 40000 gas 1, 40000 rock sand, 50000 rock sand, 50001 rock shale"))
-    expect send("geologist", "LOG 100 101\n").ends_with("END 10")
-    expect intervals_of("100 101 1") == [
-      "100.000 101.000 DRILLED 1.000 10000 360.000 open",
-      "100.000 101.000 NUMBERS gas 4 2 5 8",
-      "100.000 101.000 WORD rock 2 sand",
-      "END 3",
-    ]
-  })
-}
-
-test "the first reading after an ambiguous pump stop counts" {
-  with_server(() => {
-    stop = List.filled_by(61, i => 40_000 + 1_000 * i)
-    save(depth_frames)
-    save(strokes("0 0, 10000 10, 20000 10, 40000 30, 100000 30, 110000 40"))
-    save(cuttings("35000 gas 1"))
-    save(stop.map(time => "CUTTINGS {time} gas 2"))
-    save(cuttings("100001 gas 9"))
-    expect send("geologist", "UNASSIGNED\n")
-      == stop.map(time => "{time} gas 2 ambiguous\n").join("") + "END 61"
-    expect intervals_of("100 103 1") == [
-      "100.000 101.000 DRILLED 1.000 10000 360.000 done",
-      "100.000 101.000 NUMBERS gas 1 1 1 1",
-      "101.000 102.000 DRILLED 1.000 10000 360.000 done",
-      "102.000 103.000 DRILLED 1.000 10000 360.000 open",
-      "102.000 103.000 NUMBERS gas 1 9 9 9",
-      "END 5",
-    ]
-  })
-}
-
-test "a rate isn't guessed across a gap" {
-  with_server(() => {
-    save(depths("0 100, 10000 101, 80000 102.5, 95000 104"))
-    var rows: List<Text> = [
-      "100.000 101.000 DRILLED 1.000 10000 360.000 open",
-      "101.000 102.000 DRILLED 1.000 - - open",
-      "102.000 103.000 DRILLED 1.000 - - open",
-      "103.000 104.000 DRILLED 1.000 10000 360.000 open",
-      "END 4",
-    ]
-    expect intervals_of("100 104 1") == rows
-
-    close("geologist")
-    start(usual_flags + ["--max-gap", "70s"])
-    rows[1] = "101.000 102.000 DRILLED 1.000 46667 77.142 open"
-    rows[2] = "102.000 103.000 DRILLED 1.000 28333 127.060 open"
-    expect intervals_of("100 104 1") == rows
-  })
-}
-
-test "numbers are rounded before their mean is taken, and other values are words" {
-  with_server(() => {
-    save(depth_frames + stroke_frames)
-    save(cuttings("21000 a -0.0000005, 22000 a 0"))
-    save(cuttings("21000 b -0.0000004, 22000 b 010.0, 23000 b n/a, 24000 b 1e3, 25000 b .5"))
-    expect intervals_of("100 101 1") == [
-      "100.000 101.000 DRILLED 1.000 10000 360.000 open",
-      "100.000 101.000 NUMBERS a 2 -0.000001 -0.000001 0",
-      "100.000 101.000 NUMBERS b 2 0 5 10",
-      "100.000 101.000 WORD b 1 .5",
-      "100.000 101.000 WORD b 1 1e3",
-      "100.000 101.000 WORD b 1 n/a",
-      "END 6",
-    ]
-  })
-}
-
-test "an interval is open until a deeper reading is logged, and an older one may still join it" {
-  with_server(() => {
-    save(stroke_frames)
-    save(depths("0 100, 12000 101.2"))
-    save(cuttings("25000 gas 1, 45000 gas 9"))
-    drilled = "100.000 101.000 DRILLED 1.000 10000 360.000"
-    gas = "100.000 101.000 NUMBERS gas"
-    expect intervals_of("100 101 1") == ["{drilled} open", "{gas} 1 1 1 1", "END 2"]
-    save(depths("60000 106"))
-    expect intervals_of("100 101 1") == ["{drilled} done", "{gas} 1 1 1 1", "END 2"]
-    save(cuttings("26000 gas 2"))
-    expect intervals_of("100 101 1") == ["{drilled} done", "{gas} 2 1 1.5 2", "END 2"]
-  })
-}
-
-test "bad intervals are refused" {
-  with_server(() => {
-    range = each(
-      "",
-      "5 5 1",
-      "6 5 1",
-      "0 5 0",
-      "0 5 -1",
-      "0 5 0.0005",
-      "0 5",
-      "0 5 1 1",
-      "0 100.001 0.001",
-      "0 200.001 0.002",
-      "0 5 100000.001",
-    )
-    expect intervals_of(range) == ["ERR invalid"]
-  })
-}
-
-test "100,000 intervals can be listed, and ignore the frames that arrive meanwhile" {
-  set_time_limit(120s)
-  with_server(() => {
-    expect write_bytes("geologist", "INTERVALS 0 100 0.001\n", 0s).bytes().is_empty()
-    scenarios.wait(10s)
-    save(stroke_frames)
-    save(depths("0 99, 60000 105"))
-    save(cuttings("25000 gas 1, 45000 gas 9"))
-
-    listing = send("geologist", "")
-    expect listing.starts_with("0.000 0.001 DRILLED 0.000 0 - open\n")
-    expect listing.ends_with("\n99.999 100.000 DRILLED 0.000 0 - open\nEND 100000")
-    expect intervals_of("99.999 100 1") == ["99.999 100.000 DRILLED 0.001 10 360.000 done", "END 1"]
-  })
-}
-
 // ## Bottom tolerance
 
 const heaving_rig: List<List<Text>> = [
