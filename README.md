@@ -1,10 +1,57 @@
 # Drill depth stream merger
-A TCP server that merges a drilling rig's bit depth, pump strokes and cuttings readings into a log by depth. It saves the frames, and works out the log from them for each query. So it doesn't matter which sensor is slower, and if you correct the lag table and restart, the whole log is corrected.
+This server tells a geologist what depth each sample of rock or gas came from. Sensors on a drilling rig connect to it over TCP, and report the depth of the bit, the strokes of the mud pumps, and readings from the cuttings, which are the rock chips that the mud carries up. The geologist connects to ask for those readings as a log by depth.
 
-## Running it
+Cuttings reach the surface well after they were cut, when the bit has moved on. That delay is the *lag*. It's counted in pump strokes, so it lasts longer whenever the pumps slow or stop, and you supply a table of the strokes that each depth needs. The server logs each reading at the depth that was being drilled one lag earlier.
+
+The bit isn't always drilling. On a *trip*, the pipe is pulled out of the hole and run back in, so the bit moves but the hole gets no deeper. If nothing was being drilled one lag earlier, or the sensors' reports can't establish the depth, the reading stays *unassigned*, and you can ask why.
+
+## A first log
+You need `stet`, bash and Python 3. In this folder, build the server, write a table that gives a lag of 20 strokes down to 2,000 m, and start it:
+
     stet build
     printf 'depth,strokes\n0,20\n2000,20\n' > tmp/lag.csv
-    tmp/main --listen 127.0.0.1:9000 --data data --lag tmp/lag.csv --max-pump-rate 600 --max-drill-rate 360
+    tmp/main --listen 127.0.0.1:9000 --data tmp/first-well --lag tmp/lag.csv
+
+After some notices about the new folder and backups, it says that it's listening. Now play the sensors from a second shell. Each report is a *frame*, which is a line that ends with `*` and its checksum, and `frame` adds those. These frames drill from 100 m to 106 m in a minute, at a stroke a second, and see gas after 30 s. Their times are in milliseconds.
+
+    frame() {
+      python3 -c 'import sys, zlib; s = sys.argv[1]; print(f"{s}*{zlib.crc32(s.encode()):08x}")' "$*"
+    }
+    exec 3<>/dev/tcp/127.0.0.1/9000
+    frame DEPTH 0 100 >&3    # This sends DEPTH 0 100*7bd60b47.
+    frame DEPTH 60000 106 >&3
+    frame STROKES 0 0 >&3
+    frame STROKES 60000 60 >&3
+    frame CUTTINGS 30000 gas 2.5 >&3
+    echo LOG 100 106 >&3
+    head -7 <&3
+
+The server acknowledges each frame, and then lists the log from 100 m to 106 m:
+
+    OK DEPTH 0
+    OK DEPTH 60000
+    OK STROKES 0
+    OK STROKES 60000
+    OK CUTTINGS 30000 gas
+    101.000 gas 2.5 10000 30000
+    END 1
+
+The gas that surfaced at 30 s was cut 20 strokes earlier, at 10 s, when the hole was 101 m deep. You can also ask for a summary of each metre:
+
+    echo INTERVALS 100 102 1 >&3
+    head -4 <&3
+
+Each metre took 10 s, which is 360 m an hour. The second has the gas, and it's `open` because more of its cuttings may come:
+
+    100.000 101.000 DRILLED 1.000 10000 360.000 done
+    101.000 102.000 DRILLED 1.000 10000 360.000 open
+    101.000 102.000 NUMBERS gas 1 2.5 2.5 2.5
+    END 3
+
+Stop the server with Ctrl-C.
+
+## Running it on a rig
+Give each well its own data folder. The server saves the frames there, and works out the log from them for each query. So it doesn't matter which sensor is slower, and if you correct the lag table and restart, the whole log is corrected. It exits with 2 if a flag or the lag table is bad, or if `--hole-depth` differs from the one that the log began with.
 
 | Flag | Meaning |
 |-|-|
@@ -17,41 +64,23 @@ A TCP server that merges a drilling rig's bit depth, pump strokes and cuttings r
 | `--max-pump-rate N` | The most strokes a minute, for all the pumps. From the last saved stroke frame, the count may rise by what this allows in the time between them, plus 10 strokes. A frame that rises more is saved and acknowledged, but counts as a reset. |
 | `--max-drill-rate N` | The most metres drilled in an hour. A depth frame may deepen the hole by what this allows in the time since the last saved depth frame, plus a spare. That's the bottom tolerance for the frame's own time, or 0.1 m if that's more. One that goes deeper is refused. The first depth frame is believed, and the bit may move at any speed inside the hole. |
 
-**Give both `--max-pump-rate` and `--max-drill-rate`,** set a little above what the rig can really do. Without a flag there's no limit, and one false count or depth can put many readings at wrong depths. N is a whole number from 1 to 1,000,000. A frame is judged once, when it arrives, exactly and by the frames' own times. So restarting with other limits, or none, changes nothing about saved frames.
+### Rate limits
+**Give both `--max-pump-rate` and `--max-drill-rate`,** set a little above what the rig can really do. Without a flag there's no limit, and one false count or depth can put many readings at wrong depths. N is a whole number from 1 to 1,000,000.
 
-**On a floating rig, set `--bottom-tolerance`** a little above the whole swing of the heave, and below how far the bit is picked up at a connection. For 0.15 m of heave each way, that might be 0.35. `--max-drill-rate` then allows for the heave too. You can change it at any start, with any data folder. The new value applies after the time of the latest saved frame, from any sensor. Earlier moments keep the tolerance that they had, even if a slow sensor sends them later, so **a restart with another tolerance changes nothing in the log so far.** To judge a shift afresh, send its frames to a new folder. A folder from before this flag has 0.1 for its past, and once this build has used it, don't go back to an older one.
+A frame is judged once, when it arrives, exactly and by the frames' own times. So restarting with other limits, or none, changes nothing about saved frames.
 
-In another shell, drill six metres in a minute, at a stroke a second, and ask for the log, and for two metres of it by the metre:
+### Floating rigs
+**On a floating rig, set `--bottom-tolerance`** a little above the whole swing of the heave, and below how far the bit is picked up at a connection. For 0.15 m of heave each way, that might be 0.35. `--max-drill-rate` then allows for the heave too.
 
-    exec 3<>/dev/tcp/127.0.0.1/9000    # This needs bash.
-    cat >&3 <<END
-    DEPTH 0 100*7bd60b47
-    DEPTH 60000 106*07d65ab2
-    STROKES 0 0*c713c4ad
-    STROKES 60000 60*4a52bb9c
-    CUTTINGS 30000 gas 2.5*4ac56b07
-    LOG 100 106
-    INTERVALS 100 102 1
-    END
-    head -11 <&3
+You can change the tolerance at any start, with any data folder. The new value applies after the time of the latest saved frame, from any sensor. Earlier moments keep the tolerance that they had, even if a slow sensor sends them later, so **a restart with another tolerance changes nothing in the log so far.** To judge a shift afresh, send its frames to a new folder.
 
-After five `OK` lines, it says that the gas seen at 30 s was cut 20 strokes earlier, at 101 m:
-
-    101.000 gas 2.5 10000 30000
-    END 1
-
-Then it says that each metre took 10 s, which is 360 m an hour. The second has the gas, and more of its cuttings may come:
-
-    100.000 101.000 DRILLED 1.000 10000 360.000 done
-    101.000 102.000 DRILLED 1.000 10000 360.000 open
-    101.000 102.000 NUMBERS gas 1 2.5 2.5 2.5
-    END 3
+A folder from before this flag has 0.1 for its past, and once this build has used it, don't go back to an older one.
 
 ## The protocol
 Requests and replies are lines, and any connection may send any request. Times are milliseconds since 1970, on a clock that the sensors share. Depths are metres, with up to three decimal places.
 
 ### Frames
-A frame ends with `*` and eight hex digits, which are the CRC-32 (as in zlib) of everything before the `*`.
+A frame ends with `*` and eight hex digits, which are the CRC-32 (as in zlib) of everything before the `*`. The first example shows how to make one.
 
 | Frame | Meaning |
 |-|-|
@@ -69,13 +98,13 @@ Depth frames have to come in order of time, and so do stroke frames. Readings ma
 | `ERR late …` | A later frame of that kind has been saved. |
 | `ERR future …` | It's over five minutes ahead of the server's clock. |
 | `ERR unlikely …` | It would deepen the hole by more than `--max-drill-rate` allows. It changes nothing, and the connection stays open. `DUP` and the other refusals come first. |
-| `ERR resend …` | It's the first valid frame of any kind since `ERR garbled`. It isn't saved, nothing behind it is saved or answered, and the connection is closed. |
+| `ERR resend …` | It's the first valid frame of any kind since `ERR garbled`, even if it's a repeat or would be refused. It isn't saved, nothing behind it is saved or answered, and the connection is closed. |
 | `ERR invalid` | A field is missing, malformed or out of range. |
 | `ERR garbled` | It's neither a query nor a frame with the right checksum. A line with a `*` is never a query, since a frame may have run into it. If that's a connection's first line, the connection is closed. Otherwise it still serves queries, but saves no more frames. |
 | `ERR down` | Saving failed, as when the disk or memory is full. The connection is closed. |
 
 ### Queries
-A query has no checksum. A range includes both ends, except in `INTERVALS`, and a listing is complete only when `END count` has arrived. `UNASSIGNED` looks at every reading in its range, so give it one on a long well.
+A query has no checksum. A range includes both ends, except in `INTERVALS`, and a listing is complete only when `END count` has arrived. It shows the frames that were saved when it began, and holds up neither an earlier reply nor the other connections. `UNASSIGNED` looks at every reading in its range, so give it one on a long well.
 
 | Query | Reply |
 |-|-|
