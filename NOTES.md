@@ -14,7 +14,6 @@
 ## Other rules
 - Without `--hole-depth`, the hole begins as deep as the first depth frame's bit.
 - A bit that rests on bottom counts as drilling that depth, so that time lowers its interval's rate.
-- Readings taken while the count stands still all get the depth that had surfaced when it stopped, even if the hole deepens meanwhile.
 - If several reasons are true of a reading, a fault in the count at the reading's time comes first, and then a history that doesn't reach the cut. After those the order is `stroke_gap`, `depth_gap`, `off_bottom`, `outside_table`, `ambiguous`, and last a `depth_gap` that may hide drilling.
 - A query that's sent with the right checksum gets `ERR invalid`.
 - After `ERR resend`, whatever the client sends is dropped until its replies have reached it. If it's still sending some seconds after that, it's reset.

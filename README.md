@@ -148,16 +148,29 @@ A number is an optional `-`, one to twelve digits, and optionally a point with d
 A reading waits for a slow sensor for as long as it takes, and holds up nothing else. If the sensor comes back with its backlog, the reading is logged as usual. If it comes back without it, a silence of up to `--max-gap` is interpolated over, and a longer one is a gap.
 
 ## Rules and limits
+### How depths are assigned
 - The lag is the one at the depth of the cut, and not at the hole's depth when the cuttings surface.
 - If the bit was off bottom one lag earlier, the reading stays unassigned.
+- Readings that are taken while the pumps are stopped all get the depth that had surfaced when they stopped.
 - A table's lag mustn't fall as the hole deepens. Where it would, as once casing is set, give each section its own data folder and table.
-- A frame that's never sent again is part of a silence. What a silence hides can't be seen, and can give a wrong depth: a counter that restarts and passes its old count, or a bit that drills and pulls back.
 - A new tolerance begins where the quickest sensor had got to. So a backlog that no sensor had reached gets the new one, and a clock that's ahead delays it, by up to five minutes.
 - A cut on the very edge of a gap is logged, although the backlog might have made it `ambiguous`.
+
+### What can give a wrong depth
+- A stuck stroke counter looks like stopped pumps, and gives wrong depths with no warning. The readings that are taken while it's stuck all get one depth, even if the hole deepens meanwhile.
 - A false frame with a good checksum is believed if it's within the limits, and can't be taken back. So is a time up to five minutes ahead, which makes the true frames before it late.
+- `--max-drill-rate` only delays a false depth that persists, since it's believed once there has been time to drill that far. Every frame also gets the spare, so a wide tolerance or frequent frames loosen the limit. At a tolerance of 2, the hole may deepen by 2 m with each frame, whatever the rate.
+- A frame that's never sent again is part of a silence. What a silence hides can't be seen, and can give a wrong depth: a counter that restarts and passes its old count, or a bit that drills and pulls back.
+
+### What can lose a frame
+- A depth or stroke frame that got `ERR future` is lost once a later one of its kind is saved, since sending it again gets `ERR late`. So keep the server's clock right, as well as the sensors'.
+- A frame that runs into a query gets just `ERR invalid` if its `*` was damaged as well as the line ending, and no resend is asked for.
+- A partial copy of a running or crashed server's folder can open with frames missing, and no warning. Stop the server cleanly before you copy its folder.
+- A folder mustn't be replaced while it's in use. The server takes a moment to notice, and meanwhile acknowledges frames that aren't in the new one.
+
+### Long listings
 - A listing searches afresh for each time that has readings. At a reading a second, a whole well takes about 25 s for each week, which is quick enough. More channels at the same times add only their rows, at about 3 s a million.
 - `INTERVALS` takes about as long as `LOG`, and up to a second more for each 10,000 intervals. It passes over a pump stop's unassigned readings at once, however long the stop, but `LOG` looks at each of them if their rock is in its range. It holds one interval's different words in memory, at about 110 MB a million.
-- A frame that runs into a query gets just `ERR invalid` if its `*` was damaged as well as the line ending, and no resend is asked for.
 - Closing the sending side isn't leaving, so a client like `nc -N` gets its whole listing.
 
 ## What's proved
