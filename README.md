@@ -173,8 +173,17 @@ A reading waits for a slow sensor for as long as it takes, and holds up nothing 
 - `INTERVALS` takes about as long as `LOG`, and up to a second more for each 10,000 intervals. It passes over a pump stop's unassigned readings at once, however long the stop, but `LOG` looks at each of them if their rock is in its range. It holds one interval's different words in memory, at about 110 MB a million.
 - Closing the sending side isn't leaving, so a client like `nc -N` gets its whole listing.
 
+## How far you can trust it
+Some of the server's rules are *proved*, which means that the compiler has shown that they hold for every input. The rest are *tested*, on chosen and generated examples.
+
+It's proved that the depth that the server works out for a reading is the one that was being drilled one lag earlier, by the saved frames and your lag table, and that it gives no depth when they can't establish one. It's also proved that a trip never deepens the hole, that later frames never move a logged reading, and that an interval's rate leaves out the time off bottom.
+
+It's only tested that acknowledged frames survive a power cut, that a sensor that resends makes up for a bad line, that an interval's means and counts of words are right, and that the results are printed correctly. No check can tell whether your sensors and your lag table are telling the truth.
+
+The rest of this page gives the details.
+
 ## What's proved
-The proofs rely on the store's tables working as documented. They're about calls that return, so they don't rule out a panic, which would end that connection. Where they compare two logs, or say that one never changes, that's with the same lag table and `--max-gap`.
+The proofs rely on the store's tables, and the other library code, working as documented. They're about calls that return, so they don't rule out a panic, which would end that connection. Where they compare two logs, or say that one never changes, that's with the same lag table and `--max-gap`.
 
 ### Frames
 - A line of up to 256 bytes is parsed as a frame just when its checksum is right and its fields are valid, and the frame has the values that the line gave. A frame with any one byte changed before its `*` fails the checksum. No other frame is ever saved.
@@ -234,6 +243,7 @@ These are stated in the same way, in src/figures.stet. They're about how the fig
 - That a reason other than `awaiting_strokes` or `awaiting_depth` never changes.
 - Reading queries, flags and the lag table's file, and `STATUS`. That the default gap is exactly 60 seconds, that a bad flag or table or another `--hole-depth` exits with 2, and that a corrected table corrects the log.
 - Splitting the stream into lines, a connection's limits, and damage other than one changed byte. A CRC-32 misses about one in four billion heavily damaged frames.
+- That a stuck counter is taken for stopped pumps, that another `--max-gap` judges the saved frames afresh, and that channels that are read together are listed in byte order.
 - On a simulated disk and network: that acknowledged frames survive crashes and power cuts, that sensors can stream at once, and that a listing ignores frames that arrive while it's being sent.
 - test/busy.py checks that long listings don't hold up a sensor, that one stops when its connection is reset, and that a queue of them is dropped soon after a plain close. It also checks that a long trip doesn't slow `INTERVALS` for the depths above it.
 - test/channels.py checks that ten channels cost each listing less than five times what one does. A day's `LOG` took 4 s, against 3 s for one.
